@@ -1,0 +1,65 @@
+// Divides a fare among legs: fixed amounts first, and the rest by weight.
+
+import ./money { Amount }
+
+pub type Weight = Int where it >= 1
+
+// What one leg brings to a division.
+pub data Stake { weight: Weight, fixed: Amount? = none }
+
+type Units = Decimal(0)
+
+// Whether `part` is less than one unit away from `weight / whole` of `amount`.
+pub spec fn is_proportional(part: Int, amount: Int, weight: Int, whole: Int) -> Bool {
+  (part - 1) * whole < amount * weight < (part + 1) * whole
+}
+
+// What the fixed amounts leave of the fare. It's negative if they overdraw it.
+pub fn rest_of(fare: Amount, stakes: [Stake]) -> Int {
+  fare - stakes.sum(stake => stake.fixed else 0)
+}
+
+pub fn is_all_fixed(stakes: [Stake]) -> Bool { stakes.all(stake => stake.fixed is not none) }
+
+// The weights by which the rest is divided. A fixed leg has none, unless every leg is fixed.
+pub fn sharing_weights(stakes: [Stake]) -> List<Int> {
+  claim result.size == stakes.size
+  claim every i, stake in stakes {
+    result[i] == if stake.fixed is none or is_all_fixed(stakes) { stake.weight } else { 0 }
+  }
+
+  do_all_share = is_all_fixed(stakes)
+  stakes.map(stake => if stake.fixed is none or do_all_share { Int(stake.weight) } else { 0 })
+}
+
+// Returns each leg's share. Odd units go to the largest remainders, and in a tie to the earlier
+// leg.
+pub fn divide(fare: Amount, stakes: [Stake]) -> List<Int> {
+  require stakes.size > 0
+  claim result.size == stakes.size and result.sum() == fare
+  claim every i, stake in stakes {
+    if stake.fixed is some(fixed) and not is_all_fixed(stakes) { result[i] == fixed }
+  }
+
+  claim every i, stake in stakes {
+    is_proportional(
+      result[i] - (stake.fixed else 0),
+      rest_of(fare, stakes),
+      sharing_weights(stakes)[i],
+      sharing_weights(stakes).sum(),
+    )
+  }
+
+  parts = Units.units(rest_of(fare, stakes)).split_by_weights(sharing_weights(stakes))
+    else panic("some leg always shares the rest")
+  var shares = List<Int>()
+  for i, stake in stakes {
+    invariant shares.size == i
+    invariant shares.sum() == stakes[..i].sum(s => s.fixed else 0) + parts[..i].sum(p => p.units)
+    invariant every j in 0..i { shares[j] == (stakes[j].fixed else 0) + parts[j].units }
+
+    shares.push((stake.fixed else 0) + parts[i].units)
+  }
+
+  shares
+}
