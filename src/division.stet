@@ -5,7 +5,10 @@ import ./money { Amount }
 pub type Weight = Int where it >= 1
 
 // What one leg brings to a division.
-pub data Stake { weight: Weight, fixed: Amount? = none }
+pub data Stake { weight: Weight, minimum: Amount = 0, fixed: Amount? = none }
+
+// The least that the leg may get.
+pub fn Stake.floor(self) -> Amount { @fixed else @minimum }
 
 type Units = Decimal(0)
 
@@ -62,4 +65,59 @@ pub fn divide(fare: Amount, stakes: [Stake]) -> List<Int> {
   }
 
   shares
+}
+
+pub spec fn covers_floors(fare: Int, stakes: [Stake]) -> Bool {
+  stakes.sum(stake => stake.floor()) <= fare
+}
+
+// Fixes each leg that weight leaves below its minimum at that minimum. That leaves less for the
+// others, so they're looked at again.
+pub fn raise_to_minimums(fare: Amount, stakes: [Stake]) -> List<Stake> {
+  require stakes.size > 0
+  proved require covers_floors(fare, stakes)
+  claim result.size == stakes.size
+  claim every i, stake in stakes { is_same_or_raised(stake, result[i]) }
+  claim every i, stake in stakes { divide(fare, result)[i] >= stake.floor() }
+  claim is_all_fixed(result) == is_all_fixed(stakes)
+
+  var raised = copy stakes
+  loop {
+    invariant raised.size == stakes.size and covers_floors(fare, raised)
+    invariant every i, stake in stakes { is_same_or_raised(stake, raised[i]) }
+    invariant is_all_fixed(raised) == is_all_fixed(stakes)
+
+    short = find_short_leg(raised, divide(fare, raised)) else return raised
+    raised[short].fixed = raised[short].minimum
+  }
+}
+
+pub spec fn is_same_or_raised(before: Stake, after: Stake) -> Bool {
+  after == before or (before.fixed is none and after == Stake { ..before, fixed: before.minimum })
+}
+
+// Finds the leg whose share is furthest below its floor, or the earliest of several.
+pub fn find_short_leg(stakes: [Stake], shares: [Int]) -> Size? {
+  require shares.size == stakes.size
+  claim if result is some(short) {
+    short < stakes.size and shares[short] < stakes[short].floor()
+  }
+
+  claim if result is none {
+    every i, stake in stakes { shares[i] >= stake.floor() }
+  }
+
+  var short: Size? = none, worst_gap = 0
+  for i, stake in stakes {
+    invariant worst_gap >= 0 and (short is none) == (worst_gap == 0)
+    invariant every j in 0..i { stakes[j].floor() - shares[j] <= worst_gap }
+
+    gap = stake.floor() - shares[i]
+    if gap > worst_gap {
+      short = i
+      worst_gap = gap
+    }
+  }
+
+  short
 }
