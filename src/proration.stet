@@ -1,0 +1,248 @@
+// Decides which of a ticket's agreements stand, and gives each leg its share.
+
+import ./division { Stake, Weight, covers_floors, divide, find_short_leg, is_all_fixed }
+import ./money { Amount }
+
+// A leg's terms, in the currency of the fare. `granted` is what its agreement gives it.
+pub data Leg { weight: Weight, minimum: Amount = 0, granted: Amount? = none }
+
+// The minimum that an agreement would have broken, on the leg at this position.
+pub data Breach { leg: Size, minimum: Amount, would_get: Int }
+
+// Each list has an item for each leg.
+pub data Proration {
+  agreed: List<Stake>,      // fixed where an agreement stands
+  breaches: List<Breach?>,  // present where one is set aside
+  raised: List<Stake>,      // like `agreed`, and also fixed where a leg is raised to its minimum
+  shares: List<Int>,
+}
+
+pub data MinimumsExceedFare {}
+
+pub fn Leg.without_agreement(self) -> Stake { Stake { weight: @weight, minimum: @minimum } }
+
+// An agreement that grants less than its own leg's minimum is raised to that.
+pub fn Leg.with_agreement(self) -> Stake {
+  fixed = @granted.map(granted => max(granted, @minimum))
+  Stake { weight: @weight, minimum: @minimum, fixed }
+}
+
+// A ticket's only leg takes the whole fare, so it can't have an agreement.
+pub fn is_divisible(legs: [Leg]) -> Bool {
+  legs.size > 1 or (legs.size == 1 and legs[0].granted is none)
+}
+
+pub fn prorate(fare: Amount, legs: [Leg]) -> Proration {
+  require is_divisible(legs)
+  claim fails == (legs.sum(leg => leg.minimum) > fare)
+  claim if succeeds {
+    result.shares.size == legs.size and result.shares.sum() == fare
+  }
+
+  claim if succeeds {
+    every i, leg in legs { result.shares[i] >= leg.minimum }
+  }
+
+  // An agreement is paid unless it's set aside. It only gets more if nobody else is left to take
+  // the rest.
+  claim if succeeds {
+    result.breaches.size == legs.size and are_stakes_of(legs, result.agreed)
+  }
+
+  claim if succeeds {
+    every i, leg in legs {
+      if leg.granted is some(granted) and result.breaches[i] is none {
+        result.shares[i] >= granted
+          and (result.shares[i] == max(granted, leg.minimum) or is_all_fixed(result.agreed))
+      }
+    }
+  }
+
+  // One that's set aside would break the minimum that it names, beside those that stand.
+  claim if succeeds {
+    are_breaches_real(fare, legs, result.agreed, result.breaches)
+  }
+
+  // The shares are those of a division in which nothing else is fixed but minimums.
+  claim if succeeds {
+    result.raised.size == legs.size
+      and result.shares == divide(fare, result.raised)
+      and every i, stake in result.agreed { division.is_same_or_raised(stake, result.raised[i]) }
+  }
+
+  if legs.sum(leg => leg.minimum) > fare { fail MinimumsExceedFare {} }
+
+  var agreed = set_aside_agreements(fare, legs)
+  breaches = restore_harmless_agreements(fare, legs, edit agreed)
+  raised = division.raise_to_minimums(fare, agreed)
+  Proration { agreed, breaches, raised, shares: divide(fare, raised) }
+}
+
+// Starts with every agreement. While some leg is short, it sets aside the one that grants the most
+// beyond what its leg would get with no agreements at all, or the latest of several.
+fn set_aside_agreements(fare: Amount, legs: [Leg]) -> List<Stake> {
+  require legs.size > 0
+  proved require legs.sum(leg => leg.minimum) <= fare
+  claim are_stakes_of(legs, result) and covers_floors(fare, result)
+
+  bare = legs.map(leg => leg.without_agreement())
+  plain_shares = divide(fare, division.raise_to_minimums(fare, bare))
+  var stakes = legs.map(leg => leg.with_agreement())
+  loop {
+    invariant are_stakes_of(legs, stakes)
+
+    shares = divide(fare, stakes)
+    if find_short_leg(stakes, shares) is none {
+      proof floors_are_covered(stakes, shares)
+      return stakes
+    }
+
+    greediest = find_greediest(stakes, plain_shares) else {
+      proof floors_are_covered(stakes, plain_shares)
+      return stakes
+    }
+
+    stakes[greediest].fixed = none
+  }
+}
+
+fn find_greediest(stakes: [Stake], plain_shares: [Int]) -> Size? {
+  require plain_shares.size == stakes.size
+  claim if result is some(at) { at < stakes.size }
+  claim if result is none {
+    every i, stake in stakes {
+      if stake.fixed is some(fixed) { fixed <= plain_shares[i] }
+    }
+  }
+
+  var greediest: Size? = none, most_excess = 1
+  for i, stake in stakes {
+    invariant if greediest is none {
+      most_excess == 1 and every j in 0..i {
+        if stakes[j].fixed is some(fixed) { fixed <= plain_shares[j] }
+      }
+    }
+
+    fixed = stake.fixed else continue
+    if fixed - plain_shares[i] >= most_excess {
+      greediest = i
+      most_excess = fixed - plain_shares[i]
+    }
+  }
+
+  greediest
+}
+
+// An agreement that was set aside early may be harmless once later ones have gone too. This puts
+// those back, earliest first, and returns what each of the others would break.
+fn restore_harmless_agreements(
+  fare: Amount,
+  legs: [Leg],
+  edit stakes: List<Stake>,
+) -> List<Breach?> {
+  require is_divisible(legs)
+  proved require are_stakes_of(legs, stakes) and covers_floors(fare, stakes)
+  claim are_stakes_of(legs, stakes) and covers_floors(fare, stakes)
+  claim are_breaches_real(fare, legs, stakes, result)
+
+  var breaches = List<Breach?>()
+  while breaches.size < legs.size {
+    invariant are_stakes_of(legs, stakes) and covers_floors(fare, stakes)
+    invariant breaches.size <= legs.size
+    invariant every i, breach in breaches { is_breach_real(fare, legs, stakes, i, breach) }
+
+    at = breaches.size
+    if stakes[at] == legs[at].with_agreement() {
+      breaches.push(none)
+      continue
+    }
+
+    var trial = copy stakes
+    trial[at] = legs[at].with_agreement()
+    if find_breach(fare, trial, at) is some(breach) {
+      breaches.push(breach)
+    } else {
+      stakes = trial
+      breaches.clear()  // They were found without this agreement.
+    }
+  }
+
+  breaches
+}
+
+// Finds the minimum that's broken if the leg at `at` gets its fixed amount.
+fn find_breach(fare: Amount, stakes: [Stake], at: Size) -> Breach? {
+  require stakes.size > 1, at < stakes.size, stakes[at].fixed is not none
+  claim if result is some(breach) { breaks(fare, stakes, at, breach) }
+  claim if result is none { covers_floors(fare, stakes) }
+
+  if is_all_fixed(stakes) {
+    rest = division.rest_of(fare, stakes)
+    if rest >= 0 { return none }
+
+    // No leg goes by weight, so the overdraft would have to come out of another agreed amount.
+    other = if at == 0 { 1 } else { 0 }
+    minimum = stakes[other].floor()
+    return Breach { leg: other, minimum, would_get: minimum + rest }
+  }
+
+  shares = divide(fare, stakes)
+  short = find_short_leg(stakes, shares) else {
+    proof floors_are_covered(stakes, shares)
+    return none
+  }
+
+  Breach { leg: short, minimum: stakes[short].minimum, would_get: shares[short] }
+}
+
+pub spec fn are_stakes_of(legs: [Leg], stakes: [Stake]) -> Bool {
+  stakes.size == legs.size and every i, leg in legs {
+    stakes[i] == leg.with_agreement() or stakes[i] == leg.without_agreement()
+  }
+}
+
+pub spec fn are_breaches_real(
+  fare: Amount,
+  legs: [Leg],
+  stakes: [Stake],
+  breaches: [Breach?],
+) -> Bool {
+  breaches.size == legs.size
+    and every i, breach in breaches { is_breach_real(fare, legs, stakes, i, breach) }
+}
+
+// Whether the leg at `at` has a breach just if its agreement is set aside, and honoring that
+// agreement would cause it.
+spec fn is_breach_real(
+  fare: Amount,
+  legs: [Leg],
+  stakes: [Stake],
+  at: Int,
+  breach: Breach?,
+) -> Bool {
+  if not (0 <= at < legs.size and stakes.size == legs.size) { return false }
+  honored = legs[at].with_agreement()
+  match breach {
+    none => stakes[at] == honored
+    some(named) =>
+      stakes[at] != honored and breaks(fare, stakes.with_item_at(at, honored), at, named)
+  }
+}
+
+spec fn breaks(fare: Amount, stakes: [Stake], at: Int, breach: Breach) -> Bool {
+  breach.leg != at
+    and breach.leg < stakes.size
+    and breach.would_get < breach.minimum
+    and breach.minimum == stakes[breach.leg].floor()
+    and breach.would_get
+      == if is_all_fixed(stakes) {
+        fare - (stakes.sum(stake => stake.floor()) - breach.minimum)
+      } else {
+        divide(fare, stakes)[breach.leg]
+      }
+}
+
+proof fn floors_are_covered(stakes: [Stake], shares: [Int]) {
+  require shares.size == stakes.size, every i, stake in stakes { stake.floor() <= shares[i] }
+  claim covers_floors(shares.sum(), stakes)
+}
