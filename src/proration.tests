@@ -78,3 +78,100 @@ test "minimums that exceed the fare are refused" {
   expect prorate(100, legs) fails MinimumsExceedFare {}
   expect shares_of(101, legs) == [60, 41]
 }
+
+// A plain model, written from SPEC.md and NOTES.md. It calls none of the code that it checks.
+
+// Pays the fixed amounts, and hands out the rest by largest remainder.
+fn model_divide(fare: Int, legs: [Leg], fixed: [Int?]) -> List<Int> {
+  var shares = fixed.map(amount => amount else 0), sharing = List<Int>()
+  for i in 0..legs.size {
+    if fixed[i] is none or not fixed.has(none) { sharing.push(i) }
+  }
+
+  rest = fare - shares.sum()
+  whole = sharing.sum(i => legs[i].weight)
+  for i in sharing { shares[i] += rest * legs[i].weight / whole }
+
+  sharing.sort_by(i => -(rest.abs() * legs[i].weight % whole))
+  odd_units = (fare - shares.sum()).abs()
+  for i in sharing[..odd_units] { shares[i] += rest.sign() }
+
+  shares
+}
+
+fn model_short_legs(fare: Int, legs: [Leg], fixed: [Int?]) -> List<Int> {
+  shares = model_divide(fare, legs, fixed)
+  var short = List<Int>()
+  for i, leg in legs {
+    if shares[i] < (fixed[i] else leg.minimum) { short.push(i) }
+  }
+
+  short.sorted_by(i => shares[i] - legs[i].minimum)
+}
+
+fn model_raise(fare: Int, legs: [Leg], take fixed: List<Int?>) -> List<Int> {
+  while model_short_legs(fare, legs, fixed).first() is some(short) {
+    fixed[short] = legs[short].minimum
+  }
+
+  model_divide(fare, legs, fixed)
+}
+
+// Returns the shares, and which legs' agreements are set aside.
+fn model(fare: Int, legs: [Leg]) -> (List<Int>, List<Bool>) {
+  promised: List<Int?> = legs.map(leg => leg.granted.map(amount => Int(max(amount, leg.minimum))))
+  plain = model_raise(fare, legs, List<Int?>.filled(legs.size, none))
+  positions = List.filled_by(legs.size, i => Int(i))
+  greedy = positions.filter(i => (promised[i] else 0) > plain[i])
+
+  var fixed = copy promised
+  for i in greedy.sorted_by(i => (plain[i] - (promised[i] else 0), -i)) {
+    if not model_short_legs(fare, legs, fixed).is_empty() { fixed[i] = none }
+  }
+
+  for _ in legs {
+    for i in positions.filter(i => fixed[i] != promised[i]) {
+      fixed[i] = promised[i]
+      if model_short_legs(fare, legs, fixed).is_empty() { break }
+      fixed[i] = none
+    }
+  }
+
+  (model_raise(fare, legs, fixed), positions.map(i => fixed[i] != promised[i]))
+}
+
+fn expect_as_model(fare: Amount, legs: [Leg]) {
+  if legs.sum(leg => leg.minimum) > fare {
+    expect prorate(fare, legs) fails MinimumsExceedFare {}
+    return
+  }
+
+  result = prorate(fare, legs)
+  expect (result.shares, result.breaches.map(breach => breach is not none)) == model(fare, legs)
+}
+
+test "every small ticket of three legs agrees with the model" {
+  var choices = List<Leg>()
+  grants: List<Amount?> = [none, 0, 3, 6, 12]
+  for weight in [1, 4] {
+    for minimum in [0, 2, 4] {
+      for granted in grants { choices.push(Leg { weight, minimum, granted }) }
+    }
+  }
+
+  for a in choices {
+    for b in choices {
+      for c in choices { expect_as_model(11, [a, b, c]) }
+    }
+  }
+}
+
+// Small numbers, so that agreements and minimums often collide.
+data SmallLeg { weight: Weight, minimum: Amount, granted: Amount? }
+  where weight <= 20, minimum <= 30, (granted else 0) <= 90
+
+test "longer tickets agree with the model" (spare: u8, small: List<SmallLeg>) {
+  if small.size < 2 { return }
+  legs = small.map(leg => Leg { weight: leg.weight, minimum: leg.minimum, granted: leg.granted })
+  expect_as_model(legs.sum(leg => leg.minimum) + spare, legs)
+}
