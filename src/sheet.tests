@@ -1,0 +1,42 @@
+data Stop { airport: Code, name: Id? }
+Stop is csv.Csv
+
+fn stops(text: Str) -> List<Text> {
+  var found = List<Text>()
+  each_row<Stop>(text, stop => {
+    if stop.airport == "XXX" { fail BadRow { message: "no such airport" } }
+    found.push("{stop.airport} {stop.name else "-"}")
+  })
+
+  found
+}
+
+fn problem(text: Str) -> Text {
+  _ = stops(text) catch e { return "{e.line}: {e.message}" }
+  "none"
+}
+
+test "a spreadsheet's export is read" {
+  text = "\u{feff}Note, Name ,AIRPORT\r\nhub,\"Heathrow, London\", LHR \r\n,,\r\n\r\n,,JFK\r\n"
+  expect stops(text) == ["LHR Heathrow, London", "JFK -"]
+  expect stops("airport,name\n").is_empty()
+}
+
+test "every column has to be there, even if there are no rows" {
+  expect problem("airport,nmae\nLHR,Heathrow\n") == "1: there's no column named name"
+  expect problem("LHR,Heathrow\n") == "1: there's no column named airport"
+  expect problem("") == "1: there's no column named airport"
+}
+
+test "a problem gives its line" {
+  expect problem("airport,name\nLHR,\n\nXXX,\n") == "4: no such airport"
+  expect problem("airport,name\nlhr,\n") == "2: airport: must be capital letters and digits"
+  expect problem("airport,name\nLHR\n")
+    == "2: a row has a different number of cells than the header"
+}
+
+test "a name can't put a line or an escape code in the report" {
+  for name in ["\"a\nb\"", "\"a\rb\"", "a\u{1b}[2J"] {
+    expect problem("airport,name\nLHR,{name}\n") == "2: name: must be printable text, and not blank"
+  }
+}
