@@ -1,0 +1,5 @@
+carrier,currency
+AA,USD
+BA,GBP
+JL,JPY
+LH,EUR

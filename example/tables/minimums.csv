@@ -1,0 +1,3 @@
+id,carrier,from,to,class,percent,amount,currency
+ANY-LEG,,,,,,15,USD
+LH-LEG,LH,,,,,25,EUR

@@ -1,0 +1,128 @@
+// The tables that revenue staff supply. Each is checked in full as it's read.
+
+import csv
+import ./division { Weight }
+import ./money { Amount, Currency, Decimals, Figure, Rate }
+import ./settlement { Carrier }
+import ./sheet { BadRow, Code, Id, each_row }
+import ./terms { Percent, Scope, Term, Terms, Value }
+
+pub type Currencies = Map<Text, Currency>
+pub type Carriers = Map<Text, Carrier>
+pub type Weights = Map<(Text, Text), Weight>
+
+pub data Tables {
+  currencies: Currencies,
+  carriers: Carriers,
+  weights: Weights,
+  agreements: Terms,
+  minimums: Terms,
+}
+
+// A route has the same weight both ways, unless the way back is listed too.
+pub fn Tables.weight(self, from: Text, to: Text) -> Weight? {
+  @weights.get((from, to)) else @weights.get((to, from))
+}
+
+data CurrencyRow { currency: Code, decimals: Decimals, rate: Rate }
+CurrencyRow is csv.Csv
+
+pub fn read_currencies(text: Str) -> Currencies {
+  var currencies = Currencies()
+  each_row<CurrencyRow>(text, row => {
+    if currencies.has(row.currency) { fail listed_twice(row.currency) }
+    currencies[row.currency] = Currency {
+      code: row.currency,
+      decimals: row.decimals,
+      rate: row.rate,
+    }
+  })
+
+  currencies
+}
+
+data CarrierRow { carrier: Code, currency: Code }
+CarrierRow is csv.Csv
+
+pub fn read_carriers(text: Str, currencies: Currencies) -> Carriers {
+  var carriers = Carriers()
+  each_row<CarrierRow>(text, row => {
+    if carriers.has(row.carrier) { fail listed_twice(row.carrier) }
+    currency = find_currency(currencies, row.currency)
+    carriers[row.carrier] = Carrier { code: row.carrier, currency }
+  })
+
+  carriers
+}
+
+data WeightRow { from: Code, to: Code, weight: Weight }
+WeightRow is csv.Csv
+
+pub fn read_weights(text: Str) -> Weights {
+  var weights = Weights()
+  each_row<WeightRow>(text, row => {
+    if weights.has((row.from, row.to)) { fail listed_twice("{row.from}-{row.to}") }
+    weights[(row.from, row.to)] = row.weight
+  })
+
+  weights
+}
+
+data TermRow {
+  id: Id,
+  carrier: Code?,
+  from: Code?,
+  to: Code?,
+  class: Code?,
+  percent: Percent?,
+  amount: Figure?,
+  currency: Code?,
+}
+
+TermRow is csv.Csv
+
+// Reads the agreements or the minimums.
+pub fn read_terms(text: Str, currencies: Currencies, carriers: Carriers) -> Terms {
+  var found = Terms(), ids = Set<Text>()
+  each_row<TermRow>(text, row => {
+    if ids.has(row.id) { fail listed_twice(row.id) }
+    ids.add(row.id)
+    if row.carrier is some(code) { _ = find_carrier(carriers, code) }
+
+    scope = Scope { carrier: row.carrier, from: row.from, to: row.to, class: row.class }
+    if found.get(scope) is some(other) {
+      fail BadRow { message: "{row.id} covers the same legs as {other.id}" }
+    }
+
+    found[scope] = Term { id: row.id, value: row.value(currencies) }
+  })
+
+  found
+}
+
+fn TermRow.value(self, currencies: Currencies) -> Value {
+  match (@percent, @amount, @currency) {
+    (some(percent), none, none) => :percent(percent)
+    (none, some(figure), some(code)) => {
+      currency = find_currency(currencies, code)
+      :fixed(amount_in(currency, figure), currency)
+    }
+    else => fail BadRow { message: "give either a percent, or an amount and its currency" }
+  }
+}
+
+pub fn find_currency(currencies: Currencies, code: Str) -> Currency {
+  currencies.get(code) else fail BadRow { message: "{code} isn't in currencies.csv" }
+}
+
+pub fn find_carrier(carriers: Carriers, code: Str) -> Carrier {
+  carriers.get(code) else fail BadRow { message: "{code} isn't in carriers.csv" }
+}
+
+pub fn amount_in(currency: Currency, figure: Figure) -> Amount {
+  currency.amount_of(figure) else fail BadRow {
+    message: "{figure.text().without_trailing_zeros()} has more decimals than {currency.code} does",
+  }
+}
+
+pub fn listed_twice(name: Str) -> BadRow { BadRow { message: "{name} is listed twice" } }
