@@ -1,0 +1,49 @@
+// Reads the tickets whose fares are to be divided.
+
+import csv
+import ./money { Figure }
+import ./sheet { BadRow, Code, Id, is_code }
+import ./terms { Flight }
+
+pub data Ticket { id: Text, fare: Figure, currency: Text, flights: List<Flight> }
+  where flights.size > 0
+
+data TicketRow { ticket: Id, fare: Figure, currency: Code, legs: Text }
+TicketRow is csv.Csv
+
+pub fn read_tickets(text: Str) -> List<Ticket> {
+  var tickets = List<Ticket>(), ids = Set<Text>()
+  sheet.each_row<TicketRow>(text, row => {
+    if ids.has(row.ticket) {
+      fail BadRow { message: "ticket {row.ticket} is listed twice" }
+    }
+
+    ids.add(row.ticket)
+    flights = read_flights(row.legs)
+    tickets.push(Ticket { id: row.ticket, fare: row.fare, currency: row.currency, flights })
+  })
+
+  tickets
+}
+
+// Reads legs such as "FRA-LHR LH; LHR-JFK BA J".
+fn read_flights(legs: Str) -> List<Flight> {
+  var flights = List<Flight>()
+  for leg in legs.split(';') {
+    flight = read_flight(leg) else fail BadRow {
+      message: "leg {flights.size + 1} must look like LHR-JFK BA, or with a class LHR-JFK BA J",
+    }
+
+    flights.push(flight)
+  }
+
+  flights
+}
+
+fn read_flight(leg: Str) -> Flight? {
+  words = leg.words().list()
+  if not (2 <= words.size <= 3) { return none }
+  (from, some(to)) = words[0].cut('-') else return none
+  if not (is_code(from) and is_code(to) and words[1..].all(word => is_code(word))) { return none }
+  Flight { carrier: words[1], from, to, class: words.get(2) }
+}
