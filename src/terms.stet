@@ -5,6 +5,8 @@ import ./money { Amount, Conversion, Currency, FourPlaces }
 // One leg of an itinerary.
 pub data Flight { carrier: Text, from: Text, to: Text, class: Text? = none }
 
+pub fn Flight.route(self) -> Text { "{@from}-{@to}" }
+
 // The conditions that a flight has to meet. A none matches anything.
 pub data Scope { carrier: Text? = none, from: Text? = none, to: Text? = none, class: Text? = none }
 

@@ -1,0 +1,63 @@
+import ./samples { example_tables, term_header }
+
+fn work(row: Str, known: Tables = example_tables()) -> Working {
+  work_out(itineraries.read_tickets("ticket,fare,currency,legs\nT,{row}")[0], known)
+}
+
+fn refusal(row: Str, known: Tables = example_tables()) -> Text {
+  _ = work(row, known) catch BadRow(e) { return e.message }
+  "none"
+}
+
+fn with_agreements(rows: Str) -> Tables {
+  known = example_tables()
+  agreements = tables.read_terms(term_header + rows, known.currencies, known.carriers)
+  Tables { ..known, agreements }
+}
+
+test "three airlines share a fare, under each leg's most specific terms" {
+  working = work("1800,USD,FRA-LHR LH; LHR-JFK BA; JFK-HND JL")
+  expect working.legs.map(leg => leg.agreement?.term.id else "") == ["", "BA-ATLANTIC", ""]
+  expect working.legs.map(leg => leg.minimum?.amount else 0) == [2707, 1500, 1500]
+  expect working.proration.shares == [7304, 50_858, 121_838]
+  expect working.settlements.map(each => each.carrier.currency.money(each.paid.rounded))
+    == ["EUR 67.47", "GBP 400.00", "JPY 184426"]
+}
+
+test "a leg whose agreement is set aside goes by weight, and not by a wider agreement" {
+  working = work("520,USD,FRA-LHR LH; LHR-JFK BA")
+  expect working.proration.shares == [5474, 46_526]
+}
+
+test "a ticket's only leg takes the whole fare" {
+  working = work("100,USD,LHR-JFK BA")
+  expect working.proration.shares == [10_000] and working.legs[0].agreement is none
+}
+
+test "a ticket that the tables can't price is refused" {
+  expect refusal("100,AUD,LHR-JFK BA") == "AUD isn't in currencies.csv"
+  expect refusal("100.001,USD,LHR-JFK BA") == "100.001 has more decimals than USD does"
+  expect refusal("100,USD,LHR-JFK QF") == "QF isn't in carriers.csv"
+  expect refusal("100,USD,LHR-SYD BA") == "LHR-SYD isn't in weights.csv"
+  expect refusal("29.99,USD,MAN-LHR BA; LHR-JFK AA")
+    == "its legs' minimums add up to USD 30.00, more than the fare of USD 29.99"
+}
+
+test "amounts too large to work with are refused" {
+  huge = with_agreements("HUGE,,,,,,400000000000000,USD")
+  expect refusal("900000,JPY,{["LHR-JFK BA"; 153].join(";")}", huge)
+    == "its agreements and minimums are too large to add up"
+
+  var tiny = with_agreements("HUGE,,,,,,900000000000000,USD")
+  dust = Currency { code: "JPY", decimals: 4, rate: 900_000_000 }
+  tiny.currencies["JPY"] = dust
+  tiny.carriers["JL"] = Carrier { code: "JL", currency: dust }
+  expect refusal("1,JPY,LHR-JFK BA; JFK-HND JL", tiny) == "HUGE is too large to convert to JPY"
+  expect refusal("9000000,USD,JFK-HND JL", tiny) == "JL's share is too large to convert"
+}
+
+test "the largest agreements that add up are set aside without an overflow" {
+  huge = with_agreements("HUGE,,,,,,400000000000000,USD")
+  working = work("1520000,JPY,{["LHR-JFK BA"; 152].join(";")}", huge)
+  expect working.proration.shares.all(share => share == 10_000)
+}
