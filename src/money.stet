@@ -27,6 +27,8 @@ table power_of_ten(places: Decimals) -> Int {
   4 => 10_000
 }
 
+pub fn fine_units(units: i128) -> i128 { units * power_of_ten(fine_places) }
+
 // Returns none if the figure has a fraction of the smallest unit.
 pub fn Currency.amount_of(self, figure: Figure) -> Amount? {
   step = power_of_ten(4 - @decimals)
@@ -42,8 +44,7 @@ pub fn convert(amount: Amount, from: Currency, to: Currency) -> Conversion? {
   claim if from == to { result is some(conversion) and conversion.rounded == amount }
 
   rounded = try i128(amount).mul_div(to.scaled_rate(), from.scaled_rate(), :half_up)
-  fine_amount = i128(amount) * power_of_ten(fine_places)
-  exact = try fine_amount.mul_div(to.scaled_rate(), from.scaled_rate(), :half_up)
+  exact = try fine_units(amount).mul_div(to.scaled_rate(), from.scaled_rate(), :half_up)
   Conversion { exact, rounded: try Amount.of(rounded) }
 }
 
@@ -54,7 +55,7 @@ pub spec fn is_nearest(converted: Int, amount: Int, from: Currency, to: Currency
 }
 
 // What rounding added, in fine units.
-pub fn Conversion.rounding(self) -> i128 { i128(@rounded) * power_of_ten(fine_places) - @exact }
+pub fn Conversion.rounding(self) -> i128 { fine_units(@rounded) - @exact }
 
 // Prints a count of smallest units, as in "12.50".
 pub fn Currency.number(self, units: i128) -> Text { with_point(units, @decimals) }

@@ -1,0 +1,79 @@
+import ./itineraries
+import ./samples { example_tables, term_header }
+import ./settlement
+import ./tables { Tables }
+
+fn report_with(row: Str, agreements: Str, minimums: Str) -> Text {
+  example = example_tables()
+  known = Tables {
+    ..example,
+    agreements: tables.read_terms(term_header + agreements, example.currencies, example.carriers),
+    minimums: tables.read_terms(term_header + minimums, example.currencies, example.carriers),
+  }
+
+  tickets = itineraries.read_tickets("ticket,fare,currency,legs\nT,{row}")
+  ticket("T", working.work_out(tickets[0], known))
+}
+
+test "a ticket's terms, set-aside agreement, shares and settlements are shown" {
+  text = report_with("400,GBP,FRA-LHR LH; LHR-JFK BA J", "BIG,BA,,,,97.5,,", "LOW,LH,,,,,25,EUR")
+  expect text == """
+    Ticket T: GBP 400.00
+
+      Leg  Term           Stated        GBP   Rounding
+      1    minimum LOW    EUR 25.00   21.29  +0.003327
+      2    agreement BIG  97.5%      390.00
+
+      Agreement BIG on leg 2 is SET ASIDE:
+        leg 1 (FRA-LHR LH) would get GBP 10.00, below its minimum of GBP 21.29 (LOW).
+
+      Leg  Route    Carrier  Class  Weight   Share  Basis
+      1    FRA-LHR  LH                 406   42.11  406/3857 of 400.00
+      2    LHR-JFK  BA       J        3451  357.89  3451/3857 of 400.00
+           Total                            400.00
+
+      Carrier   Share           Rate  Currency   Converted   Rounding  Payable
+      LH        42.11  0.9237/0.7865  EUR        49.455826  +0.004174    49.46
+      BA       357.89              1  GBP       357.890000   0.000000   357.89
+
+
+    """
+}
+
+const two_legs = "100,USD,FRA-LHR LH; LHR-JFK BA"
+
+test "a ticket with no terms has no table of them" {
+  expect report_with(two_legs, "", "").starts_with("Ticket T: USD 100.00\n\n  Leg  Route")
+}
+
+test "a minimum is named even where none is listed" {
+  expect report_with(two_legs, "A,BA,,,,,101,USD", "")
+    .contains("would get USD -1.00, below its minimum of USD 0.00 (no share is negative).")
+  expect report_with(two_legs, "A,BA,,,,80,,\nB,LH,,,,30,,", "M,,,,,1,,")
+    .contains("(LHR-JFK BA) would get USD 70.00, below its minimum of USD 80.00 (agreement A).")
+}
+
+test "each share says where it comes from" {
+  expect report_with(two_legs, "", "M,,,,,20,,").contains("20.00  raised to its minimum\n")
+  expect report_with(two_legs, "A,LH,,,,5,,", "M,,,,,20,,")
+    .contains("20.00  agreement A, raised to its minimum\n")
+  expect report_with(two_legs, "A,,,,,50,,", "").contains("50.00  agreement A\n")
+  expect report_with(two_legs, "A,,,,,40,,", "")
+    .contains("42.11  agreement A, plus 406/3857 of 20.00\n")
+}
+
+test "totals are in order of carrier, and say what they leave out" {
+  by_carrier: Map<Text, Total> = Map.of_pairs([
+    ("JL", Total { currency: samples.jpy(), tickets: 2, paid: 7, rounding: -2500 }),
+    ("AA", Total { currency: samples.usd(), tickets: 1, paid: 7 }),
+  ])
+  expect totals(by_carrier, 2, 1) == """
+    Settlement of 2 tickets, leaving out 1 REFUSED
+
+      Carrier  Tickets  Currency  Converted  Rounding  Payable
+      AA             1  USD        0.070000  0.000000     0.07
+      JL             2  JPY          7.2500   -0.2500        7
+
+    """
+  expect totals(Map(), 0, 0) == "Settlement of 0 tickets\n"
+}
