@@ -1,0 +1,77 @@
+// These tests run the real main on a simulated machine that holds the example.
+
+import server/scenarios { CommandResult, run_command, write_file }
+import ./samples
+
+const example_itineraries: Str = embed "../example/itineraries.csv"
+const example_report: Str = embed "../example/report.txt"
+const header = "ticket,fare,currency,legs\n"
+
+fn with_example(scene: fn()) {
+  files: [(Str, [u8])] = [
+    ("in.csv", example_itineraries),
+    ("t/currencies.csv", samples.currencies_csv),
+    ("t/carriers.csv", samples.carriers_csv),
+    ("t/weights.csv", samples.weights_csv),
+    ("t/agreements.csv", samples.agreements_csv),
+    ("t/minimums.csv", samples.minimums_csv),
+  ]
+
+  scenarios.run(main, autostart: false, files: files, scene)
+}
+
+fn bad_input(message: Str) -> CommandResult {
+  CommandResult { exit_code: 2, stderr: "prorate: {message}\n" }
+}
+
+test "the example prints its report" with scenarios {
+  with_example(() => {
+    expect run_command("in.csv --tables t") == CommandResult { stdout: example_report }
+  })
+}
+
+test "a refused ticket is reported, and the others are settled without it" with scenarios {
+  with_example(() => {
+    write_file("in.csv", "{header}A,100,USD,LHR-JFK AA; JFK-SYD AA\nB,5000,JPY,JFK-HND JL\n")
+    result = run_command("in.csv --tables t")
+    expect result.exit_code == 1
+    expect result.stderr == "prorate: ticket A is refused: JFK-SYD isn't in weights.csv\n"
+    expect result.stdout.starts_with("Ticket A: REFUSED: JFK-SYD isn't in weights.csv\n\nTicket B:")
+    expect result.stdout.ends_with("""
+      Settlement of 1 ticket, leaving out 1 REFUSED
+
+        Carrier  Tickets  Currency  Converted  Rounding  Payable
+        JL             1  JPY       5000.0000    0.0000     5000
+
+      """)
+  })
+}
+
+test "a file with no tickets settles nothing" with scenarios {
+  with_example(() => {
+    write_file("in.csv", header)
+    expect run_command("in.csv --tables t") == CommandResult { stdout: "Settlement of 0 tickets\n" }
+  })
+}
+
+test "a bad file is named, and nothing is settled" with scenarios {
+  with_example(() => {
+    write_file("in.csv", "{example_itineraries}220-1001,1,USD,LHR-JFK BA\n")
+    expect run_command("in.csv --tables t")
+      == bad_input("in.csv: line 5: ticket 220-1001 is listed twice")
+    expect run_command("none.csv --tables t") == bad_input("none.csv: no such file or folder")
+    expect run_command("in.csv --tables u") == bad_input("u/currencies.csv: no such file or folder")
+
+    write_file("t/minimums.csv", "")
+    expect run_command("in.csv --tables t/")
+      == bad_input("t/minimums.csv: line 1: there's no column named id")
+  })
+}
+
+test "the command line needs both the itineraries and the tables" with scenarios {
+  with_example(() => {
+    expect run_command("in.csv").exit_code == 2
+    expect run_command("--tables t").exit_code == 2
+    expect run_command("--help").stdout.starts_with("usage: prorate")
+  })
+}
