@@ -1,0 +1,179 @@
+#!/usr/bin/env python3
+"""Runs the built program on many random tickets, and audits what it prints with exact fractions."""
+import math
+import os
+import random
+import re
+import subprocess
+from collections import Counter
+from fractions import Fraction
+
+TICKETS = 10_000
+LONGEST_TICKET = 500
+CURRENCIES = {"USD": (2, "1"), "GBP": (2, "0.7865"), "JPY": (0, "151.37"), "KWD": (3, "0.30751")}
+CARRIERS = {"AA": "USD", "UA": "USD", "BA": "GBP", "JL": "JPY", "KU": "KWD"}
+AIRPORTS = ["BOS", "HND", "JFK", "KWI", "LHR", "MAN"]
+CLASSES = ["Y", "J"]
+
+rng = random.Random(1)
+
+
+def unit(currency):
+    return Fraction(1, 10 ** CURRENCIES[currency][0])
+
+
+def exchange(amount, source, target):
+    return amount * Fraction(CURRENCIES[target][1]) / Fraction(CURRENCIES[source][1])
+
+
+def nearest(amount, currency):
+    return math.floor(amount / unit(currency) + Fraction(1, 2)) * unit(currency)
+
+
+def random_money(most_dollars):
+    currency = rng.choice(list(CURRENCIES))
+    amount = exchange(rng.random() * most_dollars, "USD", currency)
+    return f"{amount:.{CURRENCIES[currency][0]}f}", currency
+
+
+def random_terms(prefix, count, most_percent, most_dollars):
+    """Maps each scope to its id, percent, amount and currency."""
+    terms = {}
+    for n in range(count):
+        choices = (list(CARRIERS), AIRPORTS, AIRPORTS, CLASSES)
+        scope = tuple(rng.choice(codes) if rng.random() < 0.6 else "" for codes in choices)
+        percent = f"{rng.random() * most_percent:.2f}"
+        value = (percent, "", "") if n % 2 else ("", *random_money(most_dollars))
+        terms[scope] = (f"{prefix}{n}", *value)
+    return terms
+
+
+def best_term(terms, flight, fare, currency):
+    """Returns the id and the worth of the most specific term, or None and 0."""
+    scopes = [s for s in terms if all(want in ("", have) for want, have in zip(s, flight))]
+    if not scopes:
+        return None, 0
+    best = max(scopes, key=lambda s: (-s.count(""), [code != "" for code in s]))
+    name, percent, amount, own = terms[best]
+    if percent:
+        return name, math.floor(fare * Fraction(percent) / 100 / unit(currency)) * unit(currency)
+    return name, nearest(exchange(Fraction(amount), own, currency), currency)
+
+
+def write(name, header, rows):
+    with open(name, "w") as file:
+        file.writelines(f"{line}\n" for line in [header, *(",".join(map(str, r)) for r in rows)])
+
+
+def table(text, last_heading):
+    """Returns the cells of each row of the table whose headings end with this one."""
+    rows = re.search(rf"{last_heading}\n((?:.+\n)+)", text)[1]
+    return [re.split(r"  +", row.strip()) for row in rows.splitlines()]
+
+
+def audit_shares(text, fare, currency, flights):
+    """Returns the legs' shares, or None if the ticket is rightly refused."""
+    floors = [best_term(minimums, flight, fare, currency)[1] for flight in flights]
+    assert ("REFUSED" in text) == (sum(floors) > fare)
+    if "REFUSED" in text:
+        seen["refused"] += 1
+        return None
+
+    rows = table(text, "Basis")[:-1]
+    shares = [Fraction(row[5]) for row in rows]
+    assert len(shares) == len(flights) and sum(shares) == fare
+    assert all(share >= floor for share, floor in zip(shares, floors))
+
+    pattern = r"(\S+) on leg (\d+) is SET ASIDE:\n +leg (\d+) .* get \w+ (\S+),.* of \w+ (\S+) \((.*)\)"
+    set_aside = {int(match[1]) - 1: match for match in re.findall(pattern, text)}
+    promised = {}
+    for i, flight in enumerate(flights):
+        name, granted = best_term(agreements, flight, fare, currency)
+        if name and len(flights) > 1:
+            promised[i] = max(granted, floors[i])
+            assert set_aside[i][0] == name if i in set_aside else f"agreement {name}" in rows[i][6]
+
+    def exact_share(leg, fixed):
+        sharing = [i for i in range(len(flights)) if i not in fixed] or list(fixed)
+        whole = sum(weights[flights[i][1:3]] for i in sharing)
+        part = Fraction(weights[flights[leg][1:3]], whole) if leg in sharing else 0
+        return fixed.get(leg, 0) + (fare - sum(fixed.values())) * part
+
+    standing = {i: amount for i, amount in promised.items() if i not in set_aside}
+    raised = {i: floors[i] for i, row in enumerate(rows) if row[6] == "raised to its minimum"}
+    for i, share in enumerate(shares):
+        assert abs(share - exact_share(i, standing | raised)) < unit(currency)
+
+    for i, (_, _, number, would_get, minimum, _) in set_aside.items():
+        other, trial = int(number) - 1, standing | {i: promised[i]}
+        assert other != i and Fraction(would_get) < Fraction(minimum)
+        assert Fraction(minimum) == trial.get(other, floors[other])
+        if other in trial:
+            assert Fraction(would_get) == fare - sum(trial.values()) + trial[other]
+        else:
+            assert abs(Fraction(would_get) - exact_share(other, trial)) < unit(currency)
+
+    seen.update(standing=len(standing), set_aside=len(set_aside), raised=len(raised))
+    return shares
+
+
+def audit_settlements(text, currency, flights, shares):
+    earned = {}
+    for flight, share in zip(flights, shares):
+        earned[flight[0]] = earned.get(flight[0], 0) + share
+
+    rows = table(text, "Payable")
+    assert [(row[0], Fraction(row[1])) for row in rows] == list(earned.items())
+    for carrier, _, _, own, converted, rounding, payable in rows:
+        worth = exchange(earned[carrier], currency, CARRIERS[carrier])
+        assert own == CARRIERS[carrier] and Fraction(payable) == nearest(worth, own)
+        assert abs(Fraction(converted) - worth) <= unit(own) / 20_000
+        assert Fraction(converted) + Fraction(rounding) == Fraction(payable)
+        paid[carrier] += Fraction(payable)
+        rounded[carrier] += Fraction(rounding)
+
+
+def random_flights(count):
+    return [
+        (rng.choice(list(CARRIERS)), *rng.sample(AIRPORTS, 2), rng.choice(CLASSES))
+        for _ in range(count)
+    ]
+
+
+weights = {(a, b): rng.randint(100, 7000) for a in AIRPORTS for b in AIRPORTS}
+agreements = random_terms("A", 25, most_percent=70, most_dollars=600)
+minimums = random_terms("M", 12, most_percent=0.2, most_dollars=90)
+tickets = [(*random_money(2000), random_flights(rng.randint(1, 6))) for _ in range(TICKETS)]
+tickets.append(("60000", "USD", random_flights(LONGEST_TICKET)))
+
+write("currencies.csv", "currency,decimals,rate", [(c, *rest) for c, rest in CURRENCIES.items()])
+write("carriers.csv", "carrier,currency", CARRIERS.items())
+write("weights.csv", "from,to,weight", [(*route, weight) for route, weight in weights.items()])
+for name, terms in [("agreements.csv", agreements), ("minimums.csv", minimums)]:
+    header = "carrier,from,to,class,id,percent,amount,currency"
+    write(name, header, [scope + term for scope, term in terms.items()])
+write("in.csv", "ticket,fare,currency,legs", [
+    (n, fare, currency, "; ".join("{1}-{2} {0} {3}".format(*flight) for flight in flights))
+    for n, (fare, currency, flights) in enumerate(tickets)
+])
+
+command = [os.environ["PROGRAM"], "in.csv", "--tables", "."]
+run = subprocess.run(command, capture_output=True, text=True)
+*workings, totals = re.split(r"^(?=Ticket|Settlement)", run.stdout, flags=re.M)[1:]
+assert run.returncode == 1 and len(workings) == len(tickets)
+
+seen, paid, rounded = Counter(), Counter(), Counter()
+for text, (fare, currency, flights) in zip(workings, tickets):
+    try:
+        if shares := audit_shares(text, Fraction(fare), currency, flights):
+            audit_settlements(text, currency, flights, shares)
+    except AssertionError:
+        print(text)
+        raise
+
+assert "REFUSED" not in workings[-1] and len(run.stderr.splitlines()) == seen["refused"]
+assert {row[0]: (Fraction(row[4]), Fraction(row[5])) for row in table(totals, "Payable")} == {
+    carrier: (rounded[carrier], paid[carrier]) for carrier in CARRIERS
+}
+assert all(seen[case] > 100 for case in ["refused", "standing", "set_aside", "raised"]), seen
+print(dict(seen))
