@@ -76,6 +76,7 @@ pub spec fn covers_floors(fare: Int, stakes: [Stake]) -> Bool {
 pub fn raise_to_minimums(fare: Amount, stakes: [Stake]) -> List<Stake> {
   require stakes.size > 0
   proved require covers_floors(fare, stakes)
+  claim terminates
   claim result.size == stakes.size
   claim every i, stake in stakes { is_same_or_raised(stake, result[i]) }
   claim every i, stake in stakes { divide(fare, result)[i] >= stake.floor() }
@@ -86,8 +87,10 @@ pub fn raise_to_minimums(fare: Amount, stakes: [Stake]) -> List<Stake> {
     invariant raised.size == stakes.size and covers_floors(fare, raised)
     invariant every i, stake in stakes { is_same_or_raised(stake, raised[i]) }
     invariant is_all_fixed(raised) == is_all_fixed(stakes)
+    decreases raised.count(stake => stake.fixed is none)
 
     short = find_short_leg(raised, divide(fare, raised)) else return raised
+    prove raised[short].fixed is none
     raised[short].fixed = raised[short].minimum
   }
 }

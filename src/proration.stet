@@ -34,6 +34,7 @@ pub fn is_divisible(legs: [Leg]) -> Bool {
 
 pub fn prorate(fare: Amount, legs: [Leg]) -> Proration {
   require is_divisible(legs)
+  claim terminates
   claim fails == (legs.sum(leg => leg.minimum) > fare)
   claim if succeeds {
     result.shares.size == legs.size and result.shares.sum() == fare
@@ -90,6 +91,7 @@ fn set_aside_agreements(fare: Amount, legs: [Leg]) -> List<Stake> {
   var stakes = legs.map(leg => leg.with_agreement())
   loop {
     invariant are_stakes_of(legs, stakes)
+    decreases stakes.count(stake => stake.fixed is not none)
 
     shares = divide(fare, stakes)
     if find_short_leg(stakes, shares) is none {
@@ -108,7 +110,7 @@ fn set_aside_agreements(fare: Amount, legs: [Leg]) -> List<Stake> {
 
 fn find_greediest(stakes: [Stake], plain_shares: [Int]) -> Size? {
   require plain_shares.size == stakes.size
-  claim if result is some(at) { at < stakes.size }
+  claim if result is some(at) { at < stakes.size and stakes[at].fixed is not none }
   claim if result is none {
     every i, stake in stakes {
       if stake.fixed is some(fixed) { fixed <= plain_shares[i] }
@@ -117,6 +119,7 @@ fn find_greediest(stakes: [Stake], plain_shares: [Int]) -> Size? {
 
   var greediest: Size? = none, most_excess = 1
   for i, stake in stakes {
+    invariant if greediest is some(at) { at < stakes.size and stakes[at].fixed is not none }
     invariant if greediest is none {
       most_excess == 1 and every j in 0..i {
         if stakes[j].fixed is some(fixed) { fixed <= plain_shares[j] }
@@ -150,6 +153,8 @@ fn restore_harmless_agreements(
     invariant are_stakes_of(legs, stakes) and covers_floors(fare, stakes)
     invariant breaches.size <= legs.size
     invariant every i, breach in breaches { is_breach_real(fare, legs, stakes, i, breach) }
+
+    decreases (stakes.count(stake => stake.fixed is none), legs.size - breaches.size)
 
     at = breaches.size
     if stakes[at] == legs[at].with_agreement() {

@@ -34,6 +34,11 @@ pub fn work_out(ticket: Ticket, known: Tables) -> Working fails BadRow {
       and result.settlements.sum(each => each.share) == result.fare
   }
 
+  claim if succeeds {
+    result.legs.size == ticket.flights.size
+      and every i, leg in result.legs { result.proration.shares[i] >= (leg.minimum?.amount else 0) }
+  }
+
   currency = tables.find_currency(known.currencies, ticket.currency)
   fare = tables.amount_in(currency, ticket.fare)
   var priced = List<PricedLeg>()
