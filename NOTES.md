@@ -5,20 +5,46 @@
   other legs that go by weight pay for it. If the minimums add up to more than the fare, the ticket
   is refused.
 - **Which of several agreements is set aside?** The one that grants the most beyond what its leg
-  would get with no agreements at all, and so on until no leg is short. One that grants no more than
-  that takes nothing from the other legs, so it always stands.
+  would get with no agreements at all, and so on until no leg is short. In a tie, it's the later
+  leg's. One that grants no more than that takes nothing from the other legs, so it always stands.
+  One that turns out to be harmless once others have gone is put back.
 - **Does a leg whose agreement was set aside fall back on a less specific one?** No. It goes by weight.
 - **What if an agreement grants less than its own leg's minimum?** The spec sets one aside only for
   *another* leg, so it stands, and is raised to the minimum.
 - **What if every leg has an agreement?** What they leave is divided by weight among all the legs. If
   they overdraw the fare, an agreed amount counts as its leg's minimum, and is the one that's named.
+- **May an agreement or a minimum be in another currency than the fare?** Yes. It's converted to the
+  nearest unit of the fare's currency before the division, and that rounding is shown beside it. So
+  its rate does affect what's left for the other legs, which a settlement's rate never does. A
+  carrier that's paid in the agreement's currency may get a unit or so more or less than it states.
+- **Is the most specific minimum used, or the highest?** The most specific, as with agreements.
 
 ## Rules that must always hold
 1. The legs' shares add up to the fare, in its smallest currency unit.
 2. No leg gets less than its minimum.
-3. A leg gets its most specific agreement, unless that agreement is shown as set aside.
+3. Where a fare has several legs, each gets its most specific agreement, unless that agreement is
+   shown as set aside.
 4. Every agreement that is set aside names another leg's minimum that it really would have broken.
 5. What the agreements and minimums leave is divided by weight, to within one unit.
 6. A carrier's settlement depends on its own legs' shares alone. Currency rounding is shown
    separately, and is at most half a unit.
 7. No ticket is paid twice, and none is left out without a word.
+
+## Other rules
+- A ticket's only leg takes the whole fare, and no agreement is looked up for it.
+- Odd units go to the legs with the largest remainders, and in a tie to the earlier leg.
+- A percentage is rounded down, so that percentages that add up to 100 never overdraw the fare.
+- An agreement or a minimum is for each leg that it covers, and only in the direction that it states.
+- If an agreement would leave several legs short, the one that's furthest below its minimum is named.
+- A carrier's legs on a ticket are added up and converted once, with a half going up. A run's totals
+  add up the tickets' payments, and aren't rounded again.
+- Converted and Rounding are shown to four more decimals than the currency has. Payable is worked
+  out from the rates, and not from those figures.
+- A malformed row in any file stops the run. So does a ticket, id, code or route that's listed twice,
+  two agreements or two minimums with the same conditions, and a table that names an unknown carrier
+  or currency. A ticket that's in two separate runs isn't noticed.
+- A ticket is refused by itself if its currency, a carrier or a weight is missing, if its fare has a
+  fraction of the smallest unit, or if its amounts don't fit in 63 bits.
+- A fare may be zero but not negative, so there are no refunds.
+- Amounts and percentages have at most four decimals, and rates at most ten.
+- Headings may be in any order or case. Other columns, blank rows and spaces around cells are ignored.
