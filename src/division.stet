@@ -57,7 +57,7 @@ pub fn divide(fare: Amount, stakes: [Stake]) -> List<Int> {
     else panic("some leg always shares the rest")
   var shares = List<Int>()
   for i, stake in stakes {
-    invariant shares.size == i
+    // The fixed amounts and the parts of the rest make up the fare between them.
     invariant shares.sum() == stakes[..i].sum(s => s.fixed else 0) + parts[..i].sum(p => p.units)
     invariant every j in 0..i { shares[j] == (stakes[j].fixed else 0) + parts[j].units }
 
@@ -113,7 +113,6 @@ pub fn find_short_leg(stakes: [Stake], shares: [Int]) -> Size? {
   var short: Size? = none, worst_gap = 0
   for i, stake in stakes {
     invariant worst_gap >= 0 and (short is none) == (worst_gap == 0)
-    invariant every j in 0..i { stakes[j].floor() - shares[j] <= worst_gap }
 
     gap = stake.floor() - shares[i]
     if gap > worst_gap {

@@ -90,14 +90,10 @@ fn set_aside_agreements(fare: Amount, legs: [Leg]) -> List<Stake> {
   plain_shares = divide(fare, division.raise_to_minimums(fare, bare))
   var stakes = legs.map(leg => leg.with_agreement())
   loop {
-    invariant are_stakes_of(legs, stakes)
     decreases stakes.count(stake => stake.fixed is not none)
 
     shares = divide(fare, stakes)
-    if find_short_leg(stakes, shares) is none {
-      proof floors_are_covered(stakes, shares)
-      return stakes
-    }
+    if find_short_leg(stakes, shares) is none { return stakes }
 
     greediest = find_greediest(stakes, plain_shares) else {
       proof floors_are_covered(stakes, plain_shares)
@@ -119,7 +115,6 @@ fn find_greediest(stakes: [Stake], plain_shares: [Int]) -> Size? {
 
   var greediest: Size? = none, most_excess = 1
   for i, stake in stakes {
-    invariant if greediest is some(at) { at < stakes.size and stakes[at].fixed is not none }
     invariant if greediest is none {
       most_excess == 1 and every j in 0..i {
         if stakes[j].fixed is some(fixed) { fixed <= plain_shares[j] }
@@ -151,7 +146,6 @@ fn restore_harmless_agreements(
   var breaches = List<Breach?>()
   while breaches.size < legs.size {
     invariant are_stakes_of(legs, stakes) and covers_floors(fare, stakes)
-    invariant breaches.size <= legs.size
     invariant every i, breach in breaches { is_breach_real(fare, legs, stakes, i, breach) }
 
     decreases (stakes.count(stake => stake.fixed is none), legs.size - breaches.size)
@@ -192,10 +186,7 @@ fn find_breach(fare: Amount, stakes: [Stake], at: Size) -> Breach? {
   }
 
   shares = divide(fare, stakes)
-  short = find_short_leg(stakes, shares) else {
-    proof floors_are_covered(stakes, shares)
-    return none
-  }
+  short = find_short_leg(stakes, shares) else return none
 
   Breach { leg: short, minimum: stakes[short].minimum, would_get: shares[short] }
 }

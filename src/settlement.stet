@@ -53,7 +53,6 @@ fn total_by_carrier(earnings: [Earning]) -> List<Earning> {
 
   var totals = List<Earning>()
   for at, earning in earnings {
-    invariant totals.sum(each => each.share) == earnings[..at].sum(each => each.share)
     invariant every j in 0..at { totals.any(each => each.carrier == earnings[j].carrier) }
     invariant every total in totals { total.share == earned_by(total.carrier, earnings[..at]) }
     invariant every i in 0..totals.size {

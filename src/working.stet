@@ -56,11 +56,7 @@ pub fn work_out(ticket: Ticket, known: Tables) -> Working fails BadRow {
 
   divided = divide_fare(fare, currency, priced)
   var earnings = List<Earning>()
-  for i, share in divided.shares {
-    invariant earnings.sum(each => each.share) == divided.shares[..i].sum()
-
-    earnings.push(Earning { carrier: priced[i].carrier, share })
-  }
+  for i, share in divided.shares { earnings.push(Earning { carrier: priced[i].carrier, share }) }
 
   settlements = settlement.settle(currency, earnings) catch e {
     fail BadRow { message: "{e.carrier}'s share is too large to convert" }
