@@ -31,31 +31,53 @@ pub fn fine_units(units: i128) -> i128 { units * power_of_ten(fine_places) }
 
 // Returns none if the figure has a fraction of the smallest unit.
 pub fn Currency.amount_of(self, figure: Figure) -> Amount? {
+  claim (result is not none) == is_whole_in(self, figure)
+  claim if result is some(amount) { amount == units_in(self, figure) }
+
   step = power_of_ten(4 - @decimals)
   if figure.units % step == 0 { figure.units / step } else { none }
 }
 
 // The number of smallest units that one unit of the base currency buys, times 10^10.
-pub fn Currency.scaled_rate(self) -> i128 { i128(@rate.units) * power_of_ten(@decimals) }
+fn Currency.scaled_rate(self) -> i128 { i128(@rate.units) * power_of_ten(@decimals) }
 
 // Converts to the nearest smallest unit, with a half going up. Returns none if that's too large.
 pub fn convert(amount: Amount, from: Currency, to: Currency) -> Conversion? {
-  claim if result is some(conversion) { is_nearest(conversion.rounded, amount, from, to) }
+  claim (result is not none) == is_convertible(amount, from, to)
+  claim if result is some(conversion) { is_conversion_of(conversion, amount, from, to) }
   claim if from == to { result is some(conversion) and conversion.rounded == amount }
 
-  rounded = try i128(amount).mul_div(to.scaled_rate(), from.scaled_rate(), :half_up)
-  exact = try fine_units(amount).mul_div(to.scaled_rate(), from.scaled_rate(), :half_up)
+  rounded = try times_ratio(amount, to.scaled_rate(), from.scaled_rate())
+  exact = try times_ratio(fine_units(amount), to.scaled_rate(), from.scaled_rate())
   Conversion { exact, rounded: try Amount.of(rounded) }
 }
 
-// Whether `converted` is at most half a smallest unit from what `amount` is worth.
-pub spec fn is_nearest(converted: Int, amount: Int, from: Currency, to: Currency) -> Bool {
-  worth = 2 * amount * to.scaled_rate()
-  (2 * converted - 1) * from.scaled_rate() <= worth < (2 * converted + 1) * from.scaled_rate()
+// Like `mul_div`, which only promises an answer for a ratio of at most one. So the ratio's whole
+// part is multiplied apart.
+fn times_ratio(units: i128, numerator: i128, denominator: i128) -> i128? {
+  require units >= 0, numerator >= 0, denominator >= 1
+  claim (result is none) == (rounded_quotient(units * numerator, denominator) > i128.max_value())
+  claim if result is some(product) { product == rounded_quotient(units * numerator, denominator) }
+
+  proof whole_part_comes_out(units, numerator, denominator)
+  part = times_fraction(units, numerator % denominator, denominator)
+  whole = try units.checked_mul(numerator / denominator)
+  whole.checked_add(part)
+}
+
+fn times_fraction(units: i128, numerator: i128, denominator: i128) -> i128 {
+  require units >= 0, 0 <= numerator < denominator
+  claim result >= 0 and result == rounded_quotient(units * numerator, denominator)
+
+  units.mul_div(numerator, denominator, :half_up) else never
 }
 
 // What rounding added, in fine units.
-pub fn Conversion.rounding(self) -> i128 { fine_units(@rounded) - @exact }
+pub fn Conversion.rounding(self) -> i128 {
+  claim result == rounding_of(self)
+
+  fine_units(@rounded) - @exact
+}
 
 // Prints a count of smallest units, as in "12.50".
 pub fn Currency.number(self, units: i128) -> Text { with_point(units, @decimals) }
@@ -72,4 +94,88 @@ fn with_point(units: i128, places: Size) -> Text {
   var digits = units.abs().text().pad_start(places + 1, '0')
   if places > 0 { digits.insert(digits.size - places, ".") }
   if units < 0 { "-{digits}" } else { digits }
+}
+
+// What follows is for claims. It calls none of the code above, so that one slip can't change both.
+
+spec fn units_per_main_unit(currency: Currency) -> Int {
+  claim result >= 1
+
+  match currency.decimals {
+    0 => 1
+    1 => 10
+    2 => 100
+    3 => 1000
+    4 => 10_000
+  }
+}
+
+// A figure in the currency's smallest unit, which is exact if it `is_whole_in` that currency.
+pub spec fn units_in(currency: Currency, figure: Figure) -> Int {
+  figure.units * units_per_main_unit(currency) / 10_000
+}
+
+pub spec fn is_whole_in(currency: Currency, figure: Figure) -> Bool {
+  figure.units * units_per_main_unit(currency) % 10_000 == 0
+}
+
+// The smallest units that 10^10 units of the base currency buy.
+spec fn units_bought(currency: Currency) -> Int {
+  claim result >= 1
+
+  currency.rate.units * units_per_main_unit(currency)
+}
+
+// What `amount` is worth, to the nearest unit, with a half going up.
+pub spec fn nearest(amount: Int, from: Currency, to: Currency) -> Int {
+  rounded_quotient(amount * units_bought(to), units_bought(from))
+}
+
+spec fn rounded_quotient(dividend: Int, divisor: Int) -> Int {
+  require divisor >= 1
+  claim if dividend >= 0 {
+    (2 * result - 1) * divisor <= 2 * dividend < (2 * result + 1) * divisor
+  }
+
+  (2 * dividend + divisor) / (2 * divisor)
+}
+
+pub spec fn is_convertible(amount: Int, from: Currency, to: Currency) -> Bool {
+  nearest(amount, from, to) <= Int.max_value()
+}
+
+pub spec fn rounding_of(conversion: Conversion) -> Int {
+  10_000 * conversion.rounded - conversion.exact
+}
+
+// Both figures come straight from the rates, and they're at most half a smallest unit apart.
+pub spec fn is_conversion_of(
+  conversion: Conversion,
+  amount: Int,
+  from: Currency,
+  to: Currency,
+) -> Bool {
+  conversion.rounded == nearest(amount, from, to)
+    and conversion.exact == nearest(10_000 * amount, from, to)
+    and -5000 <= rounding_of(conversion) <= 5000
+}
+
+proof fn whole_part_comes_out(units: Int, numerator: Int, denominator: Int) {
+  require units >= 0, numerator >= 0, denominator >= 1
+  claim rounded_quotient(units * numerator, denominator)
+    == units * (numerator / denominator)
+      + rounded_quotient(units * (numerator % denominator), denominator)
+
+  whole = numerator / denominator
+  left = numerator % denominator
+  multiply_both_sides(numerator, whole * denominator + left, units)
+  mul_nonnegative(units, left)
+  mul_nonnegative(units, whole)
+  adds_to_quotient(units * left, units * whole, denominator)
+}
+
+proof fn adds_to_quotient(dividend: Int, more: Int, divisor: Int) {
+  require dividend >= 0, more >= 0, divisor >= 1
+  claim rounded_quotient(dividend + more * divisor, divisor)
+    == rounded_quotient(dividend, divisor) + more
 }

@@ -36,6 +36,13 @@ test "an amount that's too large once converted is refused" {
   expect convert(Int.max_value(), usd(), jpy()) is none
 }
 
+test "the largest amount that fits once converted is accepted" {
+  double = Currency { ..usd(), rate: 2 }
+  half = Int.max_value() / 2
+  expect convert(half, usd(), double)?.rounded == 2 * half
+  expect convert(half + 1, usd(), double) is none
+}
+
 test "a printed amount reads back" (amount: u32, decimals: Decimals) {
   currency = Currency { ..usd(), decimals }
   figure = FourPlaces.read(currency.number(amount)) else panic("it's a figure")

@@ -26,8 +26,8 @@ pub fn settle(currency: Currency, earnings: [Earning]) -> List<Settlement> {
   claim if succeeds {
     every settlement in result {
       settlement.share == earned_by(settlement.carrier, earnings)
-        and money.is_nearest(
-          settlement.paid.rounded, settlement.share, currency, settlement.carrier.currency,
+        and money.is_conversion_of(
+          settlement.paid, settlement.share, currency, settlement.carrier.currency,
         )
     }
   }
