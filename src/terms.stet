@@ -24,7 +24,20 @@ pub spec fn covers(scope: Scope, flight: Flight) -> Bool {
     and (scope.class is none or scope.class == flight.class)
 }
 
-pub spec fn condition_count(scope: Scope) -> Int {
+// Whether `scope` is `other`, or wins over it. More conditions beat fewer, and among as many, the
+// carrier counts first, then the origin, the destination and the class.
+pub spec fn is_as_specific(scope: Scope, other: Scope) -> Bool {
+  if condition_count(scope) != condition_count(other) {
+    return condition_count(scope) > condition_count(other)
+  }
+
+  if (scope.carrier is none) != (other.carrier is none) { return other.carrier is none }
+  if (scope.from is none) != (other.from is none) { return other.from is none }
+  if (scope.to is none) != (other.to is none) { return other.to is none }
+  scope == other
+}
+
+spec fn condition_count(scope: Scope) -> Int {
   (if scope.carrier is none { 0 } else { 1 })
     + (if scope.from is none { 0 } else { 1 })
     + (if scope.to is none { 0 } else { 1 })
@@ -37,8 +50,7 @@ const by_from = 4
 const by_to = 2
 const by_class = 1
 
-// Every set of conditions, most specific first. More conditions beat fewer, and among as many, the
-// carrier counts first, then the origin, the destination and the class.
+// Every set of conditions, most specific first.
 const precedence: [u8; 16] = [
   0b1111,
   0b1110, 0b1101, 0b1011, 0b0111,
@@ -51,9 +63,7 @@ const precedence: [u8; 16] = [
 pub fn most_specific(terms: Terms, flight: Flight) -> Scope? {
   claim if result is some(best) { terms.has(best) and covers(best, flight) }
   claim every scope, _ in terms {
-    if covers(scope, flight) {
-      result is some(best) and condition_count(best) >= condition_count(scope)
-    }
+    if covers(scope, flight) { result is some(best) and is_as_specific(best, scope) }
   }
 
   for conditions in precedence {
@@ -78,6 +88,9 @@ const hundred_percent = 1_000_000  // in a Percent's units
 
 // Works out what the term comes to in the fare's currency. Returns none if that's too large.
 pub fn Term.apply(self, fare: Amount, currency: Currency) -> Applied? {
+  claim (result is not none) == (worth(self, fare, currency) <= Int.max_value())
+  claim if result is some(applied) { is_applied(applied, self, fare, currency) }
+
   match @value {
     // Rounding down means that percentages that add up to 100 never overdraw the fare.
     :percent(percent) => {
@@ -90,4 +103,23 @@ pub fn Term.apply(self, fare: Amount, currency: Currency) -> Applied? {
       Applied { term: self, amount: conversion.rounded, conversion }
     }
   }
+}
+
+// What a term comes to, in the smallest unit of the fare's currency.
+pub spec fn worth(term: Term, fare: Int, currency: Currency) -> Int {
+  match term.value {
+    :percent(percent) => fare * percent.units / (100 * 10_000)
+    :fixed(amount, own) => money.nearest(amount, own, currency)
+  }
+}
+
+// An amount in another currency keeps its conversion, so that its rounding can be shown.
+pub spec fn is_applied(applied: Applied, term: Term, fare: Int, currency: Currency) -> Bool {
+  applied.term == term
+    and applied.amount == worth(term, fare, currency)
+    and if term.value is :fixed(amount, own) and own != currency {
+      applied.conversion is some(made) and money.is_conversion_of(made, amount, own, currency)
+    } else {
+      applied.conversion is none
+    }
 }
