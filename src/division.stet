@@ -1,5 +1,7 @@
 // Divides a fare among legs: fixed amounts first, and the rest by weight.
 
+part proofs/division
+
 import ./money { Amount }
 
 pub type Weight = Int where it >= 1
@@ -8,7 +10,11 @@ pub type Weight = Int where it >= 1
 pub data Stake { weight: Weight, minimum: Amount = 0, fixed: Amount? = none }
 
 // The least that the leg may get.
-pub fn Stake.floor(self) -> Amount { @fixed else @minimum }
+pub fn Stake.floor(self) -> Amount {
+  claim result == if @fixed is some(fixed) { fixed } else { @minimum }
+
+  @fixed else @minimum
+}
 
 type Units = Decimal(0)
 
@@ -19,10 +25,38 @@ pub spec fn is_proportional(part: Int, amount: Int, weight: Int, whole: Int) -> 
 
 // What the fixed amounts leave of the fare. It's negative if they overdraw it.
 pub fn rest_of(fare: Amount, stakes: [Stake]) -> Int {
+  claim result == left_to_divide(fare, stakes)
+
   fare - stakes.sum(stake => stake.fixed else 0)
 }
 
-pub fn is_all_fixed(stakes: [Stake]) -> Bool { stakes.all(stake => stake.fixed is not none) }
+pub fn is_all_fixed(stakes: [Stake]) -> Bool {
+  claim result == (open_weight(stakes) == 0)
+
+  stakes.all(stake => stake.fixed is not none)
+}
+
+pub spec fn left_to_divide(fare: Int, stakes: [Stake]) -> Int {
+  fare - stakes.sum(stake => stake.fixed else 0)
+}
+
+// The weight of all the legs that aren't fixed.
+pub spec fn open_weight(stakes: [Stake]) -> Int {
+  claim result >= 0
+
+  stakes.sum(stake => if stake.fixed is none { Int(stake.weight) } else { 0 })
+}
+
+// Whether `weight` is worth less than `amount`, before any rounding, at the rate that's paid to the
+// legs that aren't fixed.
+pub spec fn weight_gives_less(fare: Int, stakes: [Stake], weight: Int, amount: Int) -> Bool {
+  left_to_divide(fare, stakes) * weight < amount * open_weight(stakes)
+}
+
+// Whether a leg that isn't fixed has its weight's part of what's left, to within one unit.
+pub spec fn goes_by_weight(fare: Int, stakes: [Stake], weight: Int, share: Int) -> Bool {
+  is_proportional(share, left_to_divide(fare, stakes), weight, open_weight(stakes))
+}
 
 // The weights by which the rest is divided. A fixed leg has none, unless every leg is fixed.
 pub fn sharing_weights(stakes: [Stake]) -> List<Int> {
@@ -30,6 +64,8 @@ pub fn sharing_weights(stakes: [Stake]) -> List<Int> {
   claim every i, stake in stakes {
     result[i] == if stake.fixed is none or is_all_fixed(stakes) { stake.weight } else { 0 }
   }
+
+  claim if not is_all_fixed(stakes) { result.sum() == open_weight(stakes) }
 
   do_all_share = is_all_fixed(stakes)
   stakes.map(stake => if stake.fixed is none or do_all_share { Int(stake.weight) } else { 0 })
@@ -51,6 +87,10 @@ pub fn divide(fare: Amount, stakes: [Stake]) -> List<Int> {
       sharing_weights(stakes)[i],
       sharing_weights(stakes).sum(),
     )
+  }
+
+  claim every i, stake in stakes {
+    if stake.fixed is none { goes_by_weight(fare, stakes, stake.weight, result[i]) }
   }
 
   parts = Units.units(rest_of(fare, stakes)).split_by_weights(sharing_weights(stakes))
@@ -77,26 +117,41 @@ pub fn raise_to_minimums(fare: Amount, stakes: [Stake]) -> List<Stake> {
   require stakes.size > 0
   proved require covers_floors(fare, stakes)
   claim terminates
-  claim result.size == stakes.size
-  claim every i, stake in stakes { is_same_or_raised(stake, result[i]) }
+  claim is_raised_where_short(fare, stakes, result)
   claim every i, stake in stakes { divide(fare, result)[i] >= stake.floor() }
   claim is_all_fixed(result) == is_all_fixed(stakes)
 
   var raised = copy stakes
   loop {
-    invariant raised.size == stakes.size and covers_floors(fare, raised)
-    invariant every i, stake in stakes { is_same_or_raised(stake, raised[i]) }
+    invariant is_raised_where_short(fare, stakes, raised) and covers_floors(fare, raised)
     invariant is_all_fixed(raised) == is_all_fixed(stakes)
     decreases raised.count(stake => stake.fixed is none)
 
     short = find_short_leg(raised, divide(fare, raised)) else return raised
     prove raised[short].fixed is none
+    spec before = raised
+    prove goes_by_weight(fare, raised, raised[short].weight, divide(fare, raised)[short])
+    proof short_before_rounding(
+      fare,
+      raised,
+      raised[short].weight,
+      divide(fare, raised)[short],
+      raised[short].minimum,
+    )
     raised[short].fixed = raised[short].minimum
+    proof raising_keeps_others_short(fare, stakes, before, raised, short)
   }
 }
 
-pub spec fn is_same_or_raised(before: Stake, after: Stake) -> Bool {
-  after == before or (before.fixed is none and after == Stake { ..before, fixed: before.minimum })
+// Whether `after` differs from `before` only in legs that are fixed at their minimums, each of
+// which would get less than that if it went by weight. So a minimum never holds a leg down.
+pub spec fn is_raised_where_short(fare: Int, before: [Stake], after: [Stake]) -> Bool {
+  after.size == before.size and every i, stake in before {
+    after[i] == stake
+      or (stake.fixed is none
+        and after[i] == Stake { ..stake, fixed: stake.minimum }
+        and weight_gives_less(fare, after, stake.weight, stake.minimum))
+  }
 }
 
 // Finds the leg whose share is furthest below its floor, or the earliest of several.

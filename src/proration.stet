@@ -64,11 +64,11 @@ pub fn prorate(fare: Amount, legs: [Leg]) -> Proration {
     are_breaches_real(fare, legs, result.agreed, result.breaches)
   }
 
-  // The shares are those of a division in which nothing else is fixed but minimums.
+  // The shares are those of a division in which nothing else is fixed but the minimums of legs that
+  // weight leaves short.
   claim if succeeds {
-    result.raised.size == legs.size
+    division.is_raised_where_short(fare, result.agreed, result.raised)
       and result.shares == divide(fare, result.raised)
-      and every i, stake in result.agreed { division.is_same_or_raised(stake, result.raised[i]) }
   }
 
   if legs.sum(leg => leg.minimum) > fare { fail MinimumsExceedFare {} }
