@@ -71,6 +71,10 @@ pub fn prorate(fare: Amount, legs: [Leg]) -> Proration {
       and result.shares == divide(fare, result.raised)
   }
 
+  claim if succeeds {
+    do_modest_agreements_stand(legs, divide_plainly(fare, legs), result.agreed)
+  }
+
   if legs.sum(leg => leg.minimum) > fare { fail MinimumsExceedFare {} }
 
   var agreed = set_aside_agreements(fare, legs)
@@ -79,17 +83,29 @@ pub fn prorate(fare: Amount, legs: [Leg]) -> Proration {
   Proration { agreed, breaches, raised, shares: divide(fare, raised) }
 }
 
+// What each leg would get with no agreements at all.
+fn divide_plainly(fare: Amount, legs: [Leg]) -> List<Int> {
+  require legs.size > 0
+  proved require legs.sum(leg => leg.minimum) <= fare
+  claim result.size == legs.size and result.sum() == fare
+  claim every i, leg in legs { result[i] >= leg.minimum }
+
+  bare = legs.map(leg => leg.without_agreement())
+  divide(fare, division.raise_to_minimums(fare, bare))
+}
+
 // Starts with every agreement. While some leg is short, it sets aside the one that grants the most
 // beyond what its leg would get with no agreements at all, or the latest of several.
 fn set_aside_agreements(fare: Amount, legs: [Leg]) -> List<Stake> {
   require legs.size > 0
   proved require legs.sum(leg => leg.minimum) <= fare
   claim are_stakes_of(legs, result) and covers_floors(fare, result)
+  claim do_modest_agreements_stand(legs, divide_plainly(fare, legs), result)
 
-  bare = legs.map(leg => leg.without_agreement())
-  plain_shares = divide(fare, division.raise_to_minimums(fare, bare))
+  plain_shares = divide_plainly(fare, legs)
   var stakes = legs.map(leg => leg.with_agreement())
   loop {
+    invariant are_stakes_of(legs, stakes) and do_modest_agreements_stand(legs, plain_shares, stakes)
     decreases stakes.count(stake => stake.fixed is not none)
 
     shares = divide(fare, stakes)
@@ -106,7 +122,10 @@ fn set_aside_agreements(fare: Amount, legs: [Leg]) -> List<Stake> {
 
 fn find_greediest(stakes: [Stake], plain_shares: [Int]) -> Size? {
   require plain_shares.size == stakes.size
-  claim if result is some(at) { at < stakes.size and stakes[at].fixed is not none }
+  claim if result is some(at) {
+    at < stakes.size and stakes[at].fixed is some(fixed) and fixed > plain_shares[at]
+  }
+
   claim if result is none {
     every i, stake in stakes {
       if stake.fixed is some(fixed) { fixed <= plain_shares[i] }
@@ -115,6 +134,11 @@ fn find_greediest(stakes: [Stake], plain_shares: [Int]) -> Size? {
 
   var greediest: Size? = none, most_excess = 1
   for i, stake in stakes {
+    invariant most_excess >= 1
+    invariant if greediest is some(at) {
+      at < stakes.size and stakes[at].fixed is some(fixed) and fixed > plain_shares[at]
+    }
+
     invariant if greediest is none {
       most_excess == 1 and every j in 0..i {
         if stakes[j].fixed is some(fixed) { fixed <= plain_shares[j] }
@@ -142,10 +166,12 @@ fn restore_harmless_agreements(
   proved require are_stakes_of(legs, stakes) and covers_floors(fare, stakes)
   claim are_stakes_of(legs, stakes) and covers_floors(fare, stakes)
   claim are_breaches_real(fare, legs, stakes, result)
+  claim every i, stake in old stakes { stake.fixed is none or stakes[i] == stake }
 
   var breaches = List<Breach?>()
   while breaches.size < legs.size {
     invariant are_stakes_of(legs, stakes) and covers_floors(fare, stakes)
+    invariant every i, stake in old stakes { stake.fixed is none or stakes[i] == stake }
     invariant every i, breach in breaches { is_breach_real(fare, legs, stakes, i, breach) }
 
     decreases (stakes.count(stake => stake.fixed is none), legs.size - breaches.size)
@@ -191,9 +217,24 @@ fn find_breach(fare: Amount, stakes: [Stake], at: Size) -> Breach? {
   Breach { leg: short, minimum: stakes[short].minimum, would_get: shares[short] }
 }
 
+// Whether each stake has its leg's weight and minimum, and is fixed at nothing but its agreement.
 pub spec fn are_stakes_of(legs: [Leg], stakes: [Stake]) -> Bool {
   stakes.size == legs.size and every i, leg in legs {
-    stakes[i] == leg.with_agreement() or stakes[i] == leg.without_agreement()
+    stakes[i].weight == leg.weight
+      and stakes[i].minimum == leg.minimum
+      and (stakes[i].fixed is none or stakes[i].fixed == promised(leg))
+  }
+}
+
+spec fn promised(leg: Leg) -> Amount? {
+  granted = leg.granted else return none
+  if granted < leg.minimum { leg.minimum } else { granted }
+}
+
+// Whether every agreement stands that grants no more than its leg's plain share.
+spec fn do_modest_agreements_stand(legs: [Leg], plain_shares: [Int], stakes: [Stake]) -> Bool {
+  plain_shares.size == legs.size and stakes.size == legs.size and every i, leg in legs {
+    if leg.granted is some(granted) and granted <= plain_shares[i] { stakes[i].fixed is not none }
   }
 }
 
@@ -217,7 +258,7 @@ spec fn is_breach_real(
   breach: Breach?,
 ) -> Bool {
   if not (0 <= at < legs.size and stakes.size == legs.size) { return false }
-  honored = legs[at].with_agreement()
+  honored = Stake { ..stakes[at], fixed: promised(legs[at]) }
   match breach {
     none => stakes[at] == honored
     some(named) =>
@@ -241,4 +282,11 @@ spec fn breaks(fare: Amount, stakes: [Stake], at: Int, breach: Breach) -> Bool {
 proof fn floors_are_covered(stakes: [Stake], shares: [Int]) {
   require shares.size == stakes.size, every i, stake in stakes { stake.floor() <= shares[i] }
   claim covers_floors(shares.sum(), stakes)
+}
+
+// The plain shares are what the same ticket would be paid if it had no agreements.
+pub proof fn plain_shares_are_paid_without_agreements(fare: Amount, legs: [Leg], bare: [Leg]) {
+  require legs.size > 0, legs.sum(leg => leg.minimum) <= fare
+  require bare == legs.map(leg => Leg { ..leg, granted: none })
+  claim prorate(fare, bare).shares == divide_plainly(fare, legs)
 }
