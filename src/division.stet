@@ -53,6 +53,16 @@ pub spec fn weight_gives_less(fare: Int, stakes: [Stake], weight: Int, amount: I
   left_to_divide(fare, stakes) * weight < amount * open_weight(stakes)
 }
 
+pub spec fn is_rate_no_higher(fare: Int, before: [Stake], after: [Stake]) -> Bool {
+  every weight: Weight {
+    every amount: Amount {
+      if weight_gives_less(fare, before, weight, amount) {
+        weight_gives_less(fare, after, weight, amount)
+      }
+    }
+  }
+}
+
 // Whether a leg that isn't fixed has its weight's part of what's left, to within one unit.
 pub spec fn goes_by_weight(fare: Int, stakes: [Stake], weight: Int, share: Int) -> Bool {
   is_proportional(share, left_to_divide(fare, stakes), weight, open_weight(stakes))
@@ -111,6 +121,19 @@ pub spec fn covers_floors(fare: Int, stakes: [Stake]) -> Bool {
   stakes.sum(stake => stake.floor()) <= fare
 }
 
+// Whether `amount` is more than weight gives the leg at `at`, so that fixing it there would leave
+// less for each of the others.
+pub fn exceeds_weight(fare: Amount, stakes: [Stake], at: Size, amount: Amount) -> Bool {
+  require at < stakes.size, stakes[at].fixed is none
+  proved require covers_floors(fare, stakes)
+  claim result == weight_gives_less(fare, stakes, stakes[at].weight, amount)
+
+  whole = sharing_weights(stakes).sum(weight => i128(weight))
+  part = i128(rest_of(fare, stakes)).mul_div(stakes[at].weight, whole, :floor)
+    else panic("a part of the rest is no larger than the rest")
+  amount > part
+}
+
 // Fixes each leg that weight leaves below its minimum at that minimum. That leaves less for the
 // others, so they're looked at again.
 pub fn raise_to_minimums(fare: Amount, stakes: [Stake]) -> List<Stake> {
@@ -120,11 +143,13 @@ pub fn raise_to_minimums(fare: Amount, stakes: [Stake]) -> List<Stake> {
   claim is_raised_where_short(fare, stakes, result)
   claim every i, stake in stakes { divide(fare, result)[i] >= stake.floor() }
   claim is_all_fixed(result) == is_all_fixed(stakes)
+  claim is_rate_no_higher(fare, stakes, result)
 
   var raised = copy stakes
   loop {
     invariant is_raised_where_short(fare, stakes, raised) and covers_floors(fare, raised)
     invariant is_all_fixed(raised) == is_all_fixed(stakes)
+    invariant is_rate_no_higher(fare, stakes, raised)
     decreases raised.count(stake => stake.fixed is none)
 
     short = find_short_leg(raised, divide(fare, raised)) else return raised

@@ -1,6 +1,10 @@
 // Decides which of a ticket's agreements stand, and gives each leg its share.
 
-import ./division { Stake, Weight, covers_floors, divide, find_short_leg, is_all_fixed }
+part proofs/proration
+
+import ./division {
+  Stake, Weight, covers_floors, divide, find_short_leg, is_all_fixed, weight_gives_less,
+}
 import ./money { Amount }
 
 // A leg's terms, in the currency of the fare. `granted` is what its agreement gives it.
@@ -64,6 +68,15 @@ pub fn prorate(fare: Amount, legs: [Leg]) -> Proration {
     are_breaches_real(fare, legs, result.agreed, result.breaches)
   }
 
+  // And setting it aside never pays its leg more than it granted.
+  claim if succeeds {
+    every i, leg in legs {
+      if result.breaches[i] is not none {
+        leg.granted is some(granted) and result.shares[i] <= granted
+      }
+    }
+  }
+
   // The shares are those of a division in which nothing else is fixed but the minimums of legs that
   // weight leaves short.
   claim if succeeds {
@@ -80,7 +93,14 @@ pub fn prorate(fare: Amount, legs: [Leg]) -> Proration {
   var agreed = set_aside_agreements(fare, legs)
   breaches = restore_harmless_agreements(fare, legs, edit agreed)
   raised = division.raise_to_minimums(fare, agreed)
-  Proration { agreed, breaches, raised, shares: divide(fare, raised) }
+  shares = divide(fare, raised)
+  prove every i, breach in breaches {
+    if breach is not none { promised(legs[i]) is some(amount) and shares[i] <= amount }
+  } by {
+    losing_is_no_gain(fare, agreed, raised, shares, i, promised(legs[i]) else 0)
+  }
+
+  Proration { agreed, breaches, raised, shares }
 }
 
 // What each leg would get with no agreements at all.
@@ -184,7 +204,8 @@ fn restore_harmless_agreements(
 
     var trial = copy stakes
     trial[at] = legs[at].with_agreement()
-    if find_breach(fare, trial, at) is some(breach) {
+    proof cost_is_excess_over_weight(fare, stakes, trial, at)
+    if find_breach(fare, trial, at) is some(breach) and is_to_blame(fare, stakes, trial, at) {
       breaches.push(breach)
     } else {
       stakes = trial
@@ -193,6 +214,17 @@ fn restore_harmless_agreements(
   }
 
   breaches
+}
+
+// A leg may be short whatever becomes of an agreement. So the one at `at` is only blamed if it
+// leaves the others less by weight, or too little to pay their minimums. `trial` is `stakes` with
+// it.
+fn is_to_blame(fare: Amount, stakes: [Stake], trial: [Stake], at: Size) -> Bool {
+  require at < stakes.size, at < trial.size, stakes[at].fixed is none
+  proved require covers_floors(fare, stakes)
+
+  trial.sum(stake => stake.floor()) > fare
+    or division.exceeds_weight(fare, stakes, at, trial[at].floor())
 }
 
 // Finds the minimum that's broken if the leg at `at` gets its fixed amount.
@@ -261,9 +293,18 @@ spec fn is_breach_real(
   honored = Stake { ..stakes[at], fixed: promised(legs[at]) }
   match breach {
     none => stakes[at] == honored
-    some(named) =>
-      stakes[at] != honored and breaks(fare, stakes.with_item_at(at, honored), at, named)
+    some(named) => stakes[at] != honored
+      and breaks(fare, stakes.with_item_at(at, honored), at, named)
+      and costs_the_others(fare, stakes, stakes.with_item_at(at, honored))
   }
+}
+
+// Whether every leg that goes by weight gets less in `honored` than in `without`, before any
+// rounding, or no division at all could pay `honored` its agreements and minimums.
+spec fn costs_the_others(fare: Int, without: [Stake], honored: [Stake]) -> Bool {
+  division.left_to_divide(fare, honored) * division.open_weight(without)
+      < division.left_to_divide(fare, without) * division.open_weight(honored)
+    or not covers_floors(fare, honored)
 }
 
 spec fn breaks(fare: Amount, stakes: [Stake], at: Int, breach: Breach) -> Bool {
@@ -277,11 +318,6 @@ spec fn breaks(fare: Amount, stakes: [Stake], at: Int, breach: Breach) -> Bool {
       } else {
         divide(fare, stakes)[breach.leg]
       }
-}
-
-proof fn floors_are_covered(stakes: [Stake], shares: [Int]) {
-  require shares.size == stakes.size, every i, stake in stakes { stake.floor() <= shares[i] }
-  claim covers_floors(shares.sum(), stakes)
 }
 
 // The plain shares are what the same ticket would be paid if it had no agreements.

@@ -59,6 +59,34 @@ test "an agreement that takes nothing from the others isn't blamed for a short l
   expect result.shares == [100, 300, 600] and result.breaches == [none, none, none]
 }
 
+test "an agreement that leaves more for a short leg isn't blamed for it" {
+  // By weight, the first leg gets 10 without the agreement, and 10.4 with it.
+  legs = [Leg { weight: 1, minimum: 100 }, Leg { weight: 50, granted: 480 }, Leg { weight: 49 }]
+  expect shares_of(1000, legs) == [100, 480, 420]
+  expect shares_of(1000, [legs[0], Leg { weight: 50, granted: 500 }, legs[2]]) == [100, 500, 400]
+  expect shares_of(1000, [legs[0], Leg { weight: 50, granted: 501 }, legs[2]]) == [100, 455, 445]
+}
+
+test "a leg doesn't gain by losing its agreement" {
+  // The first leg's low agreement makes weight worth 361 to the second, whose plain share is 180.
+  result = prorate(1000, [
+    Leg { weight: 500, granted: 0 },
+    Leg { weight: 200, granted: 210 },
+    Leg { weight: 1, minimum: 100 },
+    Leg { weight: 299 },
+  ])
+  expect result.shares == [0, 210, 100, 690] and result.breaches == [none, none, none, none]
+}
+
+test "an agreement for less than weight gives way if the minimums can't be paid beside it" {
+  others = [Leg { weight: 1, minimum: 600 }, Leg { weight: 49 }]
+  expect shares_of(1000, [Leg { weight: 50, granted: 400 }] + others) == [400, 600, 0]
+
+  result = prorate(1000, [Leg { weight: 50, granted: 401 }] + others)
+  expect result.shares == [202, 600, 198]
+  expect result.breaches == [Breach { leg: 1, minimum: 600, would_get: 12 }, none, none]
+}
+
 test "an agreement below its own leg's minimum is raised to it" {
   expect shares_of(1000, [Leg { weight: 1, minimum: 80, granted: 50 }, Leg { weight: 1 }])
     == [80, 920]
@@ -131,8 +159,13 @@ fn model(fare: Int, legs: [Leg]) -> (List<Int>, List<Bool>) {
 
   for _ in legs {
     for i in positions.filter(i => fixed[i] != promised[i]) {
+      open_weight = positions.sum(j => if fixed[j] is none { Int(legs[j].weight) } else { 0 })
+      rest = fare - fixed.sum(amount => amount else 0)
+      is_within_weight = (promised[i] else 0) * open_weight <= rest * legs[i].weight
+
       fixed[i] = promised[i]
       if model_short_legs(fare, legs, fixed).is_empty() { break }
+      if is_within_weight and positions.sum(j => fixed[j] else legs[j].minimum) <= fare { break }
       fixed[i] = none
     }
   }

@@ -70,13 +70,16 @@ proof fn raising_keeps_others_short(
   require 0 <= at < before.size and is_fixed_at(before, after, at, before[at].minimum)
   require is_raised_where_short(fare, start, before)
   require weight_gives_less(fare, before, before[at].weight, before[at].minimum)
-  claim is_raised_where_short(fare, start, after)
+  require is_rate_no_higher(fare, start, before)
+  claim is_raised_where_short(fare, start, after) and is_rate_no_higher(fare, start, after)
 
-  prove every stake in start {
-    if weight_gives_less(fare, before, stake.weight, stake.minimum) {
-      weight_gives_less(fare, after, stake.weight, stake.minimum)
+  prove every weight: Weight {
+    every due: Amount {
+      if weight_gives_less(fare, before, weight, due) {
+        weight_gives_less(fare, after, weight, due)
+      }
     }
   } by {
-    stays_short(fare, before, after, at, before[at].minimum, stake.weight, stake.minimum)
+    stays_short(fare, before, after, at, before[at].minimum, weight, due)
   }
 }

@@ -1,0 +1,56 @@
+// Why an agreement is only set aside if it costs the other legs.
+part of proration
+
+proof fn floors_are_covered(stakes: [Stake], shares: [Int]) {
+  require shares.size == stakes.size, every i, stake in stakes { stake.floor() <= shares[i] }
+  claim covers_floors(shares.sum(), stakes)
+}
+
+proof fn cost_is_excess_over_weight(fare: Int, without: [Stake], honored: [Stake], at: Int) {
+  require 0 <= at < honored.size and division.is_fixed_at(without, honored, at, honored[at].floor())
+  claim costs_the_others(fare, without, honored)
+    == (weight_gives_less(fare, without, without[at].weight, honored[at].floor())
+      or not covers_floors(fare, honored))
+
+  amount = honored[at].floor()
+  division.fixing_takes_out(fare, without, honored, at, amount)
+  rest = division.left_to_divide(fare, without)
+  whole = division.open_weight(without)
+  multiply_both_sides(division.left_to_divide(fare, honored), rest - amount, whole)
+  multiply_both_sides(division.open_weight(honored), whole - without[at].weight, rest)
+}
+
+proof fn losing_is_no_gain(
+  fare: Amount,
+  agreed: [Stake],
+  raised: [Stake],
+  shares: [Int],
+  at: Int,
+  amount: Amount,
+) {
+  require 0 <= at < agreed.size and agreed[at].fixed is none and amount >= agreed[at].minimum
+  require costs_the_others(fare, agreed, agreed.with_item_at(at, Stake {
+    ..agreed[at],
+    fixed: amount,
+  }))
+
+  require division.is_raised_where_short(fare, agreed, raised)
+  require division.is_rate_no_higher(fare, agreed, raised)
+  require shares.size == agreed.size and shares.sum() == fare
+  require every i, stake in agreed { shares[i] >= stake.floor() }
+  require if raised[at].fixed is some(fixed) {
+    shares[at] == fixed
+  } else {
+    division.goes_by_weight(fare, raised, raised[at].weight, shares[at])
+  }
+
+  claim shares[at] <= amount
+
+  honored = agreed.with_item_at(at, Stake { ..agreed[at], fixed: amount })
+  cost_is_excess_over_weight(fare, agreed, honored, at)
+  if shares[at] > amount {
+    floors_are_covered(honored, shares)
+    prove weight_gives_less(fare, raised, agreed[at].weight, amount)
+    mul_monotonic(amount, shares[at] - 1, division.open_weight(raised))
+  }
+}
