@@ -77,6 +77,11 @@ pub fn prorate(fare: Amount, legs: [Leg]) -> Proration {
     }
   }
 
+  // One that does the harm isn't left standing, with the short leg raised at the others' cost.
+  claim if succeeds {
+    is_no_leg_crowded_out(fare, divide_plainly(fare, legs), result.agreed)
+  }
+
   // The shares are those of a division in which nothing else is fixed but the minimums of legs that
   // weight leaves short.
   claim if succeeds {
@@ -121,6 +126,7 @@ fn set_aside_agreements(fare: Amount, legs: [Leg]) -> List<Stake> {
   proved require legs.sum(leg => leg.minimum) <= fare
   claim are_stakes_of(legs, result) and covers_floors(fare, result)
   claim do_modest_agreements_stand(legs, divide_plainly(fare, legs), result)
+  claim is_no_leg_crowded_out(fare, divide_plainly(fare, legs), result)
 
   plain_shares = divide_plainly(fare, legs)
   var stakes = legs.map(leg => leg.with_agreement())
@@ -129,7 +135,10 @@ fn set_aside_agreements(fare: Amount, legs: [Leg]) -> List<Stake> {
     decreases stakes.count(stake => stake.fixed is not none)
 
     shares = divide(fare, stakes)
-    if find_short_leg(stakes, shares) is none { return stakes }
+    if find_short_leg(stakes, shares) is none {
+      proof none_is_far_short(fare, stakes, shares)
+      return stakes
+    }
 
     greediest = find_greediest(stakes, plain_shares) else {
       proof floors_are_covered(stakes, plain_shares)
@@ -187,11 +196,20 @@ fn restore_harmless_agreements(
   claim are_stakes_of(legs, stakes) and covers_floors(fare, stakes)
   claim are_breaches_real(fare, legs, stakes, result)
   claim every i, stake in old stakes { stake.fixed is none or stakes[i] == stake }
+  claim every plain: List<Int> {
+    if is_no_leg_crowded_out(fare, plain, old stakes) { is_no_leg_crowded_out(fare, plain, stakes) }
+  }
 
   var breaches = List<Breach?>()
   while breaches.size < legs.size {
     invariant are_stakes_of(legs, stakes) and covers_floors(fare, stakes)
     invariant every i, stake in old stakes { stake.fixed is none or stakes[i] == stake }
+    invariant every plain: List<Int> {
+      if is_no_leg_crowded_out(fare, plain, old stakes) {
+        is_no_leg_crowded_out(fare, plain, stakes)
+      }
+    }
+
     invariant every i, breach in breaches { is_breach_real(fare, legs, stakes, i, breach) }
 
     decreases (stakes.count(stake => stake.fixed is none), legs.size - breaches.size)
@@ -208,6 +226,12 @@ fn restore_harmless_agreements(
     if find_breach(fare, trial, at) is some(breach) and is_to_blame(fare, stakes, trial, at) {
       breaches.push(breach)
     } else {
+      prove every plain: List<Int> {
+        if is_no_leg_crowded_out(fare, plain, stakes) { is_no_leg_crowded_out(fare, plain, trial) }
+      } by {
+        restoring_crowds_none_out(fare, plain, stakes, trial, at)
+      }
+
       stakes = trial
       breaches.clear()  // They were found without this agreement.
     }
@@ -231,7 +255,9 @@ fn is_to_blame(fare: Amount, stakes: [Stake], trial: [Stake], at: Size) -> Bool 
 fn find_breach(fare: Amount, stakes: [Stake], at: Size) -> Breach? {
   require stakes.size > 1, at < stakes.size, stakes[at].fixed is not none
   claim if result is some(breach) { breaks(fare, stakes, at, breach) }
-  claim if result is none { covers_floors(fare, stakes) }
+  claim if result is none {
+    covers_floors(fare, stakes) and is_none_far_short(fare, stakes)
+  }
 
   if is_all_fixed(stakes) {
     rest = division.rest_of(fare, stakes)
@@ -244,7 +270,10 @@ fn find_breach(fare: Amount, stakes: [Stake], at: Size) -> Breach? {
   }
 
   shares = divide(fare, stakes)
-  short = find_short_leg(stakes, shares) else return none
+  short = find_short_leg(stakes, shares) else {
+    proof none_is_far_short(fare, stakes, shares)
+    return none
+  }
 
   Breach { leg: short, minimum: stakes[short].minimum, would_get: shares[short] }
 }
@@ -267,6 +296,26 @@ spec fn promised(leg: Leg) -> Amount? {
 spec fn do_modest_agreements_stand(legs: [Leg], plain_shares: [Int], stakes: [Stake]) -> Bool {
   plain_shares.size == legs.size and stakes.size == legs.size and every i, leg in legs {
     if leg.granted is some(granted) and granted <= plain_shares[i] { stakes[i].fixed is not none }
+  }
+}
+
+// Whether weight leaves no leg short, or else every agreement that stands grants no more than its
+// leg's plain share or than its weight is worth.
+spec fn is_no_leg_crowded_out(fare: Int, plain_shares: [Int], stakes: [Stake]) -> Bool {
+  plain_shares.size == stakes.size
+    and (is_none_far_short(fare, stakes) or every i, stake in stakes {
+      if stake.fixed is some(fixed) {
+        fixed <= plain_shares[i] or not weight_gives_less(fare, stakes, stake.weight, fixed)
+      }
+    })
+}
+
+// It allows for one unit, since a leg may owe its minimum to an odd unit.
+spec fn is_none_far_short(fare: Int, stakes: [Stake]) -> Bool {
+  every stake in stakes {
+    if stake.fixed is none {
+      not weight_gives_less(fare, stakes, stake.weight, stake.minimum - 1)
+    }
   }
 }
 

@@ -60,6 +60,44 @@ proof fn stays_short(
   )
 }
 
+// The same, the other way: an amount that's no higher than the rate doesn't lower it.
+proof fn rate_holds(rest: Int, whole: Int, amount: Int, weight: Int, due: Int, other: Int) {
+  require 0 < weight <= whole, other > 0
+  require rest * weight >= amount * whole, rest * other >= due * whole
+  claim (rest - amount) * other >= due * (whole - weight)
+
+  mul_monotonic(amount * whole, rest * weight, other)
+  mul_monotonic(due * whole, rest * other, whole - weight)
+  if (rest - amount) * other < due * (whole - weight) {
+    mul_monotonic((rest - amount) * other + 1, due * (whole - weight), whole)
+  }
+}
+
+pub proof fn stays_covered(
+  fare: Int,
+  before: [Stake],
+  after: [Stake],
+  at: Int,
+  amount: Amount,
+  weight: Int,
+  due: Int,
+) {
+  require is_fixed_at(before, after, at, amount), weight > 0
+  require not weight_gives_less(fare, before, before[at].weight, amount)
+  require not weight_gives_less(fare, before, weight, due)
+  claim not weight_gives_less(fare, after, weight, due)
+
+  fixing_takes_out(fare, before, after, at, amount)
+  rate_holds(
+    left_to_divide(fare, before),
+    open_weight(before),
+    amount,
+    before[at].weight,
+    due,
+    weight,
+  )
+}
+
 proof fn raising_keeps_others_short(
   fare: Int,
   start: [Stake],

@@ -1,4 +1,4 @@
-// Why an agreement is only set aside if it costs the other legs.
+// Why an agreement is set aside just when it costs the other legs.
 part of proration
 
 proof fn floors_are_covered(stakes: [Stake], shares: [Int]) {
@@ -52,5 +52,58 @@ proof fn losing_is_no_gain(
     floors_are_covered(honored, shares)
     prove weight_gives_less(fare, raised, agreed[at].weight, amount)
     mul_monotonic(amount, shares[at] - 1, division.open_weight(raised))
+  }
+}
+
+proof fn none_is_far_short(fare: Int, stakes: [Stake], shares: [Int]) {
+  require shares.size == stakes.size,
+    every i, stake in stakes {
+      if stake.fixed is none {
+        shares[i] >= stake.minimum
+          and division.goes_by_weight(fare, stakes, stake.weight, shares[i])
+      }
+    }
+
+  claim is_none_far_short(fare, stakes)
+
+  prove every i, stake in stakes {
+    if stake.fixed is none {
+      not weight_gives_less(fare, stakes, stake.weight, stake.minimum - 1)
+    }
+  } by {
+    mul_monotonic(stake.minimum - 1, shares[i] - 1, division.open_weight(stakes))
+  }
+}
+
+proof fn restoring_crowds_none_out(
+  fare: Int,
+  plain_shares: [Int],
+  before: [Stake],
+  after: [Stake],
+  at: Int,
+) {
+  require 0 <= at < after.size and division.is_fixed_at(before, after, at, after[at].floor())
+  require is_no_leg_crowded_out(fare, plain_shares, before)
+  require is_none_far_short(fare, after)
+    or not weight_gives_less(fare, before, before[at].weight, after[at].floor())
+  claim is_no_leg_crowded_out(fare, plain_shares, after)
+
+  if not is_none_far_short(fare, after) {
+    amount = after[at].floor()
+    prove every stake in after {
+      if not weight_gives_less(fare, before, stake.weight, stake.minimum - 1) {
+        not weight_gives_less(fare, after, stake.weight, stake.minimum - 1)
+      }
+    } by {
+      division.stays_covered(fare, before, after, at, amount, stake.weight, stake.minimum - 1)
+    }
+
+    prove every stake in after {
+      if not weight_gives_less(fare, before, stake.weight, stake.floor()) {
+        not weight_gives_less(fare, after, stake.weight, stake.floor())
+      }
+    } by {
+      division.stays_covered(fare, before, after, at, amount, stake.weight, stake.floor())
+    }
   }
 }
