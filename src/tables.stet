@@ -8,7 +8,7 @@ import ./sheet { BadRow, Code, Id, each_row }
 import ./terms { Percent, Scope, Term, Terms, Value }
 
 pub type Currencies = Map<Text, Currency>
-pub type Carriers = Map<Text, Carrier>
+pub type Carriers = Map<Text, Currency>  // what each carrier is paid in
 pub type Weights = Map<(Text, Text), Weight>
 
 pub data Tables {
@@ -48,8 +48,7 @@ pub fn read_carriers(text: Str, currencies: Currencies) -> Carriers {
   var carriers = Carriers()
   each_row<CarrierRow>(text, row => {
     if carriers.has(row.carrier) { fail listed_twice(row.carrier) }
-    currency = find_currency(currencies, row.currency)
-    carriers[row.carrier] = Carrier { code: row.carrier, currency }
+    carriers[row.carrier] = find_currency(currencies, row.currency)
   })
 
   carriers
@@ -116,7 +115,8 @@ pub fn find_currency(currencies: Currencies, code: Str) -> Currency {
 }
 
 pub fn find_carrier(carriers: Carriers, code: Str) -> Carrier {
-  carriers.get(code) else fail BadRow { message: "{code} isn't in carriers.csv" }
+  currency = carriers.get(code) else fail BadRow { message: "{code} isn't in carriers.csv" }
+  Carrier { code, currency }
 }
 
 pub fn amount_in(currency: Currency, figure: Figure) -> Amount {

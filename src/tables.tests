@@ -8,7 +8,7 @@ fn problem(read: fn() fails BadLine) -> Text {
 
 test "the example's tables are read" {
   example = example_tables()
-  expect example.carriers.get("BA") == Carrier { code: "BA", currency: gbp() }
+  expect find_carrier(example.carriers, "BA") == Carrier { code: "BA", currency: gbp() }
   expect example.agreements.get(Scope { carrier: "BA", from: "LHR", to: "JFK" })
     == Term { id: "BA-ATLANTIC", value: :fixed(40_000, gbp()) }
   expect example.agreements.get(Scope { carrier: "JL", class: "J" })?.value == :percent(60)

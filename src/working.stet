@@ -1,5 +1,7 @@
 // Takes one ticket from the tables to its settlements, and keeps every step for the report.
 
+part rules
+
 import ./division { Weight }
 import ./itineraries { Ticket }
 import ./money { Amount, Currency }
@@ -7,7 +9,7 @@ import ./proration { Leg, Proration }
 import ./settlement { Carrier, Earning, Settlement }
 import ./sheet { BadRow }
 import ./tables { Tables }
-import ./terms { Applied, Flight, Terms }
+import ./terms { Applied, Flight, Term, Terms }
 
 // A flight, and what the tables say about it.
 pub data PricedLeg {
@@ -28,6 +30,16 @@ pub data Working {
 
 // Fails with the reason if the ticket has to be refused.
 pub fn work_out(ticket: Ticket, known: Tables) -> Working fails BadRow {
+  claim if succeeds { has_fare_of(result, ticket, known) }
+  claim if succeeds {
+    are_priced(result.legs, ticket.flights, known, result.fare, result.currency)
+  }
+
+  // So all that `prorate` claims is true of the ticket's own fare and terms.
+  claim if succeeds {
+    result.proration == proration.prorate(result.fare, terms_of(result.legs))
+  }
+
   claim if succeeds {
     result.proration.shares.size == ticket.flights.size
       and result.proration.shares.sum() == result.fare
@@ -39,33 +51,52 @@ pub fn work_out(ticket: Ticket, known: Tables) -> Working fails BadRow {
       and every i, leg in result.legs { result.proration.shares[i] >= (leg.minimum?.amount else 0) }
   }
 
+  claim if succeeds { are_agreements_paid(result) }
+  claim if succeeds {
+    are_carriers_paid(result.settlements, result.legs, result.proration.shares, result.currency)
+  }
+
   currency = tables.find_currency(known.currencies, ticket.currency)
   fare = tables.amount_in(currency, ticket.fare)
+  priced = price_legs(ticket.flights, known, fare, currency)
+  divided = divide_fare(fare, currency, priced)
+  settlements = pay_carriers(currency, priced, divided.shares)
+  Working { fare, currency, legs: priced, proration: divided, settlements }
+}
+
+fn price_legs(
+  flights: [Flight],
+  known: Tables,
+  fare: Amount,
+  currency: Currency,
+) -> List<PricedLeg> {
+  claim if succeeds { are_priced(result, flights, known, fare, currency) }
+
+  // A ticket's only leg takes the whole fare, whatever was agreed.
+  is_only_leg = flights.size == 1
   var priced = List<PricedLeg>()
-  for flight in ticket.flights {
+  for at, flight in flights {
+    invariant priced.size == at
+    invariant every i in 0..at {
+      is_priced(priced[i], flights[i], flights.size, known, fare, currency)
+    }
+
     carrier = tables.find_carrier(known.carriers, flight.carrier)
     weight = known.weight(flight.from, flight.to)
       else fail BadRow { message: "{flight.route()} isn't in weights.csv" }
     minimum = best_term(known.minimums, flight, fare, currency)
-
-    // A ticket's only leg takes the whole fare, whatever was agreed.
-    is_only_leg = ticket.flights.size == 1
     agreement = if is_only_leg { none } else { best_term(known.agreements, flight, fare, currency) }
     priced.push(PricedLeg { flight, carrier, weight, minimum, agreement })
   }
 
-  divided = divide_fare(fare, currency, priced)
-  var earnings = List<Earning>()
-  for i, share in divided.shares { earnings.push(Earning { carrier: priced[i].carrier, share }) }
-
-  settlements = settlement.settle(currency, earnings) catch e {
-    fail BadRow { message: "{e.carrier}'s share is too large to convert" }
-  }
-
-  Working { fare, currency, legs: priced, proration: divided, settlements }
+  priced
 }
 
 fn best_term(listed: Terms, flight: Flight, fare: Amount, currency: Currency) -> Applied? {
+  claim if succeeds {
+    is_application(result, term_for(listed, flight), fare, currency)
+  }
+
   scope = try terms.most_specific(listed, flight)
   term = listed.get(scope) else panic("the most specific scope is one of those listed")
   applied = term.apply(fare, currency)
@@ -74,11 +105,16 @@ fn best_term(listed: Terms, flight: Flight, fare: Amount, currency: Currency) ->
 }
 
 fn divide_fare(fare: Amount, currency: Currency, priced: [PricedLeg]) -> Proration {
+  require priced.size > 1 or (priced.size == 1 and priced[0].agreement is none)
+  claim if succeeds { result == proration.prorate(fare, terms_of(priced)) }
+
   legs = priced.map(leg => Leg {
     weight: leg.weight,
     minimum: leg.minimum?.amount else 0,
     granted: leg.agreement?.amount,
   })
+
+  prove legs == terms_of(priced)
 
   // No sum that proration works out is larger than this one.
   var most_owed = 0
@@ -92,5 +128,34 @@ fn divide_fare(fare: Amount, currency: Currency, priced: [PricedLeg]) -> Prorati
     fail BadRow {
       message: "its legs' minimums add up to {minimums}, more than the fare of {currency.money(fare)}",
     }
+  }
+}
+
+fn pay_carriers(currency: Currency, priced: [PricedLeg], shares: [Int]) -> List<Settlement> {
+  require shares.size == priced.size
+  proved require every a in priced {
+    every b in priced { a.carrier.code != b.carrier.code or a.carrier == b.carrier }
+  }
+
+  claim if succeeds { result.sum(each => each.share) == shares.sum() }
+  claim if succeeds { are_carriers_paid(result, priced, shares, currency) }
+
+  var earnings = List<Earning>()
+  for i, share in shares {
+    invariant earnings.size == i
+    invariant every j in 0..i {
+      earnings[j].carrier == priced[j].carrier and earnings[j].share == shares[j]
+    }
+
+    invariant earnings.sum(each => each.share) == shares[..i].sum()
+    invariant every leg in priced {
+      settlement.earned_by(leg.carrier, earnings) == flown_by(leg.carrier.code, priced[..i], shares)
+    }
+
+    earnings.push(Earning { carrier: priced[i].carrier, share })
+  }
+
+  settlement.settle(currency, earnings) catch e {
+    fail BadRow { message: "{e.carrier}'s share is too large to convert" }
   }
 }

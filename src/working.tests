@@ -51,7 +51,7 @@ test "amounts too large to work with are refused" {
   var tiny = with_agreements("HUGE,,,,,,900000000000000,USD")
   dust = Currency { code: "JPY", decimals: 4, rate: 900_000_000 }
   tiny.currencies["JPY"] = dust
-  tiny.carriers["JL"] = Carrier { code: "JL", currency: dust }
+  tiny.carriers["JL"] = dust
   expect refusal("1,JPY,LHR-JFK BA; JFK-HND JL", tiny) == "HUGE is too large to convert to JPY"
   expect refusal("9000000,USD,JFK-HND JL", tiny) == "JL's share is too large to convert"
 }

@@ -1,0 +1,104 @@
+// The terms in which `work_out` claims that a ticket's working follows from the tables.
+part of working
+
+spec fn has_fare_of(work: Working, ticket: Ticket, known: Tables) -> Bool {
+  known.currencies.get(ticket.currency) == work.currency
+    and money.is_whole_in(work.currency, ticket.fare)
+    and work.fare == money.units_in(work.currency, ticket.fare)
+}
+
+spec fn term_for(listed: Terms, flight: Flight) -> Term? {
+  scope = terms.most_specific(listed, flight) else return none
+  listed.get(scope)
+}
+
+spec fn agreement_for(known: Tables, flight: Flight, leg_count: Int) -> Term? {
+  if leg_count > 1 { term_for(known.agreements, flight) } else { none }
+}
+
+spec fn weight_for(known: Tables, flight: Flight) -> Weight? {
+  if known.weights.has((flight.from, flight.to)) {
+    known.weights.get((flight.from, flight.to))
+  } else {
+    known.weights.get((flight.to, flight.from))
+  }
+}
+
+spec fn is_application(applied: Applied?, term: Term?, fare: Int, currency: Currency) -> Bool {
+  listed = term else return applied is none
+  applied is some(found) and terms.is_applied(found, listed, fare, currency)
+}
+
+// Whether the leg has its flight's carrier and weight, and its most specific terms.
+spec fn is_priced(
+  leg: PricedLeg,
+  flight: Flight,
+  leg_count: Int,
+  known: Tables,
+  fare: Int,
+  currency: Currency,
+) -> Bool {
+  leg.flight == flight
+    and leg.carrier.code == flight.carrier
+    and known.carriers.get(flight.carrier) == leg.carrier.currency
+    and weight_for(known, flight) == leg.weight
+    and is_application(leg.minimum, term_for(known.minimums, flight), fare, currency)
+    and is_application(leg.agreement, agreement_for(known, flight, leg_count), fare, currency)
+}
+
+spec fn are_priced(
+  legs: [PricedLeg],
+  flights: [Flight],
+  known: Tables,
+  fare: Int,
+  currency: Currency,
+) -> Bool {
+  legs.size == flights.size and every i, flight in flights {
+    is_priced(legs[i], flight, flights.size, known, fare, currency)
+  }
+}
+
+spec fn terms_of(legs: [PricedLeg]) -> [Leg] {
+  legs.map(leg => Leg {
+    weight: leg.weight,
+    minimum: if leg.minimum is some(applied) { applied.amount } else { 0 },
+    granted: if leg.agreement is some(applied) { applied.amount } else { none },
+  })
+}
+
+// Whether each leg gets what its agreement grants, unless that's shown as set aside. It gets more
+// only to reach its minimum, or if every leg has a standing agreement.
+spec fn are_agreements_paid(work: Working) -> Bool {
+  shares = work.proration.shares
+  breaches = work.proration.breaches
+  shares.size == work.legs.size and breaches.size == work.legs.size and every i, leg in work.legs {
+    if leg.agreement is some(granted) and breaches[i] is none {
+      shares[i] >= granted.amount
+        and (shares[i] == max(granted.amount, leg.minimum?.amount else 0)
+          or every j, other in work.legs { other.agreement is not none and breaches[j] is none })
+    }
+  }
+}
+
+// The shares of the legs that the carrier with this code flew.
+spec fn flown_by(code: Text, legs: [PricedLeg], shares: [Int]) -> Int {
+  range_list(0, legs.size).sum(i => {
+    if legs.get(i)?.carrier.code == code { shares.get(i) else 0 } else { 0 }
+  })
+}
+
+// Whether each carrier that flew, and no other, is paid once for its own legs, in its own currency.
+spec fn are_carriers_paid(
+  settlements: [Settlement],
+  legs: [PricedLeg],
+  shares: [Int],
+  currency: Currency,
+) -> Bool {
+  (every leg in legs { settlements.any(each => each.carrier == leg.carrier) })
+    and every i, each in settlements {
+      legs.any(leg => leg.carrier == each.carrier)
+        and (every j in 0..i { settlements[j].carrier.code != each.carrier.code })
+        and each.share == flown_by(each.carrier.code, legs, shares)
+        and money.is_conversion_of(each.paid, each.share, currency, each.carrier.currency)
+    }
+}
