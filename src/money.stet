@@ -179,3 +179,11 @@ proof fn adds_to_quotient(dividend: Int, more: Int, divisor: Int) {
   claim rounded_quotient(dividend + more * divisor, divisor)
     == rounded_quotient(dividend, divisor) + more
 }
+
+pub proof fn less_is_convertible(less: Int, amount: Int, from: Currency, to: Currency) {
+  require 0 <= less <= amount, is_convertible(amount, from, to)
+  claim is_convertible(less, from, to)
+
+  mul_nonnegative(less, units_bought(to))
+  mul_monotonic(less, amount, units_bought(to))
+}

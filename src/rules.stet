@@ -102,3 +102,66 @@ spec fn are_carriers_paid(
         and money.is_conversion_of(each.paid, each.share, currency, each.carrier.currency)
     }
 }
+
+// A ticket that mustn't be refused. The tables have all that it names, its fare covers its
+// minimums, and its amounts fit in 63 bits.
+spec fn is_payable(ticket: Ticket, known: Tables) -> Bool {
+  currency = known.currencies.get(ticket.currency) else return false
+  fare = money.units_in(currency, ticket.fare)
+  flights = ticket.flights
+  money.is_whole_in(currency, ticket.fare)
+    and (every flight in flights { can_price(flight, flights.size, known, fare, currency) })
+    and flights.sum(flight => least_due(flight, known, fare, currency)) <= fare
+    and flights.sum(flight => most_due(flight, flights.size, known, fare, currency))
+      <= Int.max_value()
+}
+
+spec fn can_price(
+  flight: Flight,
+  leg_count: Int,
+  known: Tables,
+  fare: Int,
+  currency: Currency,
+) -> Bool {
+  known.carriers.get(flight.carrier) is some(own)
+    and money.is_convertible(fare, currency, own)
+    and weight_for(known, flight) is not none
+    and most_due(flight, leg_count, known, fare, currency) <= Int.max_value()
+}
+
+spec fn worth_of(term: Term?, fare: Int, currency: Currency) -> Int {
+  if term is some(listed) { terms.worth(listed, fare, currency) } else { 0 }
+}
+
+spec fn least_due(flight: Flight, known: Tables, fare: Int, currency: Currency) -> Int {
+  worth_of(term_for(known.minimums, flight), fare, currency)
+}
+
+spec fn most_due(
+  flight: Flight,
+  leg_count: Int,
+  known: Tables,
+  fare: Int,
+  currency: Currency,
+) -> Int {
+  granted = worth_of(agreement_for(known, flight, leg_count), fare, currency)
+  max(granted, least_due(flight, known, fare, currency))
+}
+
+spec fn most_for(leg: PricedLeg) -> Int {
+  max(leg.agreement?.amount else 0, leg.minimum?.amount else 0)
+}
+
+proof fn owed_as_listed(
+  legs: [PricedLeg],
+  flights: [Flight],
+  known: Tables,
+  fare: Int,
+  currency: Currency,
+) {
+  require are_priced(legs, flights, known, fare, currency)
+  claim legs.sum(leg => leg.minimum?.amount else 0)
+    == flights.sum(flight => least_due(flight, known, fare, currency))
+  claim legs.sum(leg => most_for(leg))
+    == flights.sum(flight => most_due(flight, flights.size, known, fare, currency))
+}

@@ -55,6 +55,8 @@ pub fn settle(currency: Currency, earnings: [Earning]) -> List<Settlement> {
 }
 
 pub spec fn earned_by(carrier: Carrier, earnings: [Earning]) -> Int {
+  claim 0 <= result <= earnings.sum(each => each.share)
+
   earnings.sum(earning => if earning.carrier == carrier { earning.share } else { 0 })
 }
 

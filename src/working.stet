@@ -30,6 +30,7 @@ pub data Working {
 
 // Fails with the reason if the ticket has to be refused.
 pub fn work_out(ticket: Ticket, known: Tables) -> Working fails BadRow {
+  claim if is_payable(ticket, known) { succeeds }
   claim if succeeds { has_fare_of(result, ticket, known) }
   claim if succeeds {
     are_priced(result.legs, ticket.flights, known, result.fare, result.currency)
@@ -59,6 +60,7 @@ pub fn work_out(ticket: Ticket, known: Tables) -> Working fails BadRow {
   currency = tables.find_currency(known.currencies, ticket.currency)
   fare = tables.amount_in(currency, ticket.fare)
   priced = price_legs(ticket.flights, known, fare, currency)
+  proof owed_as_listed(priced, ticket.flights, known, fare, currency)
   divided = divide_fare(fare, currency, priced)
   settlements = pay_carriers(currency, priced, divided.shares)
   Working { fare, currency, legs: priced, proration: divided, settlements }
@@ -70,6 +72,10 @@ fn price_legs(
   fare: Amount,
   currency: Currency,
 ) -> List<PricedLeg> {
+  claim if every flight in flights { can_price(flight, flights.size, known, fare, currency) } {
+    succeeds
+  }
+
   claim if succeeds { are_priced(result, flights, known, fare, currency) }
 
   // A ticket's only leg takes the whole fare, whatever was agreed.
@@ -93,6 +99,7 @@ fn price_legs(
 }
 
 fn best_term(listed: Terms, flight: Flight, fare: Amount, currency: Currency) -> Applied? {
+  claim succeeds == (worth_of(term_for(listed, flight), fare, currency) <= Int.max_value())
   claim if succeeds {
     is_application(result, term_for(listed, flight), fare, currency)
   }
@@ -106,6 +113,11 @@ fn best_term(listed: Terms, flight: Flight, fare: Amount, currency: Currency) ->
 
 fn divide_fare(fare: Amount, currency: Currency, priced: [PricedLeg]) -> Proration {
   require priced.size > 1 or (priced.size == 1 and priced[0].agreement is none)
+  claim if priced.sum(leg => leg.minimum?.amount else 0) <= fare
+      and priced.sum(leg => most_for(leg)) <= Int.max_value() {
+    succeeds
+  }
+
   claim if succeeds { result == proration.prorate(fare, terms_of(priced)) }
 
   legs = priced.map(leg => Leg {
@@ -118,7 +130,9 @@ fn divide_fare(fare: Amount, currency: Currency, priced: [PricedLeg]) -> Prorati
 
   // No sum that proration works out is larger than this one.
   var most_owed = 0
-  for leg in legs {
+  for at, leg in legs {
+    invariant most_owed == priced[..at].sum(each => most_for(each))
+
     most_owed = most_owed.checked_add(leg.with_agreement().floor())
       else fail BadRow { message: "its agreements and minimums are too large to add up" }
   }
@@ -137,6 +151,12 @@ fn pay_carriers(currency: Currency, priced: [PricedLeg], shares: [Int]) -> List<
     every b in priced { a.carrier.code != b.carrier.code or a.carrier == b.carrier }
   }
 
+  claim if every leg in priced {
+    money.is_convertible(shares.sum(), currency, leg.carrier.currency)
+  } {
+    succeeds
+  }
+
   claim if succeeds { result.sum(each => each.share) == shares.sum() }
   claim if succeeds { are_carriers_paid(result, priced, shares, currency) }
 
@@ -153,6 +173,23 @@ fn pay_carriers(currency: Currency, priced: [PricedLeg], shares: [Int]) -> List<
     }
 
     earnings.push(Earning { carrier: priced[i].carrier, share })
+  }
+
+  prove every earning in earnings {
+    if money.is_convertible(shares.sum(), currency, earning.carrier.currency) {
+      money.is_convertible(
+        settlement.earned_by(earning.carrier, earnings),
+        currency,
+        earning.carrier.currency,
+      )
+    }
+  } by {
+    money.less_is_convertible(
+      settlement.earned_by(earning.carrier, earnings),
+      shares.sum(),
+      currency,
+      earning.carrier.currency,
+    )
   }
 
   settlement.settle(currency, earnings) catch e {
