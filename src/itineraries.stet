@@ -1,6 +1,7 @@
 // Reads the tickets whose fares are to be divided.
 
 import csv
+import unicode
 import ./money { Figure }
 import ./sheet { BadRow, Code, Id, is_code }
 import ./terms { Flight }
@@ -12,18 +13,39 @@ data TicketRow { ticket: Id, fare: Figure, currency: Code, legs: Text }
 TicketRow is csv.Csv
 
 pub fn read_tickets(text: Str) -> List<Ticket> {
-  var tickets = List<Ticket>(), ids = Set<Text>()
+  claim if succeeds {
+    every i, ticket in result {
+      every j in 0..i { result[j].id != ticket.id }
+    }
+  }
+
+  var tickets = List<Ticket>(), seen = Set<Text>()
   sheet.each_row<TicketRow>(text, row => {
-    if ids.has(row.ticket) {
+    invariant every ticket in tickets { seen.has(visible_part(ticket.id)) }
+    invariant every i, ticket in tickets {
+      every j in 0..i { tickets[j].id != ticket.id }
+    }
+
+    if not seen.add(visible_part(row.ticket)) {
       fail BadRow { message: "ticket {row.ticket} is listed twice" }
     }
 
-    ids.add(row.ticket)
     flights = read_flights(row.legs)
     tickets.push(Ticket { id: row.ticket, fare: row.fare, currency: row.currency, flights })
   })
 
   tickets
+}
+
+// A number that's pasted into a spreadsheet can bring a no-break or zero-width space with it, and
+// is still the same ticket.
+fn visible_part(id: Str) -> Text {
+  var visible = ""
+  for c in id.chars {
+    if not (c.is_space() or unicode.is_default_ignorable(c)) { visible.push_char(c) }
+  }
+
+  visible
 }
 
 // Reads legs such as "FRA-LHR LH; LHR-JFK BA J".

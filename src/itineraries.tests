@@ -23,6 +23,38 @@ test "a ticket can't be listed twice" {
   expect problem("T,1,USD,FRA-LHR LH\nT,2,USD,LHR-JFK BA") == "3: ticket T is listed twice"
 }
 
+test "a character that can't be seen doesn't make a ticket a new one" {
+  for twin in ["T 1\u{a0}", "\u{feff}T 1", "T\u{a0}1", "T \u{200b}1", "T\u{ad} 1", "T  1", "T1"] {
+    expect problem("T 1,1,USD,FRA-LHR LH\n{twin},1,USD,FRA-LHR LH")
+      == "3: ticket {twin} is listed twice"
+  }
+
+  expect problem("T-1,1,USD,FRA-LHR LH\nT1,1,USD,FRA-LHR LH\nTé1,1,USD,FRA-LHR LH") == "none"
+}
+
+test "a ticket is never dropped because of a stray quote or line ending" {
+  notes = "ticket,fare,currency,legs,note\n"
+  for note in ["\"open\n", "5\" wide\n", "cut\r"] {
+    expect read_tickets(
+      "{notes}A,1,USD,FRA-LHR LH,{note}B,1,USD,FRA-LHR LH,\n"
+    ) fails sheet.BadLine { line: 2, .. }
+  }
+}
+
+test "every row that isn't blank is a ticket, in order" (rows: List<u16?>) {
+  var text = copy header, expected = List<Text>()
+  for i, row in rows {
+    if row is some(fare) {
+      text.add("#{i},{fare},USD,FRA-LHR LH\n")
+      expected.push("#{i} {fare}.0000")
+    } else {
+      text.add(if i % 2 == 0 { ",,,\r\n" } else { "\n" })
+    }
+  }
+
+  expect read_tickets(text).map(ticket => "{ticket.id} {ticket.fare}") == expected
+}
+
 test "a negative fare is refused" {
   expect problem("T,-1,USD,FRA-LHR LH") == "2: fare: must be at least 0"
 }
