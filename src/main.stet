@@ -5,10 +5,10 @@ import io
 import system
 import ./itineraries { Ticket }
 import ./report
-import ./settlement { Total }
+import ./settlement { Settlement, Total, sums_in, sums_of }
 import ./sheet { BadLine }
 import ./tables { Tables }
-import ./working
+import ./working { work_out }
 
 // Divides each ticket's fare among the carriers that fly it, and prints their settlements.
 data Options {
@@ -49,9 +49,45 @@ fn load_tables(folder: cli.File) -> Tables {
 
 // Prints each ticket and then the totals. Returns how many tickets were refused.
 fn print_report(tickets: [Ticket], known: Tables, print: fn([u8]) fails io.Error) -> Int {
+  // Each ticket is worked out once, in order.
+  claim before work_out(ticket, _) { tickets.get(work_out.calls.size) == ticket }
+  claim if succeeds { work_out.calls.size == tickets.size }
+
+  // It's then shown once, under its own id: with its working, or else as refused.
+  claim before report.ticket(id, shown) {
+    shown_count() + 1 == work_out.calls.size
+      and last work_out(ticket, _) returned work
+      and id == ticket.id
+      and shown == work
+  }
+
+  claim before report.refused_ticket(id, _) {
+    shown_count() + 1 == work_out.calls.size
+      and not (last work_out returned _)
+      and tickets.get(shown_count())?.id == id
+  }
+
+  claim if succeeds {
+    shown_count() == tickets.size and result == report.refused_ticket.calls.size
+  }
+
+  // The totals come last, and add up the settlements of just the tickets that weren't refused.
+  claim before report.totals(by_carrier, settled, refused) {
+    settled == report.ticket.calls.size
+      and refused == report.refused_ticket.calls.size
+      and shown_count() == tickets.size
+      and every code: Text { sums_in(by_carrier, code) == sums_of(settled_so_far(), code) }
+  }
+
+  claim if succeeds { report.totals.calls.size == 1 }
+
   var totals = Map<Text, Total>(), refused = 0
-  for ticket in tickets {
-    work = working.work_out(ticket, known) catch e {
+  for at, ticket in tickets {
+    invariant work_out.calls.size == at and shown_count() == at
+    invariant refused == report.refused_ticket.calls.size
+    invariant every code: Text { sums_in(totals, code) == sums_of(settled_so_far(), code) }
+
+    work = work_out(ticket, known) catch e {
       refused += 1
       print(report.refused_ticket(ticket.id, e.message))
       complain("ticket {ticket.id} is refused: {e.message}")
@@ -66,10 +102,24 @@ fn print_report(tickets: [Ticket], known: Tables, print: fn([u8]) fails io.Error
   refused
 }
 
+spec fn shown_count() -> Int { report.ticket.calls.size + report.refused_ticket.calls.size }
+
+spec fn settled_so_far() -> [Settlement] {
+  work_out.calls.flat_map(call => if call.result is some(work) { work.settlements } else { [] })
+}
+
 fn complain(message: Str) { Log.line("prorate: {system.unquoted_line(message)}") }
 
 // Every file is read before anything is printed, so that a bad one leaves no partial report.
 fn run(options: Options) -> u8 {
+  // The report is of just the tickets that were read, and 0 means that it settled them all.
+  claim before print_report(tickets: reported) {
+    last itineraries.read_tickets returned read and reported == read
+  }
+
+  claim print_report.calls.size <= 1
+  claim if succeeds and result == 0 { print_report returned 0 and io.with_stdout returned _ }
+
   known = load_tables(options.tables)
   file = options.itineraries
   tickets = load(file.path(), file.text(), text => itineraries.read_tickets(text))
