@@ -1,7 +1,10 @@
-import ./itineraries
+import ./itineraries { Ticket }
 import ./samples { example_tables, term_header }
 import ./settlement
+import ./sheet { BadRow }
 import ./tables { Tables }
+import ./terms { Flight, Scope, Term, Value }
+import ./money { Figure, Rate }
 
 fn report_with(row: Str, agreements: Str, minimums: Str) -> Text {
   example = example_tables()
@@ -76,4 +79,67 @@ test "totals are in order of carrier, and say what they leave out" {
 
     """
   expect totals(Map(), 0, 0) == "Settlement of 0 tickets\n"
+}
+
+// The proofs are about calls that return. This looks for an overflow, with each number at the ends
+// of its range, and the terms around the size at which their sum stops fitting.
+test "the most extreme tickets are reported or refused, and never stop the run" {
+  most = Int.max_value()
+  rates: List<Rate> = [0.0000000001, 1, 922_337_203.6854775807]
+  fares: List<Figure> = [0, 0.0001, 922_337_203_685_477.5807]
+  weights: List<(Int, Int)> = [(1, 1), (1, most), (most, most)]
+  currency = Currency { code: "XTS", decimals: 4, rate: 1 }
+  values: List<Value> = [
+    :percent(0),
+    :percent(100),
+    :fixed(1, samples.jpy()),
+    :fixed(most / 3, currency),
+    :fixed(most / 2, currency),
+    :fixed(most, currency),
+    :fixed(most, samples.jpy()),
+  ]
+
+  flights: List<Flight> = [
+    Flight { carrier: "A", from: "X", to: "Y" },
+    Flight { carrier: "B", from: "Y", to: "Z" },
+    Flight { carrier: "A", from: "Z", to: "Y" },
+  ]
+
+  var settled = 0, set_aside = 0, by_carrier = Map<Text, Total>()
+  for rate in rates {
+    for fare in fares {
+      for (first, second) in weights {
+        for granted in values {
+          for minimum in values {
+            for scope in [Scope {}, Scope { carrier: "A" }] {
+              known = Tables {
+                currencies: Map.of_pairs([("XTS", currency)]),
+                carriers: Map.of_pairs([("A", currency), ("B", Currency { ..currency, rate })]),
+                weights: Map.of_pairs([(("X", "Y"), first), (("Y", "Z"), second)]),
+                agreements: Map.of_pairs([(scope, Term { id: "G", value: granted })]),
+                minimums: Map.of_pairs([
+                  (Scope { carrier: "B" }, Term { id: "M", value: minimum }),
+                ]),
+              }
+
+              work = working.work_out(
+                Ticket { id: "T", fare, currency: "XTS", flights },
+                known,
+              ) catch BadRow(_) {
+                continue
+              }
+
+              settlement.add_to_totals(edit by_carrier, work.settlements)
+              settled += 1
+              if ticket("T", work).contains("SET ASIDE") { set_aside += 1 }
+            }
+          }
+        }
+      }
+    }
+  }
+
+  // Most are refused, since their minimums exceed the fare. Enough have to get past that.
+  expect settled > 400 and set_aside > 100
+  expect totals(by_carrier, settled, 0).starts_with("Settlement of {settled} tickets")
 }

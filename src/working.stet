@@ -30,6 +30,7 @@ pub data Working {
 
 // Fails with the reason if the ticket has to be refused.
 pub fn work_out(ticket: Ticket, known: Tables) -> Working fails BadRow {
+  claim terminates
   claim if is_payable(ticket, known) { succeeds }
   claim if succeeds { has_fare_of(result, ticket, known) }
   claim if succeeds {
