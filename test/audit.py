@@ -1,5 +1,6 @@
 #!/usr/bin/env python3
 """Runs the built program on many random tickets, and audits what it prints with exact fractions."""
+import itertools
 import math
 import os
 import random
@@ -71,49 +72,108 @@ def table(text, last_heading):
     return [re.split(r"  +", row.strip()) for row in rows.splitlines()]
 
 
+def weight(flight):
+    source, target = flight[1:3]
+    return weights.get((source, target)) or weights[target, source]
+
+
+def audit_terms(text, fare, currency, flights):
+    """Checks that each leg's terms are listed, with what they come to and their rounding."""
+    expected = []
+    for i, flight in enumerate(flights):
+        for kind, terms in [("agreement", agreements), ("minimum", minimums)]:
+            name, worth = best_term(terms, flight, fare, currency)
+            if name and (kind == "minimum" or len(flights) > 1):
+                expected.append((str(i + 1), f"{kind} {name}", worth))
+
+    rows = table(text, "Rounding") if "Stated" in text else []
+    assert [(row[0], row[1], Fraction(row[3])) for row in rows] == expected
+    for _, _, stated, worth, *rounding in rows:
+        own, _, amount = stated.partition(" ")
+        assert len(rounding) == (own in CURRENCIES and own != currency)
+        if rounding:
+            exact = exchange(Fraction(amount), own, currency)
+            assert abs(Fraction(worth) - Fraction(*rounding) - exact) <= unit(currency) / 20_000
+
+
 def audit_shares(text, fare, currency, flights):
     """Returns the legs' shares, or None if the ticket is rightly refused."""
-    floors = [best_term(minimums, flight, fare, currency)[1] for flight in flights]
+    floor_names, floors = zip(*(best_term(minimums, flight, fare, currency) for flight in flights))
     assert ("REFUSED" in text) == (sum(floors) > fare)
     if "REFUSED" in text:
         seen["refused"] += 1
         return None
 
-    rows = table(text, "Basis")[:-1]
-    shares = [Fraction(row[5]) for row in rows]
-    assert len(shares) == len(flights) and sum(shares) == fare
+    # A leg with no class has an empty cell, which looks like the gap between two others.
+    *rows, total = table(text, "Basis")
+    assert [row[:-2] for row in rows] == [
+        [str(i + 1), "-".join(flight[1:3]), flight[0], *flight[3].split(), str(weight(flight))]
+        for i, flight in enumerate(flights)
+    ]
+    shares, bases = [Fraction(row[-2]) for row in rows], [row[-1] for row in rows]
+    assert sum(shares) == fare == Fraction(total[1])
     assert all(share >= floor for share, floor in zip(shares, floors))
 
-    pattern = r"(\S+) on leg (\d+) is SET ASIDE:\n +leg (\d+) .* get \w+ (\S+),.* of \w+ (\S+) \((.*)\)"
+    pattern = (
+        r"(\S+) on leg (\d+) is SET ASIDE:\n"
+        r" +leg (\d+) \((.*)\) would get \w+ (\S+), below its minimum of \w+ (\S+) \((.*)\)"
+    )
     set_aside = {int(match[1]) - 1: match for match in re.findall(pattern, text)}
-    promised = {}
+    assert len(set_aside) == text.count("SET ASIDE")
+    promised, names = {}, {}
     for i, flight in enumerate(flights):
         name, granted = best_term(agreements, flight, fare, currency)
         if name and len(flights) > 1:
-            promised[i] = max(granted, floors[i])
-            assert set_aside[i][0] == name if i in set_aside else f"agreement {name}" in rows[i][6]
+            promised[i], names[i] = max(granted, floors[i]), name
+            if i in set_aside:
+                assert set_aside[i][0] == name and shares[i] <= granted
+            else:
+                assert bases[i].split(",")[0] == f"agreement {name}"
 
     def exact_share(leg, fixed):
         sharing = [i for i in range(len(flights)) if i not in fixed] or list(fixed)
-        whole = sum(weights[flights[i][1:3]] for i in sharing)
-        part = Fraction(weights[flights[leg][1:3]], whole) if leg in sharing else 0
+        whole = sum(weight(flights[i]) for i in sharing)
+        part = Fraction(weight(flights[leg]), whole) if leg in sharing else 0
         return fixed.get(leg, 0) + (fare - sum(fixed.values())) * part
 
     standing = {i: amount for i, amount in promised.items() if i not in set_aside}
-    raised = {i: floors[i] for i, row in enumerate(rows) if row[6] == "raised to its minimum"}
+    raised = {i: floors[i] for i, basis in enumerate(bases) if basis == "raised to its minimum"}
+    fixed = standing | raised
     for i, share in enumerate(shares):
-        assert abs(share - exact_share(i, standing | raised)) < unit(currency)
+        assert abs(share - exact_share(i, fixed)) < unit(currency)
+        if i not in fixed:
+            own, whole, rest = re.fullmatch(r"(\d+)/(\d+) of (\S+)", bases[i]).groups()
+            assert Fraction(rest) * int(own) / int(whole) == exact_share(i, fixed)
 
-    for i, (_, _, number, would_get, minimum, _) in set_aside.items():
+    for i in raised:
+        assert exact_share(i, {j: fixed[j] for j in fixed if j != i}) < floors[i]
+
+    for i, (_, _, number, flown, would_get, minimum, source) in set_aside.items():
         other, trial = int(number) - 1, standing | {i: promised[i]}
         assert other != i and Fraction(would_get) < Fraction(minimum)
+        assert flown == "{1}-{2} {0}".format(*flights[other])
         assert Fraction(minimum) == trial.get(other, floors[other])
         if other in trial:
             assert Fraction(would_get) == fare - sum(trial.values()) + trial[other]
         else:
             assert abs(Fraction(would_get) - exact_share(other, trial)) < unit(currency)
 
+        if Fraction(minimum) > floors[other]:
+            kind, name = "names_agreement", f"agreement {names[other]}"
+        elif floor_names[other]:
+            kind, name = "names_minimum", floor_names[other]
+        else:
+            kind, name = "names_zero", "no share is negative"
+        assert source == name
+        seen[kind] += 1
+
+        # The agreement has to be to blame.
+        is_unpayable = sum(trial.get(j, floor) for j, floor in enumerate(floors)) > fare
+        assert is_unpayable or exact_share(other, trial) < exact_share(other, standing)
+
     seen.update(standing=len(standing), set_aside=len(set_aside), raised=len(raised))
+    seen.update("no_class" for flight in flights if not flight[3])
+    seen.update("way_back" for flight in flights if flight[1:3] not in weights)
     return shares
 
 
@@ -129,18 +189,23 @@ def audit_settlements(text, currency, flights, shares):
         assert own == CARRIERS[carrier] and Fraction(payable) == nearest(worth, own)
         assert abs(Fraction(converted) - worth) <= unit(own) / 20_000
         assert Fraction(converted) + Fraction(rounding) == Fraction(payable)
+        flown_on[carrier] += 1
         paid[carrier] += Fraction(payable)
         rounded[carrier] += Fraction(rounding)
 
 
 def random_flights(count):
     return [
-        (rng.choice(list(CARRIERS)), *rng.sample(AIRPORTS, 2), rng.choice(CLASSES))
+        (rng.choice(list(CARRIERS)), *rng.sample(AIRPORTS, 2), rng.choice([*CLASSES, ""]))
         for _ in range(count)
     ]
 
 
-weights = {(a, b): rng.randint(100, 7000) for a in AIRPORTS for b in AIRPORTS}
+weights = {}
+for a, b in itertools.combinations(AIRPORTS, 2):
+    for route in rng.choice([[(a, b)], [(b, a)], [(a, b), (b, a)]]):
+        weights[route] = rng.randint(100, 7000)
+
 agreements = random_terms("A", 25, most_percent=70, most_dollars=600)
 minimums = random_terms("M", 12, most_percent=0.2, most_dollars=90)
 tickets = [(*random_money(2000), random_flights(rng.randint(1, 6))) for _ in range(TICKETS)]
@@ -148,7 +213,7 @@ tickets.append(("60000", "USD", random_flights(LONGEST_TICKET)))
 
 write("currencies.csv", "currency,decimals,rate", [(c, *rest) for c, rest in CURRENCIES.items()])
 write("carriers.csv", "carrier,currency", CARRIERS.items())
-write("weights.csv", "from,to,weight", [(*route, weight) for route, weight in weights.items()])
+write("weights.csv", "from,to,weight", [(*route, miles) for route, miles in weights.items()])
 for name, terms in [("agreements.csv", agreements), ("minimums.csv", minimums)]:
     header = "carrier,from,to,class,id,percent,amount,currency"
     write(name, header, [scope + term for scope, term in terms.items()])
@@ -162,18 +227,26 @@ run = subprocess.run(command, capture_output=True, text=True)
 *workings, totals = re.split(r"^(?=Ticket|Settlement)", run.stdout, flags=re.M)[1:]
 assert run.returncode == 1 and len(workings) == len(tickets)
 
-seen, paid, rounded = Counter(), Counter(), Counter()
-for text, (fare, currency, flights) in zip(workings, tickets):
+seen, flown_on, paid, rounded = Counter(), Counter(), Counter(), Counter()
+for n, (text, (fare, currency, flights)) in enumerate(zip(workings, tickets)):
     try:
+        assert text.startswith(f"Ticket {n}: ")
         if shares := audit_shares(text, Fraction(fare), currency, flights):
+            audit_terms(text, Fraction(fare), currency, flights)
             audit_settlements(text, currency, flights, shares)
     except AssertionError:
         print(text)
         raise
 
-assert "REFUSED" not in workings[-1] and len(run.stderr.splitlines()) == seen["refused"]
-assert {row[0]: (Fraction(row[4]), Fraction(row[5])) for row in table(totals, "Payable")} == {
-    carrier: (rounded[carrier], paid[carrier]) for carrier in CARRIERS
-}
-assert all(seen[case] > 100 for case in ["refused", "standing", "set_aside", "raised"]), seen
+refused = seen["refused"]
+assert "REFUSED" not in workings[-1] and len(run.stderr.splitlines()) == refused
+assert totals.startswith(f"Settlement of {len(tickets) - refused:,} tickets, leaving out {refused} ")
+assert [(row[0], int(row[1]), row[2], *map(Fraction, row[3:])) for row in table(totals, "Payable")] == [
+    (code, flown_on[code], own, paid[code] - rounded[code], rounded[code], paid[code])
+    for code, own in sorted(CARRIERS.items())
+]
+
+cases = ["refused", "standing", "set_aside", "raised", "no_class", "way_back"]
+cases += ["names_agreement", "names_minimum", "names_zero"]
+assert all(seen[case] > 100 for case in cases), seen
 print(dict(seen))
