@@ -52,5 +52,7 @@
 - A ticket is refused by itself if its currency, a carrier or a weight is missing, if its fare has a
   fraction of the smallest unit, or if its amounts don't fit in 63 bits.
 - A fare may be zero but not negative, so there are no refunds.
-- Amounts and percentages have at most four decimals, and rates at most ten.
-- Headings may be in any order or case. Other columns, blank rows and spaces around cells are ignored.
+- Amounts and percentages have at most four decimals, and rates at most ten. A row with more, or with
+  an amount that's much over 922 trillion, is malformed.
+- Headings may be in any order or case. Other columns, empty lines, rows of blank cells below the
+  headings and spaces around cells are ignored. A row with too few or too many cells is malformed.

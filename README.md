@@ -1,7 +1,7 @@
 # prorate
 
 Divides an airline fare among the carriers that fly its legs. Each leg gets its most specific
-agreement, unless that would leave another leg below its minimum, and the rest goes by weight. It
+agreement, unless that would push another leg below its minimum, and the rest goes by weight. It
 prints the working for each ticket, and what each carrier is paid in its own currency.
 
     stet build
@@ -50,31 +50,54 @@ many, they count in that order. [NOTES.md](NOTES.md) has the finer rules.
 
 ## What's proved
 
-For every fare, given its legs' weights, minimums and agreed amounts:
+The proofs start from the tickets and tables as they've been read, and stop at the figures that are
+handed to the report's wording. They hold for every ticket and every set of tables.
 
-- The shares add up to the fare, and no leg gets less than its minimum. The division always ends, and
-  is refused only if the minimums add up to more than the fare.
+**A ticket's terms**
+- The fare that's divided is the ticket's own, and each leg has its route's weight.
+- Each leg has its most specific minimum and, if there are several legs, its most specific agreement,
+  with ties broken as above. A percentage is rounded down, and an amount in another currency is
+  converted to the nearest unit.
+- A ticket isn't refused if the tables have its currency, carriers and routes, and its fare is a whole
+  number of units that covers its minimums. That leaves out a ticket whose terms add up to more than
+  63 bits, or whose whole fare would be that large in a carrier's currency. Working it out always ends.
+
+**Its shares**
+- The shares add up to the fare, and no leg gets less than its minimum.
 - An agreement that isn't set aside is paid in full. Its leg gets more only to reach its own minimum,
   or if every leg has a standing agreement and some of the fare is left.
 - One that's set aside names another leg that would fall below its minimum if the agreement were
   honored beside those that stand. If every leg would then have an agreement, that minimum is the
   other leg's agreed amount.
-- What the agreements and the raised minimums leave is divided by weight, to within one unit.
+- It's also to blame: it would lower what weight pays the other legs, or leave too little for their
+  minimums. The named leg may be short without it too, and is then raised. A leg never gets more by
+  losing its agreement than the agreement granted.
+- An agreement always stands if it grants no more than its leg would get with no agreements at all.
+  One that grants more than that, and more than its leg's weight is worth, never stands while weight
+  leaves another leg over a unit short.
+- What the agreements and the raised minimums leave is divided by weight, to within one unit. A leg is
+  only fixed at its minimum if weight would give it less.
 
-And for the steps on either side:
-
-- If any agreement or minimum covers a leg, one is found, and none that covers it has more conditions.
-- Given each leg's carrier and share, every carrier is paid the sum of its own shares, converted to
-  the nearest unit. No other carrier's share or rate goes into it.
+**What's paid**
+- Each carrier that flew a leg, and no other, is paid once: the sum of its own legs' shares, converted
+  to the nearest unit of its currency. No other carrier's share or rate goes into that conversion.
+- Converted is right to its last decimal, and Rounding is the difference, which is at most half a unit.
+- No two tickets in a run have the same id. Each is worked out once, and gets one entry in the report,
+  with its working or as refused, unless the output fails.
+- Each carrier's totals add up its payments and rounding on just the tickets that weren't refused. A
+  run that reads its files exits with 0 only if no ticket was refused and the report was written.
 
 ## What's only tested
 
-The proofs don't cover arithmetic that overflows. A ticket whose amounts are too large is refused
-first, which is tested. So are:
+- Which of several agreements gives way, and who gets an odd unit, against a plain model.
+- Reading the files: that every row becomes a ticket or stops the run, that each file fills the right
+  table, and that a ticket's repeat is noticed despite a space that can't be seen.
+- Turning the figures into text and printing it. That includes the id of the minimum that a set-aside
+  agreement names, the Basis column, the currency of a total and the reason for a refusal.
+- That no sum overflows. The proofs are about calls that return, and overflow is checked at run time,
+  where it would stop the run with exit code 101. A ticket that's too large is refused first, and a
+  test tries every kind of number at the ends of its range.
 
-- which agreement gives way, and when a leg is raised to its minimum instead, against a plain model
-- reading the files, refusing a repeated ticket, ties between agreements, percentages, currencies'
-  decimals, handing each leg's terms and share to the next step, the totals, and all that's printed
-
-test/audit.py runs the built program on 10,000 random tickets, and checks the printed shares and
-settlements with exact fractions. A million tickets took 13 seconds and 900 MB.
+test/audit.py runs the built program on 10,000 random tickets, and checks the printed terms, shares,
+set-aside agreements, settlements and totals with exact fractions. A million such tickets took 21
+seconds and 900 MB.
