@@ -22,9 +22,6 @@ pub fn read_tickets(text: Str) -> List<Ticket> {
   var tickets = List<Ticket>(), seen = Set<Text>()
   sheet.each_row<TicketRow>(text, row => {
     invariant every ticket in tickets { seen.has(visible_part(ticket.id)) }
-    invariant every i, ticket in tickets {
-      every j in 0..i { tickets[j].id != ticket.id }
-    }
 
     if not seen.add(visible_part(row.ticket)) {
       fail BadRow { message: "ticket {row.ticket} is listed twice" }

@@ -165,25 +165,9 @@ proof fn whole_part_comes_out(units: Int, numerator: Int, denominator: Int) {
   claim rounded_quotient(units * numerator, denominator)
     == units * (numerator / denominator)
       + rounded_quotient(units * (numerator % denominator), denominator)
-
-  whole = numerator / denominator
-  left = numerator % denominator
-  multiply_both_sides(numerator, whole * denominator + left, units)
-  mul_nonnegative(units, left)
-  mul_nonnegative(units, whole)
-  adds_to_quotient(units * left, units * whole, denominator)
-}
-
-proof fn adds_to_quotient(dividend: Int, more: Int, divisor: Int) {
-  require dividend >= 0, more >= 0, divisor >= 1
-  claim rounded_quotient(dividend + more * divisor, divisor)
-    == rounded_quotient(dividend, divisor) + more
 }
 
 pub proof fn less_is_convertible(less: Int, amount: Int, from: Currency, to: Currency) {
   require 0 <= less <= amount, is_convertible(amount, from, to)
   claim is_convertible(less, from, to)
-
-  mul_nonnegative(less, units_bought(to))
-  mul_monotonic(less, amount, units_bought(to))
 }

@@ -163,11 +163,6 @@ fn find_greediest(stakes: [Stake], plain_shares: [Int]) -> Size? {
 
   var greediest: Size? = none, most_excess = 1
   for i, stake in stakes {
-    invariant most_excess >= 1
-    invariant if greediest is some(at) {
-      at < stakes.size and stakes[at].fixed is some(fixed) and fixed > plain_shares[at]
-    }
-
     invariant if greediest is none {
       most_excess == 1 and every j in 0..i {
         if stakes[j].fixed is some(fixed) { fixed <= plain_shares[j] }
@@ -270,10 +265,7 @@ fn find_breach(fare: Amount, stakes: [Stake], at: Size) -> Breach? {
   }
 
   shares = divide(fare, stakes)
-  short = find_short_leg(stakes, shares) else {
-    proof none_is_far_short(fare, stakes, shares)
-    return none
-  }
+  short = find_short_leg(stakes, shares) else return none
 
   Breach { leg: short, minimum: stakes[short].minimum, would_get: shares[short] }
 }

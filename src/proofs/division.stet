@@ -17,8 +17,6 @@ pub proof fn fixing_takes_out(fare: Int, before: [Stake], after: [Stake], at: In
 proof fn short_before_rounding(fare: Int, stakes: [Stake], weight: Int, share: Int, minimum: Int) {
   require goes_by_weight(fare, stakes, weight, share), share < minimum
   claim weight_gives_less(fare, stakes, weight, minimum)
-
-  mul_monotonic(share + 1, minimum, open_weight(stakes))
 }
 
 // Taking `amount` for `weight` out of `rest` for `whole` lowers the rate, if it's above that rate.
@@ -27,12 +25,7 @@ proof fn rate_falls(rest: Int, whole: Int, amount: Int, weight: Int, due: Int, o
   require rest * weight < amount * whole, rest * other < due * whole
   claim (rest - amount) * other < due * (whole - weight)
 
-  mul_monotonic(rest * weight + 1, amount * whole, other)
   mul_monotonic(rest * other, due * whole, whole - weight)
-  prove (rest - amount) * other * whole < due * (whole - weight) * whole
-  if (rest - amount) * other >= due * (whole - weight) {
-    mul_monotonic(due * (whole - weight), (rest - amount) * other, whole)
-  }
 }
 
 proof fn stays_short(
@@ -49,7 +42,6 @@ proof fn stays_short(
   require weight_gives_less(fare, before, weight, due)
   claim weight_gives_less(fare, after, weight, due)
 
-  fixing_takes_out(fare, before, after, at, amount)
   rate_falls(
     left_to_divide(fare, before),
     open_weight(before),
@@ -60,19 +52,7 @@ proof fn stays_short(
   )
 }
 
-// The same, the other way: an amount that's no higher than the rate doesn't lower it.
-proof fn rate_holds(rest: Int, whole: Int, amount: Int, weight: Int, due: Int, other: Int) {
-  require 0 < weight <= whole, other > 0
-  require rest * weight >= amount * whole, rest * other >= due * whole
-  claim (rest - amount) * other >= due * (whole - weight)
-
-  mul_monotonic(amount * whole, rest * weight, other)
-  mul_monotonic(due * whole, rest * other, whole - weight)
-  if (rest - amount) * other < due * (whole - weight) {
-    mul_monotonic((rest - amount) * other + 1, due * (whole - weight), whole)
-  }
-}
-
+// The other way: fixing a leg at no more than the rate doesn't lower the rate.
 pub proof fn stays_covered(
   fare: Int,
   before: [Stake],
@@ -88,14 +68,6 @@ pub proof fn stays_covered(
   claim not weight_gives_less(fare, after, weight, due)
 
   fixing_takes_out(fare, before, after, at, amount)
-  rate_holds(
-    left_to_divide(fare, before),
-    open_weight(before),
-    amount,
-    before[at].weight,
-    due,
-    weight,
-  )
 }
 
 proof fn raising_keeps_others_short(

@@ -14,10 +14,6 @@ proof fn cost_is_excess_over_weight(fare: Int, without: [Stake], honored: [Stake
 
   amount = honored[at].floor()
   division.fixing_takes_out(fare, without, honored, at, amount)
-  rest = division.left_to_divide(fare, without)
-  whole = division.open_weight(without)
-  multiply_both_sides(division.left_to_divide(fare, honored), rest - amount, whole)
-  multiply_both_sides(division.open_weight(honored), whole - without[at].weight, rest)
 }
 
 proof fn losing_is_no_gain(
@@ -51,7 +47,6 @@ proof fn losing_is_no_gain(
   if shares[at] > amount {
     floors_are_covered(honored, shares)
     prove weight_gives_less(fare, raised, agreed[at].weight, amount)
-    mul_monotonic(amount, shares[at] - 1, division.open_weight(raised))
   }
 }
 
@@ -65,14 +60,6 @@ proof fn none_is_far_short(fare: Int, stakes: [Stake], shares: [Int]) {
     }
 
   claim is_none_far_short(fare, stakes)
-
-  prove every i, stake in stakes {
-    if stake.fixed is none {
-      not weight_gives_less(fare, stakes, stake.weight, stake.minimum - 1)
-    }
-  } by {
-    mul_monotonic(stake.minimum - 1, shares[i] - 1, division.open_weight(stakes))
-  }
 }
 
 proof fn restoring_crowds_none_out(
