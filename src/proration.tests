@@ -67,6 +67,38 @@ test "an agreement that leaves more for a short leg isn't blamed for it" {
   expect shares_of(1000, [legs[0], Leg { weight: 50, granted: 501 }, legs[2]]) == [100, 455, 445]
 }
 
+// The first leg is short whatever happens. Once it's raised, weight gives the others 455, 218, 227.
+fn beside_a_short_hop(granted: Amount) -> List<Leg> {
+  [
+    Leg { weight: 1, minimum: 100 },
+    Leg { weight: 50, granted },
+    Leg { weight: 24, minimum: 210 },
+    Leg { weight: 25 },
+  ]
+}
+
+test "an agreement is set aside if it leaves a leg short once another has been raised" {
+  expect shares_of(1000, beside_a_short_hop(472)) == [100, 472, 210, 218]
+
+  result = prorate(1000, beside_a_short_hop(473))
+  expect result.shares == [100, 455, 218, 227]
+  expect result.breaches == [none, Breach { leg: 2, minimum: 210, would_get: 209 }, none, none]
+}
+
+test "an agreement isn't let off because a leg was short before another was put back" {
+  // The fourth leg is short with neither of the two agreements before it, and isn't with just 340.
+  result = prorate(1000, [
+    Leg { weight: 300, granted: 0 },
+    Leg { weight: 100, granted: 199 },
+    Leg { weight: 200, granted: 340 },
+    Leg { weight: 100, minimum: 185 },
+    Leg { weight: 1, minimum: 100 },
+    Leg { weight: 100 },
+  ])
+  expect result.shares == [0, 187, 340, 187, 100, 186]
+  expect result.breaches[1] == Breach { leg: 3, minimum: 185, would_get: 181 }
+}
+
 test "a leg doesn't gain by losing its agreement" {
   // The first leg's low agreement makes weight worth 361 to the second, whose plain share is 180.
   result = prorate(1000, [
