@@ -1,3 +1,5 @@
+import random
+
 fn shares_of(fare: Amount, legs: [Leg]) -> List<Int> { prorate(fare, legs).shares }
 
 test "an agreement is paid, and the rest goes by weight" {
@@ -239,4 +241,49 @@ test "longer tickets agree with the model" (spare: u8, small: List<SmallLeg>) {
   if small.size < 2 { return }
   legs = small.map(leg => Leg { weight: leg.weight, minimum: leg.minimum, granted: leg.granted })
   expect_as_model(legs.sum(leg => leg.minimum) + spare, legs)
+}
+
+// Draws a fare and legs for which a unit of weight is worth about 1,000. The minimums and most
+// agreements are near that too, so that small changes decide which legs are short.
+fn close_ticket(edit rng: random.Rng) -> (Amount, List<Leg>) {
+  var fare = 0, legs = List<Leg>()
+  for _ in 0..rng.between(3, 8) {
+    weight = rng.between(1, 30)
+    near = weight * rng.between(850, 1200)
+    leg = match rng.below(6) {
+      0 => Leg { weight }
+      1 => Leg { weight, minimum: near }
+      2 => Leg { weight: 1, minimum: near }
+      3 => Leg { weight, granted: near / 10 }
+      else => Leg { weight, granted: near }
+    }
+
+    fare += if leg.granted == near / 10 { near / 10 } else { weight * 1000 }
+    legs.push(leg)
+  }
+
+  (max(fare, legs.sum(leg => leg.minimum)), legs)
+}
+
+// This is the spec's harm, and doesn't depend on how the agreements were chosen. It allows for an
+// odd unit on each leg.
+test "no leg is held at its minimum by an agreement that stands" {
+  var rng = random.new(1), compared = 0
+  for _ in 0..10_000 {
+    (fare, legs) = close_ticket(edit rng)
+    result = prorate(fare, legs)
+    standing: List<Int?> = result.agreed.map(stake => stake.fixed.map(amount => Int(amount)))
+    for i, amount in standing {
+      if amount is none { continue }
+      var others = copy standing
+      others[i] = none
+      for j, share_without in model_raise(fare, legs, others) {
+        if result.raised[j] == result.agreed[j] { continue }
+        expect share_without <= legs[j].minimum + legs.size
+        compared += 1
+      }
+    }
+  }
+
+  expect compared > 1000
 }
