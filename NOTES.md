@@ -2,16 +2,18 @@
 
 ## Open questions about the spec
 - **Is an agreement set aside for a leg that would be short without it too?** Only if it makes things
-  worse: it grants more than weight would give its leg beside the agreements that stand, or it leaves
-  too little to pay the minimums. Otherwise it stands, and the short leg is raised. Read to the
-  letter, the spec would set it aside, but it would then name a minimum that it does nothing to break.
+  worse: it grants more than weight would give its leg beside the agreements that stand, before any
+  leg is raised, or it leaves too little to pay the minimums. Otherwise it stands, and the short leg is
+  raised. Read to the letter, the spec would set it aside, but it would then name a minimum that it
+  does nothing to break.
 - **What if weight alone leaves a leg below its minimum?** The leg is raised to its minimum, and the
   other legs that go by weight pay for it. If the minimums add up to more than the fare, the ticket
   is refused.
 - **Which of several agreements is set aside?** The one that grants the most beyond what its leg
   would get with no agreements at all, and so on until no leg is short. In a tie, it's the later
   leg's. One that grants no more than that, its leg's *plain share*, always stands. Then each that's
-  harmless beside those that stand is put back, earliest first.
+  harmless beside those that stand is put back, earliest first, beginning with those that grant less
+  than their legs would be paid without them.
 - **Does a leg whose agreement was set aside fall back on a less specific one?** No. It goes by weight.
 - **What if an agreement grants less than its own leg's minimum?** The spec sets one aside only for
   *another* leg, so it stands, and is raised to the minimum.
@@ -27,7 +29,7 @@
 1. The legs' shares add up to the fare, in its smallest currency unit.
 2. No leg gets less than its minimum.
 3. Where a fare has several legs, each gets its most specific agreement, unless that agreement is
-   shown as set aside.
+   shown as set aside. None stands that takes another leg below its minimum, odd units apart.
 4. Every agreement that is set aside names another leg's minimum that it really would have broken.
    Setting it aside never pays its leg more than it granted.
 5. What the agreements and minimums leave is divided by weight, to within one unit.

@@ -65,7 +65,7 @@ pub fn prorate(fare: Amount, legs: [Leg]) -> Proration {
 
   // One that's set aside would break the minimum that it names, beside those that stand.
   claim if succeeds {
-    are_breaches_real(fare, legs, result.agreed, result.breaches)
+    are_breaches_real(fare, legs, result.agreed, result.raised, result.breaches)
   }
 
   // And setting it aside never pays its leg more than it granted.
@@ -96,13 +96,16 @@ pub fn prorate(fare: Amount, legs: [Leg]) -> Proration {
   if legs.sum(leg => leg.minimum) > fare { fail MinimumsExceedFare {} }
 
   var agreed = set_aside_agreements(fare, legs)
+  restore_cheap_agreements(fare, legs, edit agreed)
   breaches = restore_harmless_agreements(fare, legs, edit agreed)
   raised = division.raise_to_minimums(fare, agreed)
   shares = divide(fare, raised)
   prove every i, breach in breaches {
     if breach is not none { promised(legs[i]) is some(amount) and shares[i] <= amount }
   } by {
-    losing_is_no_gain(fare, agreed, raised, shares, i, promised(legs[i]) else 0)
+    if shares[i] > (promised(legs[i]) else 0) {
+      losing_is_no_gain(fare, agreed, raised, shares, i, promised(legs[i]) else 0)
+    }
   }
 
   Proration { agreed, breaches, raised, shares }
@@ -179,6 +182,54 @@ fn find_greediest(stakes: [Stake], plain_shares: [Int]) -> Size? {
   greediest
 }
 
+// Puts back each agreement that grants less than its leg would be paid without it. That leaves more
+// for the others, so it has to be done before any leg is taken to be short anyway.
+fn restore_cheap_agreements(fare: Amount, legs: [Leg], edit stakes: List<Stake>) {
+  require legs.size > 0
+  proved require are_stakes_of(legs, stakes) and covers_floors(fare, stakes)
+  claim are_stakes_of(legs, stakes) and covers_floors(fare, stakes)
+  claim every i, stake in old stakes { stake.fixed is none or stakes[i] == stake }
+  claim every plain: List<Int> {
+    if is_no_leg_crowded_out(fare, plain, old stakes) { is_no_leg_crowded_out(fare, plain, stakes) }
+  }
+
+  loop {
+    invariant are_stakes_of(legs, stakes) and covers_floors(fare, stakes)
+    invariant every i, stake in old stakes { stake.fixed is none or stakes[i] == stake }
+    invariant every plain: List<Int> {
+      if is_no_leg_crowded_out(fare, plain, old stakes) {
+        is_no_leg_crowded_out(fare, plain, stakes)
+      }
+    }
+
+    decreases stakes.count(stake => stake.fixed is none)
+
+    raised = division.raise_to_minimums(fare, stakes)
+    shares = divide(fare, raised)
+    at = find_cheap_agreement(legs, stakes, shares) else return
+    spec before = stakes
+    stakes[at] = legs[at].with_agreement()
+    proof cheap_is_harmless(fare, before, raised, shares, stakes, at)
+  }
+}
+
+fn find_cheap_agreement(legs: [Leg], stakes: [Stake], shares: [Int]) -> Size? {
+  require stakes.size == legs.size, shares.size == legs.size
+  claim if result is some(at) {
+    at < legs.size
+      and stakes[at].fixed is none
+      and promised(legs[at]) is some(amount)
+      and amount < shares[at]
+  }
+
+  for at, leg in legs {
+    amount = leg.with_agreement().fixed else continue
+    if stakes[at].fixed is none and amount < shares[at] { return at }
+  }
+
+  none
+}
+
 // An agreement that was set aside early may be harmless once later ones have gone too. This puts
 // those back, earliest first, and returns what each of the others would break.
 fn restore_harmless_agreements(
@@ -189,15 +240,16 @@ fn restore_harmless_agreements(
   require is_divisible(legs)
   proved require are_stakes_of(legs, stakes) and covers_floors(fare, stakes)
   claim are_stakes_of(legs, stakes) and covers_floors(fare, stakes)
-  claim are_breaches_real(fare, legs, stakes, result)
+  claim are_breaches_real(fare, legs, stakes, division.raise_to_minimums(fare, stakes), result)
   claim every i, stake in old stakes { stake.fixed is none or stakes[i] == stake }
   claim every plain: List<Int> {
     if is_no_leg_crowded_out(fare, plain, old stakes) { is_no_leg_crowded_out(fare, plain, stakes) }
   }
 
-  var breaches = List<Breach?>()
+  var breaches = List<Breach?>(), raised = division.raise_to_minimums(fare, stakes)
   while breaches.size < legs.size {
     invariant are_stakes_of(legs, stakes) and covers_floors(fare, stakes)
+    invariant raised == division.raise_to_minimums(fare, stakes)
     invariant every i, stake in old stakes { stake.fixed is none or stakes[i] == stake }
     invariant every plain: List<Int> {
       if is_no_leg_crowded_out(fare, plain, old stakes) {
@@ -205,7 +257,7 @@ fn restore_harmless_agreements(
       }
     }
 
-    invariant every i, breach in breaches { is_breach_real(fare, legs, stakes, i, breach) }
+    invariant every i, breach in breaches { is_breach_real(fare, legs, stakes, raised, i, breach) }
 
     decreases (stakes.count(stake => stake.fixed is none), legs.size - breaches.size)
 
@@ -215,24 +267,47 @@ fn restore_harmless_agreements(
       continue
     }
 
-    var trial = copy stakes
-    trial[at] = legs[at].with_agreement()
-    proof cost_is_excess_over_weight(fare, stakes, trial, at)
-    if find_breach(fare, trial, at) is some(breach) and is_to_blame(fare, stakes, trial, at) {
+    if find_harm(fare, legs, stakes, raised, at) is some(breach) {
       breaches.push(breach)
     } else {
-      prove every plain: List<Int> {
-        if is_no_leg_crowded_out(fare, plain, stakes) { is_no_leg_crowded_out(fare, plain, trial) }
-      } by {
-        restoring_crowds_none_out(fare, plain, stakes, trial, at)
-      }
-
-      stakes = trial
+      stakes[at] = legs[at].with_agreement()
+      raised = division.raise_to_minimums(fare, stakes)
       breaches.clear()  // They were found without this agreement.
     }
   }
 
   breaches
+}
+
+// Finds the minimum that would be broken by putting back the agreement of the leg at `at`.
+fn find_harm(fare: Amount, legs: [Leg], stakes: [Stake], raised: [Stake], at: Size) -> Breach? {
+  require legs.size > 1, at < legs.size
+  proved require are_stakes_of(legs, stakes) and covers_floors(fare, stakes)
+  proved require raised.size == stakes.size
+  proved require stakes[at].fixed != promised(legs[at])
+  claim if result is not none { is_breach_real(fare, legs, stakes, raised, at, result) }
+  claim if result is none {
+    restored = stakes.with_item_at(at, legs[at].with_agreement())
+    covers_floors(fare, restored) and every plain: List<Int> {
+      if is_no_leg_crowded_out(fare, plain, stakes) { is_no_leg_crowded_out(fare, plain, restored) }
+    }
+  }
+
+  var trial = copy stakes
+  trial[at] = legs[at].with_agreement()
+  proof cost_is_excess_over_weight(fare, stakes, trial, at)
+  if find_breach(fare, trial, at) is some(breach) and is_to_blame(fare, stakes, trial, at) {
+    return breach
+  }
+
+  if find_new_shortfall(fare, raised, at, trial[at]) is some(breach) { return breach }
+  prove every plain: List<Int> {
+    if is_no_leg_crowded_out(fare, plain, stakes) { is_no_leg_crowded_out(fare, plain, trial) }
+  } by {
+    restoring_crowds_none_out(fare, plain, stakes, trial, at)
+  }
+
+  none
 }
 
 // A leg may be short whatever becomes of an agreement. So the one at `at` is only blamed if it
@@ -244,6 +319,29 @@ fn is_to_blame(fare: Amount, stakes: [Stake], trial: [Stake], at: Size) -> Bool 
 
   trial.sum(stake => stake.floor()) > fare
     or division.exceeds_weight(fare, stakes, at, trial[at].floor())
+}
+
+// Finds a leg that weight keeps at or above its minimum in `raised`, where the short legs have been
+// raised, but doesn't if the leg at `at` takes more than it has there, by becoming `honored`.
+fn find_new_shortfall(fare: Amount, raised: [Stake], at: Size, honored: Stake) -> Breach? {
+  require at < raised.size, honored.fixed is not none
+  claim if result is some(breach) { is_new_shortfall(fare, raised, at, honored, breach) }
+
+  paid = divide(fare, raised)
+  if honored.floor() <= paid[at] { return none }
+  var trial = copy raised
+  trial[at] = honored
+  if is_all_fixed(trial) or trial.sum(stake => stake.floor()) > fare { return none }
+
+  shares = divide(fare, trial)
+  short = try find_short_leg(trial, shares)
+  prove trial[short].fixed is none
+  prove not is_all_fixed(raised) by { prove raised[short].fixed is none }
+  if raised[at].fixed is none {
+    proof division.short_before_rounding(fare, raised, raised[at].weight, paid[at], honored.floor())
+  }
+
+  Breach { leg: short, minimum: trial[short].minimum, would_get: shares[short] }
 }
 
 // Finds the minimum that's broken if the leg at `at` gets its fixed amount.
@@ -315,18 +413,20 @@ pub spec fn are_breaches_real(
   fare: Amount,
   legs: [Leg],
   stakes: [Stake],
+  raised: [Stake],
   breaches: [Breach?],
 ) -> Bool {
   breaches.size == legs.size
-    and every i, breach in breaches { is_breach_real(fare, legs, stakes, i, breach) }
+    and every i, breach in breaches { is_breach_real(fare, legs, stakes, raised, i, breach) }
 }
 
 // Whether the leg at `at` has a breach just if its agreement is set aside, and honoring that
-// agreement would cause it.
+// agreement would cause it. `raised` is `stakes` once its short legs have been raised.
 spec fn is_breach_real(
   fare: Amount,
   legs: [Leg],
   stakes: [Stake],
+  raised: [Stake],
   at: Int,
   breach: Breach?,
 ) -> Bool {
@@ -335,9 +435,39 @@ spec fn is_breach_real(
   match breach {
     none => stakes[at] == honored
     some(named) => stakes[at] != honored
-      and breaks(fare, stakes.with_item_at(at, honored), at, named)
-      and costs_the_others(fare, stakes, stakes.with_item_at(at, honored))
+      and (is_new_shortfall(fare, raised, at, honored, named)
+        or (breaks(fare, stakes.with_item_at(at, honored), at, named)
+          and costs_the_others(fare, stakes, stakes.with_item_at(at, honored))))
   }
+}
+
+// Whether the named leg goes by weight in `raised`, and falls below its minimum once the leg at
+// `at` is `honored`, which pays that leg more than it had.
+spec fn is_new_shortfall(
+  fare: Amount,
+  raised: [Stake],
+  at: Int,
+  honored: Stake,
+  named: Breach,
+) -> Bool {
+  0 <= at < raised.size
+    and is_more_than_due(fare, raised, raised[at], honored.floor())
+    and named.leg != at
+    and named.leg < raised.size
+    and raised[named.leg].fixed is none
+    and named.would_get < named.minimum
+    and named.minimum == raised[named.leg].minimum
+    and division.goes_by_weight(
+      fare,
+      raised.with_item_at(at, honored),
+      raised[named.leg].weight,
+      named.would_get,
+    )
+}
+
+spec fn is_more_than_due(fare: Int, stakes: [Stake], stake: Stake, amount: Int) -> Bool {
+  fixed = stake.fixed else return weight_gives_less(fare, stakes, stake.weight, amount)
+  amount > fixed
 }
 
 // Whether every leg that goes by weight gets less in `honored` than in `without`, before any

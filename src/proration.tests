@@ -171,12 +171,16 @@ fn model_short_legs(fare: Int, legs: [Leg], fixed: [Int?]) -> List<Int> {
   short.sorted_by(i => shares[i] - legs[i].minimum)
 }
 
-fn model_raise(fare: Int, legs: [Leg], take fixed: List<Int?>) -> List<Int> {
+fn model_fix_short_legs(fare: Int, legs: [Leg], take fixed: List<Int?>) -> List<Int?> {
   while model_short_legs(fare, legs, fixed).first() is some(short) {
     fixed[short] = legs[short].minimum
   }
 
-  model_divide(fare, legs, fixed)
+  fixed
+}
+
+fn model_raise(fare: Int, legs: [Leg], fixed: List<Int?>) -> List<Int> {
+  model_divide(fare, legs, model_fix_short_legs(fare, legs, fixed))
 }
 
 // Returns the shares, and which legs' agreements are set aside.
@@ -192,7 +196,18 @@ fn model(fare: Int, legs: [Leg]) -> (List<Int>, List<Bool>) {
   }
 
   for _ in legs {
+    paid = model_raise(fare, legs, fixed)
+    cheap = positions.first_where(i => fixed[i] != promised[i] and (promised[i] else 0) < paid[i])
+    if cheap is some(i) { fixed[i] = promised[i] }
+  }
+
+  for _ in legs {
     for i in positions.filter(i => fixed[i] != promised[i]) {
+      var raised = model_fix_short_legs(fare, legs, fixed)
+      takes_more = (promised[i] else 0) > model_divide(fare, legs, raised)[i]
+      raised[i] = promised[i]
+      if takes_more and not model_short_legs(fare, legs, raised).is_empty() { continue }
+
       open_weight = positions.sum(j => if fixed[j] is none { Int(legs[j].weight) } else { 0 })
       rest = fare - fixed.sum(amount => amount else 0)
       is_within_weight = (promised[i] else 0) * open_weight <= rest * legs[i].weight
@@ -263,6 +278,14 @@ fn close_ticket(edit rng: random.Rng) -> (Amount, List<Leg>) {
   }
 
   (max(fare, legs.sum(leg => leg.minimum)), legs)
+}
+
+test "tickets that are close calls agree with the model" {
+  var rng = random.new(2)
+  for _ in 0..3000 {
+    (fare, legs) = close_ticket(edit rng)
+    expect_as_model(fare, legs)
+  }
 }
 
 // This is the spec's harm, and doesn't depend on how the agreements were chosen. It allows for an

@@ -153,10 +153,15 @@ def audit_shares(text, fare, currency, flights):
         assert other != i and Fraction(would_get) < Fraction(minimum)
         assert flown == "{1}-{2} {0}".format(*flights[other])
         assert Fraction(minimum) == trial.get(other, floors[other])
-        if other in trial:
-            assert Fraction(would_get) == fare - sum(trial.values()) + trial[other]
+
+        # It's weighed either beside the raised legs, or before any leg is raised.
+        without, honored = fixed, fixed | {i: promised[i]}
+        if other in fixed or abs(Fraction(would_get) - exact_share(other, honored)) >= unit(currency):
+            without, honored = standing, trial
+        if other in honored:
+            assert Fraction(would_get) == fare - sum(honored.values()) + honored[other]
         else:
-            assert abs(Fraction(would_get) - exact_share(other, trial)) < unit(currency)
+            assert abs(Fraction(would_get) - exact_share(other, honored)) < unit(currency)
 
         if Fraction(minimum) > floors[other]:
             kind, name = "names_agreement", f"agreement {names[other]}"
@@ -169,7 +174,7 @@ def audit_shares(text, fare, currency, flights):
 
         # The agreement has to be to blame.
         is_unpayable = sum(trial.get(j, floor) for j, floor in enumerate(floors)) > fare
-        assert is_unpayable or exact_share(other, trial) < exact_share(other, standing)
+        assert is_unpayable or exact_share(other, honored) < exact_share(other, without)
 
     seen.update(standing=len(standing), set_aside=len(set_aside), raised=len(raised))
     seen.update("no_class" for flight in flights if not flight[3])

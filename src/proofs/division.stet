@@ -14,7 +14,13 @@ pub proof fn fixing_takes_out(fare: Int, before: [Stake], after: [Stake], at: In
   claim open_weight(after) == open_weight(before) - before[at].weight
 }
 
-proof fn short_before_rounding(fare: Int, stakes: [Stake], weight: Int, share: Int, minimum: Int) {
+pub proof fn short_before_rounding(
+  fare: Int,
+  stakes: [Stake],
+  weight: Int,
+  share: Int,
+  minimum: Int,
+) {
   require goes_by_weight(fare, stakes, weight, share), share < minimum
   claim weight_gives_less(fare, stakes, weight, minimum)
 }

@@ -94,3 +94,39 @@ proof fn restoring_crowds_none_out(
     }
   }
 }
+
+// `after` fixes the leg at `at` at less than its share, once the legs in `before` have been raised.
+proof fn cheap_is_harmless(
+  fare: Amount,
+  before: [Stake],
+  raised: [Stake],
+  shares: [Int],
+  after: [Stake],
+  at: Int,
+) {
+  require 0 <= at < after.size and division.is_fixed_at(before, after, at, after[at].floor())
+  require division.is_raised_where_short(fare, before, raised)
+  require division.is_rate_no_higher(fare, before, raised)
+  require shares.size == before.size and shares.sum() == fare
+  require every i, stake in before { shares[i] >= stake.floor() }
+  require before[at].minimum <= after[at].floor() < shares[at]
+  require if raised[at].fixed is some(fixed) {
+    shares[at] == fixed
+  } else {
+    division.goes_by_weight(fare, raised, raised[at].weight, shares[at])
+  }
+
+  claim covers_floors(fare, after)
+  claim every plain: List<Int> {
+    if is_no_leg_crowded_out(fare, plain, before) { is_no_leg_crowded_out(fare, plain, after) }
+  }
+
+  floors_are_covered(after, shares)
+  prove not weight_gives_less(fare, raised, before[at].weight, after[at].floor())
+  prove not weight_gives_less(fare, before, before[at].weight, after[at].floor())
+  prove every plain: List<Int> {
+    if is_no_leg_crowded_out(fare, plain, before) { is_no_leg_crowded_out(fare, plain, after) }
+  } by {
+    restoring_crowds_none_out(fare, plain, before, after, at)
+  }
+}
