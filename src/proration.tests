@@ -87,6 +87,12 @@ test "an agreement is set aside if it leaves a leg short once another has been r
   expect result.breaches == [none, Breach { leg: 2, minimum: 210, would_get: 209 }, none, none]
 }
 
+test "the minimum that's named is one that's met without the agreement, if there is one" {
+  result = prorate(1000, beside_a_short_hop(520))
+  expect result.shares == [100, 455, 218, 227]
+  expect result.breaches[1] == Breach { leg: 2, minimum: 210, would_get: 186 }
+}
+
 test "an agreement isn't let off because a leg was short before another was put back" {
   // The fourth leg is short with neither of the two agreements before it, and isn't with just 340.
   result = prorate(1000, [
