@@ -63,7 +63,8 @@ pub fn prorate(fare: Amount, legs: [Leg]) -> Proration {
     }
   }
 
-  // One that's set aside would break the minimum that it names, beside those that stand.
+  // One that's set aside would break the minimum that it names, beside those that stand. It doesn't
+  // name a leg that's short anyway in place of one that it would leave short.
   claim if succeeds {
     are_breaches_real(fare, legs, result.agreed, result.raised, result.breaches)
   }
@@ -283,7 +284,7 @@ fn restore_harmless_agreements(
 fn find_harm(fare: Amount, legs: [Leg], stakes: [Stake], raised: [Stake], at: Size) -> Breach? {
   require legs.size > 1, at < legs.size
   proved require are_stakes_of(legs, stakes) and covers_floors(fare, stakes)
-  proved require raised.size == stakes.size
+  proved require division.is_raised_where_short(fare, stakes, raised)
   proved require stakes[at].fixed != promised(legs[at])
   claim if result is not none { is_breach_real(fare, legs, stakes, raised, at, result) }
   claim if result is none {
@@ -437,7 +438,8 @@ spec fn is_breach_real(
     some(named) => stakes[at] != honored
       and (is_new_shortfall(fare, raised, at, honored, named)
         or (breaks(fare, stakes.with_item_at(at, honored), at, named)
-          and costs_the_others(fare, stakes, stakes.with_item_at(at, honored))))
+          and costs_the_others(fare, stakes, stakes.with_item_at(at, honored))
+          and not leaves_new_leg_short(fare, raised, at, honored)))
   }
 }
 
@@ -463,6 +465,15 @@ spec fn is_new_shortfall(
       raised[named.leg].weight,
       named.would_get,
     )
+}
+
+// Whether honoring the leg at `at` takes a leg that goes by weight in `raised` below its minimum,
+// though every minimum could still be paid. It allows for an odd unit on each of the two legs.
+spec fn leaves_new_leg_short(fare: Int, raised: [Stake], at: Int, honored: Stake) -> Bool {
+  0 <= at < raised.size
+    and is_more_than_due(fare, raised, raised[at], honored.floor() - 1)
+    and covers_floors(fare, raised.with_item_at(at, honored))
+    and not is_none_far_short(fare, raised.with_item_at(at, honored))
 }
 
 spec fn is_more_than_due(fare: Int, stakes: [Stake], stake: Stake, amount: Int) -> Bool {
