@@ -42,7 +42,9 @@
 - Odd units go to the legs with the largest remainders, and in a tie to the earlier leg.
 - A percentage is rounded down, so that percentages that add up to 100 never overdraw the fare.
 - An agreement or a minimum is for each leg that it covers, and only in the direction that it states.
-- If an agreement would leave several legs short, the one that's furthest below its minimum is named.
+- If an agreement would leave several legs short, one that isn't short without it is named, with what it
+  would get once the legs that are short anyway have been raised. If there's none, or the minimums
+  couldn't all be paid, any short leg may be. Among several, it's the one furthest below its minimum.
 - A carrier's legs on a ticket are added up and converted once, with a half going up. A run's totals
   add up the tickets' payments, and aren't rounded again.
 - Converted and Rounding are shown to four more decimals than the currency has. Payable is worked

@@ -269,6 +269,7 @@ fn restore_harmless_agreements(
     }
 
     if find_harm(fare, legs, stakes, raised, at) is some(breach) {
+      prove is_breach_real(fare, legs, stakes, raised, at, breach)
       breaches.push(breach)
     } else {
       stakes[at] = legs[at].with_agreement()
@@ -296,12 +297,14 @@ fn find_harm(fare: Amount, legs: [Leg], stakes: [Stake], raised: [Stake], at: Si
 
   var trial = copy stakes
   trial[at] = legs[at].with_agreement()
+  if find_new_shortfall(fare, raised, at, trial[at]) is some(breach) { return breach }
+
+  // Failing that, it may add to the shortfall of a leg that's short anyway.
   proof cost_is_excess_over_weight(fare, stakes, trial, at)
   if find_breach(fare, trial, at) is some(breach) and is_to_blame(fare, stakes, trial, at) {
     return breach
   }
 
-  if find_new_shortfall(fare, raised, at, trial[at]) is some(breach) { return breach }
   prove every plain: List<Int> {
     if is_no_leg_crowded_out(fare, plain, stakes) { is_no_leg_crowded_out(fare, plain, trial) }
   } by {
@@ -327,6 +330,7 @@ fn is_to_blame(fare: Amount, stakes: [Stake], trial: [Stake], at: Size) -> Bool 
 fn find_new_shortfall(fare: Amount, raised: [Stake], at: Size, honored: Stake) -> Breach? {
   require at < raised.size, honored.fixed is not none
   claim if result is some(breach) { is_new_shortfall(fare, raised, at, honored, breach) }
+  claim if result is none { not leaves_new_leg_short(fare, raised, at, honored) }
 
   paid = divide(fare, raised)
   if honored.floor() <= paid[at] { return none }

@@ -176,6 +176,11 @@ def audit_shares(text, fare, currency, flights):
         is_unpayable = sum(trial.get(j, floor) for j, floor in enumerate(floors)) > fare
         assert is_unpayable or exact_share(other, honored) < exact_share(other, without)
 
+        # A leg that's short anyway isn't named in place of one that the agreement makes short.
+        if other in raised and not is_unpayable and promised[i] > shares[i]:
+            for j in set(range(len(flights))) - set(fixed) - {i}:
+                assert exact_share(j, fixed | {i: promised[i]}) > floors[j] - unit(currency)
+
     seen.update(standing=len(standing), set_aside=len(set_aside), raised=len(raised))
     seen.update("no_class" for flight in flights if not flight[3])
     seen.update("way_back" for flight in flights if flight[1:3] not in weights)
