@@ -32,6 +32,13 @@ test "a character that can't be seen doesn't make a ticket a new one" {
   expect problem("T-1,1,USD,FRA-LHR LH\nT1,1,USD,FRA-LHR LH\nTé1,1,USD,FRA-LHR LH") == "none"
 }
 
+test "a pasted hyphen or accent doesn't make a ticket a new one" {
+  for (id, twin) in [("220-1001", "220\u{2011}1001"), ("T\u{e9}1", "Te\u{301}1")] {
+    expect problem("{id},1,USD,FRA-LHR LH\n{twin},1,USD,FRA-LHR LH")
+      == "3: ticket {twin} is listed twice"
+  }
+}
+
 test "a ticket is never dropped because of a stray quote or line ending" {
   notes = "ticket,fare,currency,legs,note\n"
   for note in ["\"open\n", "5\" wide\n", "cut\r"] {

@@ -71,3 +71,8 @@ test "a bad agreement or minimum is refused" {
       == "2: give either a percent, or an amount and its currency"
   }
 }
+
+test "a term's id can be seen, and told from the others" {
+  expect term_problem("\u{a0},BA,,,,1,,") == "2: id: must be printable text, and not blank"
+  expect term_problem("A,BA,,,,1,,\nA\u{a0},AA,,,,1,,") == "3: A\u{a0} is listed twice"
+}
