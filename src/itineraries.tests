@@ -1,3 +1,5 @@
+import ./samples
+
 const header = "ticket,fare,currency,legs\n"
 
 fn problem(rows: Str) -> Text {
@@ -34,6 +36,13 @@ test "a character that can't be seen doesn't make a ticket a new one" {
 
 test "a pasted hyphen or accent doesn't make a ticket a new one" {
   for (id, twin) in [("220-1001", "220\u{2011}1001"), ("T\u{e9}1", "Te\u{301}1")] {
+    expect problem("{id},1,USD,FRA-LHR LH\n{twin},1,USD,FRA-LHR LH")
+      == "3: ticket {twin} is listed twice"
+  }
+}
+
+test "no ticket is paid twice under ids that look the same" {
+  for (id, twin) in samples.twin_ids() {
     expect problem("{id},1,USD,FRA-LHR LH\n{twin},1,USD,FRA-LHR LH")
       == "3: ticket {twin} is listed twice"
   }

@@ -1,5 +1,6 @@
 // Values that several modules' tests share.
 
+import unicode
 import ./money { Currency }
 import ./tables { Tables }
 
@@ -26,4 +27,35 @@ pub fn example_tables() -> Tables {
     agreements: tables.read_terms(agreements_csv, currencies, carriers),
     minimums: tables.read_terms(minimums_csv, currencies, carriers),
   }
+}
+
+fn chars_where(is_wanted: fn(Char) -> Bool) -> List<Char> {
+  var found = List<Char>()
+  for code in 0x20..0xe1000 {
+    if Char.of(u32(code)) is some(c) and not c.is_unsafe_to_print() and is_wanted(c) {
+      found.push(c)
+    }
+  }
+
+  found
+}
+
+// Every space and invisible formatting character that may be printed.
+pub fn blank_chars() -> List<Char> {
+  chars_where(c => unicode.category(c) is :space_separator | :format or c == '\u{2800}')
+}
+
+// Pairs of ids that a reader would take for the same one.
+pub fn twin_ids() -> List<(Text, Text)> {
+  var twins = List<(Text, Text)>()
+  for c in blank_chars() { twins.push(("T1", "T{c}1")) }
+  for c in chars_where(c => unicode.category(c) == :dash_punctuation or c == '\u{2212}') {
+    twins.push(("T-1", "T{c}1"))
+  }
+
+  for c in chars_where(c => '\u{c0}' <= c < '\u{250}' or '\u{ff10}' <= c <= '\u{ff19}') {
+    twins.push(("T{c}", unicode.nfkd("T{c}")))
+  }
+
+  twins
 }

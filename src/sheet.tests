@@ -1,3 +1,5 @@
+import ./samples
+
 data Stop { airport: Code, name: Id? }
 Stop is csv.Csv
 
@@ -39,4 +41,8 @@ test "a name can't put a line or an escape code in the report" {
   for name in ["\"a\nb\"", "\"a\rb\"", "a\u{1b}[2J"] {
     expect problem("airport,name\nLHR,{name}\n") == "2: name: must be printable text, and not blank"
   }
+}
+
+test "no name looks blank" {
+  for c in samples.blank_chars() { expect not is_id("{c}{c}") }
 }

@@ -76,3 +76,9 @@ test "a term's id can be seen, and told from the others" {
   expect term_problem("\u{a0},BA,,,,1,,") == "2: id: must be printable text, and not blank"
   expect term_problem("A,BA,,,,1,,\nA\u{a0},AA,,,,1,,") == "3: A\u{a0} is listed twice"
 }
+
+test "no two terms have ids that look the same" {
+  for (id, twin) in samples.twin_ids() {
+    expect term_problem("{id},BA,,,,1,,\n{twin},AA,,,,1,,") == "3: {twin} is listed twice"
+  }
+}
