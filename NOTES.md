@@ -52,7 +52,9 @@
 - A malformed row in any file stops the run. So does a ticket, id, code or route that's listed twice,
   two agreements or two minimums with the same conditions, and a table that names an unknown carrier
   or currency. A ticket that's in two separate runs isn't noticed.
-- Two tickets are the same if their ids differ only in spaces or in characters that can't be seen.
+- Two tickets, agreements or minimums have the same id if they differ only in spaces, characters that
+  can't be seen, the kind of dash, or the form of a letter or digit (Unicode's NFKD). An id with nothing
+  that can be seen is malformed.
 - A ticket is refused by itself if its currency, a carrier or a weight is missing, if its fare has a
   fraction of the smallest unit, or if its amounts don't fit in 63 bits.
 - A fare may be zero but not negative, so there are no refunds.

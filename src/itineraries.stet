@@ -1,9 +1,8 @@
 // Reads the tickets whose fares are to be divided.
 
 import csv
-import unicode
 import ./money { Figure }
-import ./sheet { BadRow, Code, Id, is_code }
+import ./sheet { BadRow, Code, Id, id_key, is_code }
 import ./terms { Flight }
 
 pub data Ticket { id: Text, fare: Figure, currency: Text, flights: List<Flight> }
@@ -21,9 +20,9 @@ pub fn read_tickets(text: Str) -> List<Ticket> {
 
   var tickets = List<Ticket>(), seen = Set<Text>()
   sheet.each_row<TicketRow>(text, row => {
-    invariant every ticket in tickets { seen.has(visible_part(ticket.id)) }
+    invariant every ticket in tickets { seen.has(id_key(ticket.id)) }
 
-    if not seen.add(visible_part(row.ticket)) {
+    if not seen.add(id_key(row.ticket)) {
       fail BadRow { message: "ticket {row.ticket} is listed twice" }
     }
 
@@ -32,17 +31,6 @@ pub fn read_tickets(text: Str) -> List<Ticket> {
   })
 
   tickets
-}
-
-// A number that's pasted into a spreadsheet can bring a no-break or zero-width space with it, and
-// is still the same ticket.
-fn visible_part(id: Str) -> Text {
-  var visible = ""
-  for c in id.chars {
-    if not (c.is_space() or unicode.is_default_ignorable(c)) { visible.push_char(c) }
-  }
-
-  visible
 }
 
 // Reads legs such as "FRA-LHR LH; LHR-JFK BA J".

@@ -1,6 +1,7 @@
 // Reads the CSV files that staff keep in spreadsheets.
 
 import csv
+import unicode
 
 // What's wrong with a file, and where.
 pub data BadLine { line: Int, message: Text }
@@ -20,8 +21,32 @@ pub fn is_code(text: Str) -> Bool {
 }
 
 fn is_id(text: Str) -> Bool {
-  not text.is_empty() and not text.char_list().any(c => c.is_unsafe_to_print())
+  not id_key(text).is_empty() and not text.char_list().any(c => c.is_unsafe_to_print())
 }
+
+// Two ids are the same if their keys are. One that's pasted into a spreadsheet can bring a space
+// that can't be seen, another kind of dash, or another form of a letter or a digit.
+pub fn id_key(id: Str) -> Text {
+  var key = ""
+  for c in unicode.nfkd(id).chars {
+    if is_blank(c) { continue }
+    key.push_char(if is_dash(c) { '-' } else { c })
+  }
+
+  key
+}
+
+const braille_blank: Char = '\u{2800}'
+const minus_sign: Char = '\u{2212}'
+
+fn is_blank(c: Char) -> Bool {
+  c.is_space()
+    or unicode.is_default_ignorable(c)
+    or unicode.category(c) == :format
+    or c == braille_blank
+}
+
+fn is_dash(c: Char) -> Bool { unicode.category(c) == :dash_punctuation or c == minus_sign }
 
 // Passes each row that isn't blank to `handle`. Every one of Row's columns has to be there, so that
 // a misspelled heading can't turn a condition off. Other columns are ignored.

@@ -4,7 +4,7 @@ import csv
 import ./division { Weight }
 import ./money { Amount, Currency, Decimals, Figure, Rate }
 import ./settlement { Carrier }
-import ./sheet { BadRow, Code, Id, each_row }
+import ./sheet { BadRow, Code, Id, each_row, id_key }
 import ./terms { Percent, Scope, Term, Terms, Value }
 
 pub type Currencies = Map<Text, Currency>
@@ -84,8 +84,7 @@ TermRow is csv.Csv
 pub fn read_terms(text: Str, currencies: Currencies, carriers: Carriers) -> Terms {
   var found = Terms(), ids = Set<Text>()
   each_row<TermRow>(text, row => {
-    if ids.has(row.id) { fail listed_twice(row.id) }
-    ids.add(row.id)
+    if not ids.add(id_key(row.id)) { fail listed_twice(row.id) }
     if row.carrier is some(code) { _ = find_carrier(carriers, code) }
 
     scope = Scope { carrier: row.carrier, from: row.from, to: row.to, class: row.class }
