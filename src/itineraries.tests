@@ -57,6 +57,11 @@ test "a ticket is never dropped because of a stray quote or line ending" {
   }
 }
 
+test "a ticket is never dropped because of two ditto marks" {
+  rows = "A,1,USD,FRA-LHR LH,group\nB,1,USD,FRA-LHR LH,\"\nC,1,USD,FRA-LHR LH,\"\n"
+  expect read_tickets("ticket,fare,currency,legs,note\n{rows}") fails sheet.BadLine { line: 3, .. }
+}
+
 test "every row that isn't blank is a ticket, in order" (rows: List<u16?>) {
   var text = copy header, expected = List<Text>()
   for i, row in rows {
