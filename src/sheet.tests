@@ -46,3 +46,18 @@ test "a name can't put a line or an escape code in the report" {
 test "no name looks blank" {
   for c in samples.blank_chars() { expect not is_id("{c}{c}") }
 }
+
+test "wherever two quotes are put, every row is read or the file is refused" {
+  text = "before,airport,name,after\n,LHR,A,\nx,JFK,,x\n,HND,C,\n"
+  for second in 0..=text.size {
+    for first in 0..=second {
+      found = stops("{text[..first]}\"{text[first..second]}\"{text[second..]}") catch _ { continue }
+      expect found.size == 3
+    }
+  }
+}
+
+test "a note may have several lines, or many commas" {
+  text = "airport,name,\"long\nnote\"\nLHR,A,\"one, two\nthree\"\nJFK,B,\"a, b, c, d\"\n"
+  expect stops(text) == ["LHR A", "JFK B"]
+}
