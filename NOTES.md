@@ -61,4 +61,7 @@
 - Amounts and percentages have at most four decimals, and rates at most ten. A row with more, or with
   an amount that's much over 922 trillion, is malformed.
 - Headings may be in any order or case. Other columns, empty lines, rows of blank cells below the
-  headings and spaces around cells are ignored. A row with too few or too many cells is malformed.
+  headings and spaces around cells are ignored. A row with too few or too many cells is malformed, and
+  so is a heading that's repeated, even one that's ignored.
+- A quoted cell with a line break and enough commas for a row is malformed, since it may be rows that
+  two stray quotes have taken in.

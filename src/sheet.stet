@@ -53,14 +53,17 @@ fn is_dash(c: Char) -> Bool { unicode.category(c) == :dash_punctuation or c == m
 pub fn each_row<Row: csv.Csv + Owned>(text: Str, handle: fn(Row) fails BadRow) {
   {
     var reader = csv.named_reader(text, ',')
+    columns = csv.column_names<Row>()
+    check_no_rows_are_quoted(reader.names, columns.size, reader.line)
     reader.rename_columns(name => name.trim().lower_ascii())
-    for column in csv.column_names<Row>() {
+    for column in columns {
       if not reader.names.has(column) {
         fail BadLine { line: 1, message: "there's no column named {column}" }
       }
     }
 
     while reader.next() {
+      check_no_rows_are_quoted(reader.row, reader.names.size, reader.line)
       if reader.row.all(cell => cell.is_blank()) { continue }
       row = reader.decode<Row>(csv.RecordOptions { trim_cells: true })
       handle(row) catch e { fail BadLine { line: reader.line, message: e.message } }
@@ -71,5 +74,13 @@ pub fn each_row<Row: csv.Csv + Owned>(text: Str, handle: fn(Row) fails BadRow) {
       csv.RecordError(bad) => BadLine { line: bad.line, message: "{bad.column}: {bad.message}" }
       BadLine(bad) => bad
     }
+  }
+}
+
+// Two stray quotes, such as ditto marks, make one cell of all the rows between them. That cell has
+// a line break, and at least as many commas as a row of `width` cells.
+fn check_no_rows_are_quoted(cells: [Text], width: Int, line: Int) {
+  if cells.any(cell => cell.has('\n') and cell.count(",") >= width - 1) {
+    fail BadLine { line, message: "a quoted cell seems to take in the next row" }
   }
 }
