@@ -49,8 +49,9 @@ fn load_tables(folder: cli.File) -> Tables {
 
 // Prints each ticket and then the totals. Returns how many tickets were refused.
 fn print_report(tickets: [Ticket], known: Tables, print: fn([u8]) fails io.Error) -> Int {
-  // Each ticket is worked out once, in order.
+  // Each ticket is worked out once, in order, with the tables that were given.
   claim before work_out(ticket, _) { tickets.get(work_out.calls.size) == ticket }
+  claim before work_out(_, used) { identical(used, known) }
   claim if succeeds { work_out.calls.size == tickets.size }
 
   // It's then shown once, under its own id: with its working, or else as refused.
@@ -112,9 +113,14 @@ fn complain(message: Str) { Log.line("prorate: {system.unquoted_line(message)}")
 
 // Every file is read before anything is printed, so that a bad one leaves no partial report.
 fn run(options: Options) -> u8 {
-  // The report is of just the tickets that were read, and 0 means that it settled them all.
+  // The report is of just the tickets and tables that were read, and 0 means that it settled them
+  // all.
   claim before print_report(tickets: reported) {
     last itineraries.read_tickets returned read and reported == read
+  }
+
+  claim before print_report(known: used) {
+    last load_tables returned loaded and identical(used, loaded)
   }
 
   claim print_report.calls.size <= 1
