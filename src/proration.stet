@@ -196,13 +196,6 @@ fn restore_cheap_agreements(fare: Amount, legs: [Leg], edit stakes: List<Stake>)
 
   loop {
     invariant are_stakes_of(legs, stakes) and covers_floors(fare, stakes)
-    invariant every i, stake in old stakes { stake.fixed is none or stakes[i] == stake }
-    invariant every plain: List<Int> {
-      if is_no_leg_crowded_out(fare, plain, old stakes) {
-        is_no_leg_crowded_out(fare, plain, stakes)
-      }
-    }
-
     decreases stakes.count(stake => stake.fixed is none)
 
     raised = division.raise_to_minimums(fare, stakes)

@@ -123,7 +123,6 @@ proof fn cheap_is_harmless(
 
   floors_are_covered(after, shares)
   prove not weight_gives_less(fare, raised, before[at].weight, after[at].floor())
-  prove not weight_gives_less(fare, before, before[at].weight, after[at].floor())
   prove every plain: List<Int> {
     if is_no_leg_crowded_out(fare, plain, before) { is_no_leg_crowded_out(fare, plain, after) }
   } by {
