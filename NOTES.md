@@ -21,9 +21,17 @@
   they overdraw the fare, an agreed amount counts as its leg's minimum, and is the one that's named.
 - **May an agreement or a minimum be in another currency than the fare?** Yes. It's converted to the
   nearest unit of the fare's currency before the division, and that rounding is shown beside it. So
-  its rate does affect what's left for the other legs, which a settlement's rate never does. A
-  carrier that's paid in the agreement's currency may get a unit or so more or less than it states.
+  its rate and that rounding do affect what's left for the other legs, which a settlement's never do.
+  A carrier that's paid in the term's currency may get more or less than it states, by up to half a
+  unit of the *fare's* currency. At 16,234 to the dollar, a minimum of IDR 400,060 on a fare in dollars
+  pays IDR 400,005.76. Rounding minimums up would prevent that, at the other legs' cost.
 - **Is the most specific minimum used, or the highest?** The most specific, as with agreements.
+- **Should a ticket with only one carrier be refused if its fare is below its minimums?** It is, even
+  with one leg, though there's nobody else to pay.
+- **Should a term be refused if it names an airport that weights.csv doesn't have?** It isn't, so one
+  with a misspelled airport or class quietly covers nothing.
+- **Are `ab-1`, `AB-1` and `AB1` one ticket?** No, each is paid. So are ids that differ in a letter from
+  another alphabet that looks the same.
 
 ## Rules that must always hold
 1. The legs' shares add up to the fare, in its smallest currency unit.

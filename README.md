@@ -29,11 +29,12 @@ That prints [example/report.txt](example/report.txt). Here is part of it:
 | 1 | Some were refused, as when a route has no weight. The report names them, and settles the rest. |
 | 2 | A file or the command line is wrong. Nothing is settled, and the message says where. |
 | 3 | The report couldn't be written in full. |
+| 141 | Its reader stopped early, as `head` does. |
 
 ## The files
 
 They're all CSV with a row of headings, and the folder needs all five tables, even one that has only
-its headings. Codes are in capitals.
+its headings. A table can't be a link that leads out of the folder. Codes are in capitals.
 
 | File | Columns | |
 |-|-|-|
@@ -72,9 +73,12 @@ handed to the report's wording. They hold for every ticket and every set of tabl
 - It's also to blame: it would lower what weight pays the other legs, or leave too little for their
   minimums. The named leg may be short without it too, and is then raised. A leg never gets more by
   losing its agreement than the agreement granted.
+- It doesn't name a leg that's short anyway if it would take another leg over a unit below its
+  minimum. That leaves out an agreement that gains its leg no more than a unit, or beside which the
+  minimums can't all be paid.
 - An agreement always stands if it grants no more than its leg would get with no agreements at all.
   One that grants more than that, and more than its leg's weight is worth, never stands while weight
-  leaves another leg over a unit short.
+  leaves another leg over a unit short. Both are measured before any leg is raised to its minimum.
 - What the agreements and the raised minimums leave is divided by weight, to within one unit. A leg is
   only fixed at its minimum if weight would give it less.
 
@@ -82,16 +86,18 @@ handed to the report's wording. They hold for every ticket and every set of tabl
 - Each carrier that flew a leg, and no other, is paid once: the sum of its own legs' shares, converted
   to the nearest unit of its currency. No other carrier's share or rate goes into that conversion.
 - Converted is right to its last decimal, and Rounding is the difference, which is at most half a unit.
-- No two tickets in a run have the same id. Each is worked out once, and gets one entry in the report,
-  with its working or as refused, unless the output fails.
+- No two tickets in a run have exactly the same id. Each is worked out once, with the tables that were
+  read, and is put into words once, with its working or as refused, unless the output fails.
 - Each carrier's totals add up its payments and rounding on just the tickets that weren't refused. A
   run that reads its files exits with 0 only if no ticket was refused and the report was written.
 
 ## What's only tested
 
+- That once the short legs have been raised, no agreement stands that holds another leg at its
+  minimum, to within a unit for each leg.
 - Which of several agreements gives way, and who gets an odd unit, against a plain model.
 - Reading the files: that every row becomes a ticket or stops the run, that each file fills the right
-  table, and that a ticket's repeat is noticed despite a space that can't be seen.
+  table, and that a repeated id is noticed if it only looks the same.
 - Turning the figures into text and printing it. That includes the id of the minimum that a set-aside
   agreement names, the Basis column, the currency of a total and the reason for a refusal.
 - That no sum overflows. The proofs are about calls that return, and overflow is checked at run time,
@@ -99,5 +105,6 @@ handed to the report's wording. They hold for every ticket and every set of tabl
   test tries every kind of number at the ends of its range.
 
 test/audit.py runs the built program on 10,000 random tickets, and checks the printed terms, shares,
-set-aside agreements, settlements and totals with exact fractions. A million such tickets took 21
-seconds and 900 MB.
+set-aside agreements, settlements and totals with exact fractions. A million such tickets took 25
+seconds and 900 MB. Time grows about as the cube of a ticket's length: one of 500 legs took 0.2
+seconds, and one of 5,000 took 20.
