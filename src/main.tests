@@ -75,3 +75,26 @@ test "the command line needs both the itineraries and the tables" with scenarios
     expect run_command("--help").stdout.starts_with("usage: prorate")
   })
 }
+
+// Settles the tickets under just these terms, on a small network. Call it inside `with_example`.
+fn settle(tickets: Str, agreements: Str = "", minimums: Str = "") -> CommandResult {
+  write_file(
+    "t/weights.csv",
+    "from,to,weight\nLHR,JFK,3451\nJFK,BOS,187\nJFK,HND,6772\nHND,ITM,251\n",
+  )
+  write_file("t/agreements.csv", samples.term_header + agreements)
+  write_file("t/minimums.csv", samples.term_header + minimums)
+  write_file("in.csv", header + tickets)
+  run_command("in.csv --tables t")
+}
+
+const to_boston = "900.00,USD,LHR-JFK BA Y; JFK-BOS AA Y\n"
+
+test "a mistyped airport stops the run, even if no ticket would use its term" with scenarios {
+  with_example(() => {
+    expect settle("T1,{to_boston}", "BA-ALL,BA,,,,30,,\nBA-ATLANTIC,BA,LHR,JKF,,,400,GBP\n")
+      == bad_input("t/agreements.csv: line 3: JKF isn't in weights.csv")
+    expect settle("T1,{to_boston}", minimums: "FROM-OSAKA,,IMT,,,,20,USD\n")
+      == bad_input("t/minimums.csv: line 2: IMT isn't in weights.csv")
+  })
+}
