@@ -37,6 +37,11 @@ fn load_table<T: Owned>(folder: cli.File, file: Str, read: fn(Str) -> T fails Ba
 }
 
 fn load_tables(folder: cli.File) -> Tables {
+  claim if succeeds {
+    tables.are_airports_listed(result.agreements, result.weights)
+      and tables.are_airports_listed(result.minimums, result.weights)
+  }
+
   currencies = load_table(folder, "currencies.csv", text => tables.read_currencies(text))
   carriers = load_table(folder, "carriers.csv", text => tables.read_carriers(text, currencies))
   weights = load_table(folder, "weights.csv", text => tables.read_weights(text))

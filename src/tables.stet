@@ -125,3 +125,15 @@ pub fn amount_in(currency: Currency, figure: Figure) -> Amount {
 }
 
 pub fn listed_twice(name: Str) -> BadRow { BadRow { message: "{name} is listed twice" } }
+
+// Whether every airport that the terms name is at one end of some route.
+pub spec fn are_airports_listed(listed: Terms, weights: Weights) -> Bool {
+  every scope, _ in listed {
+    (if scope.from is some(from) { is_on_a_route(from, weights) })
+      and (if scope.to is some(to) { is_on_a_route(to, weights) })
+  }
+}
+
+spec fn is_on_a_route(airport: Text, weights: Weights) -> Bool {
+  any route, _ in weights { route.0 == airport or route.1 == airport }
+}
