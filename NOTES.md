@@ -28,8 +28,6 @@
 - **Is the most specific minimum used, or the highest?** The most specific, as with agreements.
 - **Should a ticket with only one carrier be refused if its fare is below its minimums?** It is, even
   with one leg, though there's nobody else to pay.
-- **Should a term be refused if it names an airport that weights.csv doesn't have?** It isn't, so one
-  with a misspelled airport or class quietly covers nothing.
 - **Are `ab-1`, `AB-1` and `AB1` one ticket?** No, each is paid. So are ids that differ in a letter from
   another alphabet that looks the same.
 
@@ -44,6 +42,7 @@
 6. A carrier's settlement depends on its own legs' shares alone. Currency rounding is shown
    separately, and is at most half a unit.
 7. No ticket is paid twice, and none is left out without a word.
+8. No agreement or minimum is accepted with an airport that weights.csv doesn't have.
 
 ## Other rules
 - A ticket's only leg takes the whole fare, and no agreement is looked up for it.
@@ -60,6 +59,7 @@
 - A malformed row in any file stops the run. So does a ticket, id, code or route that's listed twice,
   two agreements or two minimums with the same conditions, and a table that names an unknown carrier
   or currency. A ticket that's in two separate runs isn't noticed.
+- If neither of a term's airports is in weights.csv, its `from` is the one that's named.
 - Two tickets, agreements or minimums have the same id if they differ only in spaces, characters that
   can't be seen, the kind of dash, or the form of a letter or digit (Unicode's NFKD). An id with nothing
   that can be seen is malformed.

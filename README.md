@@ -49,10 +49,16 @@ An agreement or a minimum covers the legs that match its `carrier`, `from`, `to`
 blank matches anything. The most specific is the one that fills in the most of those four. Among as
 many, they count in that order. [NOTES.md](NOTES.md) has the finer rules.
 
+A term's carrier has to be in carriers.csv, and its airports in either column of weights.csv, or the
+run stops, even if no ticket would use it. There needn't be a weight between its two airports. There's
+no list of classes, so a mistyped class can't be noticed: the term just misses the legs it was meant for.
+
 ## What's proved
 
-The proofs start from the tickets and tables as they've been read, and stop at the figures that are
-handed to the report's wording. They hold for every ticket and every set of tables.
+No agreement or minimum is accepted with an airport that isn't among the weights that were read.
+
+The other proofs start from the tickets and tables as they've been read, and stop at the figures that
+are handed to the report's wording. They hold for every ticket and every set of tables.
 
 **A ticket's terms**
 - The fare that's divided is the ticket's own, and each leg has its route's weight.
@@ -97,7 +103,8 @@ handed to the report's wording. They hold for every ticket and every set of tabl
   minimum, to within a unit for each leg.
 - Which of several agreements gives way, and who gets an odd unit, against a plain model.
 - Reading the files: that every row becomes a ticket or stops the run, that each file fills the right
-  table, and that a repeated id is noticed if it only looks the same.
+  table, that a term with known airports is accepted, and that a repeated id is noticed if it only
+  looks the same.
 - Turning the figures into text and printing it. That includes the id of the minimum that a set-aside
   agreement names, the Basis column, the currency of a total and the reason for a refusal.
 - That no sum overflows. The proofs are about calls that return, and overflow is checked at run time,

@@ -45,10 +45,16 @@ fn load_tables(folder: cli.File) -> Tables {
   currencies = load_table(folder, "currencies.csv", text => tables.read_currencies(text))
   carriers = load_table(folder, "carriers.csv", text => tables.read_carriers(text, currencies))
   weights = load_table(folder, "weights.csv", text => tables.read_weights(text))
-  agreements =
-    load_table(folder, "agreements.csv", text => tables.read_terms(text, currencies, carriers))
-  minimums =
-    load_table(folder, "minimums.csv", text => tables.read_terms(text, currencies, carriers))
+  agreements = load_table(
+    folder,
+    "agreements.csv",
+    text => tables.read_terms(text, currencies, carriers, weights),
+  )
+  minimums = load_table(
+    folder,
+    "minimums.csv",
+    text => tables.read_terms(text, currencies, carriers, weights),
+  )
   Tables { currencies, carriers, weights, agreements, minimums }
 }
 

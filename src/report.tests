@@ -1,5 +1,5 @@
 import ./itineraries { Ticket }
-import ./samples { example_tables, term_header }
+import ./samples { example_tables, terms_in }
 import ./settlement
 import ./sheet { BadRow }
 import ./tables { Tables }
@@ -7,11 +7,10 @@ import ./terms { Flight, Scope, Term, Value }
 import ./money { Figure, Rate }
 
 fn report_with(row: Str, agreements: Str, minimums: Str) -> Text {
-  example = example_tables()
   known = Tables {
-    ..example,
-    agreements: tables.read_terms(term_header + agreements, example.currencies, example.carriers),
-    minimums: tables.read_terms(term_header + minimums, example.currencies, example.carriers),
+    ..example_tables(),
+    agreements: terms_in(agreements),
+    minimums: terms_in(minimums),
   }
 
   tickets = itineraries.read_tickets("ticket,fare,currency,legs\nT,{row}")

@@ -3,6 +3,7 @@
 import unicode
 import ./money { Currency }
 import ./tables { Tables }
+import ./terms { Terms }
 
 pub fn usd() -> Currency { Currency { code: "USD", decimals: 2, rate: 1 } }
 pub fn gbp() -> Currency { Currency { code: "GBP", decimals: 2, rate: 0.7865 } }
@@ -20,13 +21,20 @@ pub const term_header = "id,carrier,from,to,class,percent,amount,currency\n"
 pub fn example_tables() -> Tables {
   currencies = tables.read_currencies(currencies_csv)
   carriers = tables.read_carriers(carriers_csv, currencies)
+  weights = tables.read_weights(weights_csv)
   Tables {
     currencies,
     carriers,
-    weights: tables.read_weights(weights_csv),
-    agreements: tables.read_terms(agreements_csv, currencies, carriers),
-    minimums: tables.read_terms(minimums_csv, currencies, carriers),
+    weights,
+    agreements: tables.read_terms(agreements_csv, currencies, carriers, weights),
+    minimums: tables.read_terms(minimums_csv, currencies, carriers, weights),
   }
+}
+
+// Reads these rows as agreements or minimums, beside the example's other tables.
+pub fn terms_in(rows: Str) -> Terms {
+  example = example_tables()
+  tables.read_terms(term_header + rows, example.currencies, example.carriers, example.weights)
 }
 
 fn chars_where(is_wanted: fn(Char) -> Bool) -> List<Char> {

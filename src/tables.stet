@@ -81,11 +81,21 @@ data TermRow {
 TermRow is csv.Csv
 
 // Reads the agreements or the minimums.
-pub fn read_terms(text: Str, currencies: Currencies, carriers: Carriers) -> Terms {
+pub fn read_terms(
+  text: Str,
+  currencies: Currencies,
+  carriers: Carriers,
+  weights: Weights,
+) -> Terms {
+  claim if succeeds { are_airports_listed(result, weights) }
+
+  airports = airports_in(weights)
   var found = Terms(), ids = Set<Text>()
   each_row<TermRow>(text, row => {
     if not ids.add(id_key(row.id)) { fail listed_twice(row.id) }
     if row.carrier is some(code) { _ = find_carrier(carriers, code) }
+    if row.from is some(code) { check_airport(airports, code) }
+    if row.to is some(code) { check_airport(airports, code) }
 
     scope = Scope { carrier: row.carrier, from: row.from, to: row.to, class: row.class }
     if found.get(scope) is some(other) {
@@ -96,6 +106,22 @@ pub fn read_terms(text: Str, currencies: Currencies, carriers: Carriers) -> Term
   })
 
   found
+}
+
+fn airports_in(weights: Weights) -> Set<Text> {
+  claim every airport in result { is_on_a_route(airport, weights) }
+
+  var airports = Set<Text>()
+  for (from, to), _ in weights {
+    airports.add(from)
+    airports.add(to)
+  }
+
+  airports
+}
+
+fn check_airport(airports: Set<Text>, code: Str) {
+  if not airports.has(code) { fail BadRow { message: "{code} isn't in weights.csv" } }
 }
 
 fn TermRow.value(self, currencies: Currencies) -> Value {

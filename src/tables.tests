@@ -1,4 +1,4 @@
-import ./samples { example_tables, gbp, term_header }
+import ./samples { example_tables, gbp, terms_in }
 import ./sheet { BadLine }
 
 fn problem(read: fn() fails BadLine) -> Text {
@@ -53,10 +53,7 @@ test "a bad weight is refused" {
 }
 
 fn term_problem(rows: Str) -> Text {
-  example = example_tables()
-  problem(() => {
-    _ = read_terms(term_header + rows, example.currencies, example.carriers)
-  })
+  problem(() => { _ = terms_in(rows) })
 }
 
 test "a bad agreement or minimum is refused" {
@@ -70,6 +67,21 @@ test "a bad agreement or minimum is refused" {
     expect term_problem("A,,,,,{value}")
       == "2: give either a percent, or an amount and its currency"
   }
+}
+
+test "a term may name any airports that have a weight, and no others" {
+  // FRA is only ever a `from` and HND only a `to`, and there's no weight between the two.
+  from = each("", "FRA", "HND", "LHR", "JKF")
+  to = each("", "FRA", "HND", "LHR", "IMT")
+  expected = if from == "JKF" {
+    "2: JKF isn't in weights.csv"
+  } else if to == "IMT" {
+    "2: IMT isn't in weights.csv"
+  } else {
+    "none"
+  }
+
+  expect term_problem("A,,{from},{to},,1,,") == expected
 }
 
 test "a term's id can be seen, and told from the others" {

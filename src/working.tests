@@ -1,4 +1,4 @@
-import ./samples { example_tables, term_header }
+import ./samples { example_tables, terms_in }
 
 fn work(row: Str, known: Tables = example_tables()) -> Working {
   work_out(itineraries.read_tickets("ticket,fare,currency,legs\nT,{row}")[0], known)
@@ -10,9 +10,7 @@ fn refusal(row: Str, known: Tables = example_tables()) -> Text {
 }
 
 fn with_agreements(rows: Str) -> Tables {
-  known = example_tables()
-  agreements = tables.read_terms(term_header + rows, known.currencies, known.carriers)
-  Tables { ..known, agreements }
+  Tables { ..example_tables(), agreements: terms_in(rows) }
 }
 
 test "three airlines share a fare, under each leg's most specific terms" {
