@@ -48,6 +48,18 @@ test "no ticket is paid twice under ids that look the same" {
   }
 }
 
+test "a ticket number that's written two ways is a repeat" {
+  expect problem("125-2412345678,1,USD,FRA-LHR LH\n1252412345678,1,USD,FRA-LHR LH")
+    == "3: ticket 1252412345678 is listed twice"
+  expect problem("ab-1,1,USD,FRA-LHR LH\nT2,1,USD,FRA-LHR LH\nAB1,1,USD,FRA-LHR LH")
+    == "4: ticket AB1 is listed twice"
+}
+
+test "a ticket's id can't be just dashes" {
+  id = each("-", "--", "- \u{2014}\u{200b}")
+  expect problem("{id},1,USD,FRA-LHR LH") == "2: ticket: must have more than dashes"
+}
+
 test "a ticket is never dropped because of a stray quote or line ending" {
   notes = "ticket,fare,currency,legs,note\n"
   for note in ["\"open\n", "5\" wide\n", "cut\r"] {
