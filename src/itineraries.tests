@@ -55,6 +55,79 @@ test "a ticket number that's written two ways is a repeat" {
     == "4: ticket AB1 is listed twice"
 }
 
+// One character of a ticket's number, and the way that it's typed.
+data Keystroke { symbol: Symbol, is_small: Bool, before: Filler, after: Filler }
+
+table Symbol | capital: Str | small: Str {
+  a          | "A"          | "a"
+  z          | "Z"          | "\u{ff5a}"
+  accented   | "A\u{301}"   | "\u{e1}"
+  slashed    | "\u{d8}"     | "\u{d8}"
+  zero       | "0"          | "0"
+  dot        | "."          | "."
+}
+
+table Filler | typed: Str {
+  nothing    | ""
+  hyphen     | "-"
+  dashes     | "\u{2013}\u{2212}"
+  no_break   | "\u{a0}-\u{200b}"
+}
+
+fn typed(keys: [Keystroke]) -> Text {
+  keys
+    .map(key => {
+      symbol = if key.is_small { key.symbol.small } else { key.symbol.capital }
+      "{key.before.typed}{symbol}{key.after.typed}"
+    })
+    .join("")
+}
+
+test "a ticket is a repeat just if its number is, however that's typed" (
+  tickets: List<List<Keystroke>>,
+) {
+  var rows = "", numbers = List<List<Symbol>>(), ids = List<Text>()
+  for keys in tickets.filter(keys => not keys.is_empty()) {
+    id = typed(keys)
+    rows.add("{id},1,USD,FRA-LHR LH\n")
+    number = keys.map(key => key.symbol)
+    if numbers.has(number) {
+      expect problem(rows) == "{numbers.size + 2}: ticket {id} is listed twice"
+      return
+    }
+
+    numbers.push(number)
+    ids.push(id)
+  }
+
+  expect read_tickets(header + rows).map(ticket => ticket.id) == ids
+}
+
+test "no dash makes a ticket a new one, wherever it's put" {
+  // The two accents are out of Unicode's order, and a dash between them keeps them so.
+  id = "Te\u{301}\u{323}1"
+  for dash in samples.dash_chars() {
+    expect problem("{dash},1,USD,FRA-LHR LH") == "2: ticket: must have more than dashes"
+    for at in [0, 1, 2, 4, 6, 7] {
+      twin = "{id[..at]}{dash}{id[at..]}"
+      expect problem("{id},1,USD,FRA-LHR LH\n{twin},1,USD,FRA-LHR LH")
+        == "3: ticket {twin} is listed twice"
+    }
+  }
+}
+
+test "the case of a letter is ignored from A to Z, and no further" {
+  for byte in "abcdefghijklmnopqrstuvwxyz".bytes {
+    capital = Char(byte - 32)
+    expect problem("{Char(byte)},1,USD,FRA-LHR LH\n{capital},1,USD,FRA-LHR LH")
+      == "3: ticket {capital} is listed twice"
+  }
+
+  for (small, capital) in [("ø", "Ø"), ("ж", "Ж"), ("ß", "SS")] {
+    expect problem("{small},1,USD,FRA-LHR LH\n{capital},1,USD,FRA-LHR LH") == "none"
+  }
+}
+
 test "a ticket's id can't be just dashes" {
   id = each("-", "--", "- \u{2014}\u{200b}")
   expect problem("{id},1,USD,FRA-LHR LH") == "2: ticket: must have more than dashes"

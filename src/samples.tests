@@ -53,6 +53,15 @@ pub fn blank_chars() -> List<Char> {
   chars_where(c => unicode.category(c) is :space_separator | :format or c == '\u{2800}')
 }
 
+// All that Unicode calls a dash, and a hyphen bullet and two minus signs that it leaves out.
+pub fn dash_chars() -> List<Char> {
+  ranges = unicode.property_ranges("Dash") else panic("it's one of Unicode's properties")
+  chars_where(c => {
+    c is '\u{2043}' | '\u{2d7}' | '\u{2796}'
+      or ranges.chunks(2).any(range => range[0] <= Int(c) <= range[1])
+  })
+}
+
 // Pairs of ids that a reader would take for the same one.
 pub fn twin_ids() -> List<(Text, Text)> {
   var twins = List<(Text, Text)>()

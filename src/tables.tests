@@ -94,3 +94,8 @@ test "no two terms have ids that look the same" {
     expect term_problem("{id},BA,,,,1,,\n{twin},AA,,,,1,,") == "3: {twin} is listed twice"
   }
 }
+
+test "dashes and capitals tell one term from another" {
+  found = terms_in("A-1,BA,,,,1,,\nA1,AA,,,,1,,\na1,JL,,,,1,,\n--,LH,,,,1,,")
+  expect found.values().map(term => term.id) == ["A-1", "A1", "a1", "--"]
+}
