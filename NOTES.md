@@ -28,8 +28,6 @@
 - **Is the most specific minimum used, or the highest?** The most specific, as with agreements.
 - **Should a ticket with only one carrier be refused if its fare is below its minimums?** It is, even
   with one leg, though there's nobody else to pay.
-- **Are `ab-1`, `AB-1` and `AB1` one ticket?** No, each is paid. So are ids that differ in a letter from
-  another alphabet that looks the same.
 
 ## Rules that must always hold
 1. The legs' shares add up to the fare, in its smallest currency unit.
@@ -41,7 +39,8 @@
 5. What the agreements and minimums leave is divided by weight, to within one unit.
 6. A carrier's settlement depends on its own legs' shares alone. Currency rounding is shown
    separately, and is at most half a unit.
-7. No ticket is paid twice, and none is left out without a word.
+7. No ticket is paid twice in a run, however its id's dashes and capitals are typed, and none is left
+   out without a word.
 8. No agreement or minimum is accepted with an airport that weights.csv doesn't have.
 
 ## Other rules
@@ -58,11 +57,14 @@
   out from the rates, and not from those figures.
 - A malformed row in any file stops the run. So does a ticket, id, code or route that's listed twice,
   two agreements or two minimums with the same conditions, and a table that names an unknown carrier
-  or currency. A ticket that's in two separate runs isn't noticed.
+  or currency.
 - If neither of a term's airports is in weights.csv, its `from` is the one that's named.
 - Two tickets, agreements or minimums have the same id if they differ only in spaces, characters that
   can't be seen, the kind of dash, or the form of a letter or digit (Unicode's NFKD). An id with nothing
   that can be seen is malformed.
+- For tickets, dashes of any kind and the case of A to Z are ignored as well, even under an accent, so
+  `é1` is `É1`. An id with nothing to see but dashes is malformed. A repeat is named by the later line
+  and its id as written. `A-1`, `A1` and `a1` are still three agreements, or three minimums.
 - A ticket is refused by itself if its currency, a carrier or a weight is missing, if its fare has a
   fraction of the smallest unit, or if its amounts don't fit in 63 bits.
 - A fare may be zero but not negative, so there are no refunds.

@@ -53,6 +53,10 @@ A term's carrier has to be in carriers.csv, and its airports in either column of
 run stops, even if no ticket would use it. There needn't be a weight between its two airports. There's
 no list of classes, so a mistyped class can't be noticed: the term just misses the legs it was meant for.
 
+A ticket that's listed twice stops the run, whatever spaces, dashes or capitals from A to Z its id is
+typed with, so `ab-1`, `AB-1` and `AB1` are one ticket. A ticket that's in two separate runs isn't
+noticed, and nor is a repeat that's typed with a look-alike letter from another alphabet.
+
 ## What's proved
 
 No agreement or minimum is accepted with an airport that isn't among the weights that were read.
@@ -104,7 +108,7 @@ are handed to the report's wording. They hold for every ticket and every set of 
 - Which of several agreements gives way, and who gets an odd unit, against a plain model.
 - Reading the files: that every row becomes a ticket or stops the run, that each file fills the right
   table, that a term with known airports is accepted, and that a repeated id is noticed if it only
-  looks the same.
+  looks the same or, for a ticket, differs in its dashes and capitals.
 - Turning the figures into text and printing it. That includes the id of the minimum that a set-aside
   agreement names, the Basis column, the currency of a total and the reason for a refusal.
 - That no sum overflows. The proofs are about calls that return, and overflow is checked at run time,

@@ -31,7 +31,7 @@ test "a character that can't be seen doesn't make a ticket a new one" {
       == "3: ticket {twin} is listed twice"
   }
 
-  expect problem("T-1,1,USD,FRA-LHR LH\nT1,1,USD,FRA-LHR LH\nTé1,1,USD,FRA-LHR LH") == "none"
+  expect problem("T1,1,USD,FRA-LHR LH\nTe1,1,USD,FRA-LHR LH\nTé1,1,USD,FRA-LHR LH") == "none"
 }
 
 test "a pasted hyphen or accent doesn't make a ticket a new one" {

@@ -24,7 +24,7 @@ fn is_id(text: Str) -> Bool {
   not id_key(text).is_empty() and not text.char_list().any(c => c.is_unsafe_to_print())
 }
 
-// Two ids are the same if their keys are. One that's pasted into a spreadsheet can bring a space
+// Ids with the same key read alike. One that's pasted into a spreadsheet can bring a space
 // that can't be seen, another kind of dash, or another form of a letter or a digit.
 pub fn id_key(id: Str) -> Text {
   var key = ""
