@@ -98,3 +98,35 @@ test "a mistyped airport stops the run, even if no ticket would use its term" wi
       == bad_input("t/minimums.csv: line 2: IMT isn't in weights.csv")
   })
 }
+
+const yen_minimum = "JL-LEG,JL,,,,,2200,JPY\n"
+
+test "a carrier that's raised to a minimum in its own currency is paid at least that"
+    with scenarios {
+  with_example(() => {
+    stdout = """
+      Ticket T1: USD 300.00
+
+        Leg  Term            Stated      USD   Rounding
+        2    minimum JL-LEG  JPY 2200  14.54  +0.006077
+
+        Leg  Route    Carrier  Class  Weight   Share  Basis
+        1    JFK-HND  AA       Y        6772  285.46  6772/6772 of 285.46
+        2    HND-ITM  JL       Y         251   14.54  raised to its minimum
+             Total                            300.00
+
+        Carrier   Share    Rate  Currency   Converted  Rounding  Payable
+        AA       285.46       1  USD       285.460000  0.000000   285.46
+        JL        14.54  151.37  JPY        2200.9198   +0.0802     2201
+
+      Settlement of 1 ticket
+
+        Carrier  Tickets  Currency   Converted  Rounding  Payable
+        AA             1  USD       285.460000  0.000000   285.46
+        JL             1  JPY        2200.9198   +0.0802     2201
+
+      """
+    expect settle("T1,300.00,USD,JFK-HND AA Y; HND-ITM JL Y\n", minimums: yen_minimum)
+      == CommandResult { stdout }
+  })
+}
