@@ -126,6 +126,16 @@ spec fn units_bought(currency: Currency) -> Int {
   currency.rate.units * units_per_main_unit(currency)
 }
 
+// Whether `amount` of `currency`, converted exactly, comes to `least` of `other` or more.
+pub spec fn is_worth_at_least(
+  amount: Int,
+  currency: Currency,
+  least: Int,
+  other: Currency,
+) -> Bool {
+  amount * units_bought(other) >= least * units_bought(currency)
+}
+
 // What `amount` is worth, to the nearest unit, with a half going up.
 pub spec fn nearest(amount: Int, from: Currency, to: Currency) -> Int {
   rounded_quotient(amount * units_bought(to), units_bought(from))

@@ -66,6 +66,18 @@ spec fn terms_of(legs: [PricedLeg]) -> [Leg] {
   })
 }
 
+// Whether the share is worth the amount that the flight's minimum states, with no rounding at all.
+spec fn meets_stated_minimum(
+  share: Int,
+  currency: Currency,
+  flight: Flight,
+  known: Tables,
+) -> Bool {
+  if term_for(known.minimums, flight) is some(term) and term.value is :fixed(amount, own) {
+    money.is_worth_at_least(share, currency, amount, own)
+  }
+}
+
 // Whether each leg gets what its agreement grants, unless that's shown as set aside. It gets more
 // only to reach its minimum, or if every leg has a standing agreement.
 spec fn are_agreements_paid(work: Working) -> Bool {

@@ -53,6 +53,12 @@ pub fn work_out(ticket: Ticket, known: Tables) -> Working fails BadRow {
       and every i, leg in result.legs { result.proration.shares[i] >= (leg.minimum?.amount else 0) }
   }
 
+  claim if succeeds {
+    every i, flight in ticket.flights {
+      meets_stated_minimum(result.proration.shares[i], result.currency, flight, known)
+    }
+  }
+
   claim if succeeds { are_agreements_paid(result) }
   claim if succeeds {
     are_carriers_paid(result.settlements, result.legs, result.proration.shares, result.currency)

@@ -49,13 +49,17 @@ def random_terms(prefix, count, most_percent, most_dollars):
     return terms
 
 
+def most_specific(terms, flight):
+    scopes = [s for s in terms if all(want in ("", have) for want, have in zip(s, flight))]
+    best = max(scopes, key=lambda s: (-s.count(""), [code != "" for code in s]), default=None)
+    return terms.get(best, (None, "", "", ""))
+
+
 def best_term(terms, flight, fare, currency):
     """Returns the id and the worth of the most specific term, or None and 0."""
-    scopes = [s for s in terms if all(want in ("", have) for want, have in zip(s, flight))]
-    if not scopes:
+    name, percent, amount, own = most_specific(terms, flight)
+    if not name:
         return None, 0
-    best = max(scopes, key=lambda s: (-s.count(""), [code != "" for code in s]))
-    name, percent, amount, own = terms[best]
     if percent:
         return name, math.floor(fare * Fraction(percent) / 100 / unit(currency)) * unit(currency)
     return name, nearest(exchange(Fraction(amount), own, currency), currency)
@@ -113,6 +117,9 @@ def audit_shares(text, fare, currency, flights):
     shares, bases = [Fraction(row[-2]) for row in rows], [row[-1] for row in rows]
     assert sum(shares) == fare == Fraction(total[1])
     assert all(share >= floor for share, floor in zip(shares, floors))
+    for flight, share in zip(flights, shares):
+        _, _, stated, own = most_specific(minimums, flight)
+        assert not stated or exchange(share, currency, own) >= Fraction(stated)
 
     pattern = (
         r"(\S+) on leg (\d+) is SET ASIDE:\n"
