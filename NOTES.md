@@ -19,26 +19,24 @@
   *another* leg, so it stands, and is raised to the minimum.
 - **What if every leg has an agreement?** What they leave is divided by weight among all the legs. If
   they overdraw the fare, an agreed amount counts as its leg's minimum, and is the one that's named.
-- **May an agreement or a minimum be in another currency than the fare?** Yes. It's converted to the
-  nearest unit of the fare's currency before the division, and that rounding is shown beside it. So
+- **May an agreement or a minimum be in another currency than the fare?** Yes. It's converted to
+  the fare's currency before the division, and that rounding is shown beside it. So
   its rate and that rounding do affect what's left for the other legs, which a settlement's never do.
-  A carrier that's paid in the term's currency may get more or less than it states, by up to half a
-  unit of the *fare's* currency. At 16,234 to the dollar, a minimum of IDR 400,060 on a fare in dollars
-  pays IDR 400,005.76. Rounding minimums up would prevent that, at the other legs' cost.
 - **Is the most specific minimum used, or the highest?** The most specific, as with agreements.
 - **Should a ticket with only one carrier be refused if its fare is below its minimums?** It is, even
   with one leg, though there's nobody else to pay.
 
 ## Rules that must always hold
 1. The legs' shares add up to the fare, in its smallest currency unit.
-2. No leg gets less than its minimum.
+2. No leg gets less than its minimum. Its share, converted exactly, is never worth less than the
+   amount that its minimum states.
 3. Where a fare has several legs, each gets its most specific agreement, unless that agreement is
    shown as set aside. None stands that takes another leg below its minimum, odd units apart.
 4. Every agreement that is set aside names another leg's minimum that it really would have broken.
    Setting it aside never pays its leg more than it granted.
 5. What the agreements and minimums leave is divided by weight, to within one unit.
 6. A carrier's settlement depends on its own legs' shares alone. Currency rounding is shown
-   separately, and is at most half a unit.
+   separately. It's at most half a unit, except on a minimum, where it adds up to a unit.
 7. No ticket is paid twice in a run, however its id's dashes and capitals are typed, and none is left
    out without a word.
 8. No agreement or minimum is accepted with an airport that weights.csv doesn't have.
@@ -46,7 +44,11 @@
 ## Other rules
 - A ticket's only leg takes the whole fare, and no agreement is looked up for it.
 - Odd units go to the legs with the largest remainders, and in a tie to the earlier leg.
-- A percentage is rounded down, so that percentages that add up to 100 never overdraw the fare.
+- A minimum in another currency is rounded up to a whole unit of the fare's, unless it converts exactly.
+  That figure is the leg's minimum everywhere: in raising a leg, setting an agreement aside and refusing
+  a ticket. An agreement is converted to the nearest unit, so it may pay a little less than it states.
+- A percentage is rounded down, even in a minimum, so that percentages that add up to 100 never
+  overdraw the fare.
 - An agreement or a minimum is for each leg that it covers, and only in the direction that it states.
 - If an agreement would leave several legs short, one that isn't short without it is named, with what it
   would get once the legs that are short anyway have been raised. If there's none, or the minimums

@@ -67,14 +67,15 @@ are handed to the report's wording. They hold for every ticket and every set of 
 **A ticket's terms**
 - The fare that's divided is the ticket's own, and each leg has its route's weight.
 - Each leg has its most specific minimum and, if there are several legs, its most specific agreement,
-  with ties broken as above. A percentage is rounded down, and an amount in another currency is
-  converted to the nearest unit.
+  with ties broken as above. A percentage is rounded down. An amount in another currency is rounded up
+  to a whole unit if it's a minimum, and to the nearest unit if it's an agreement.
 - A ticket isn't refused if the tables have its currency, carriers and routes, and its fare is a whole
   number of units that covers its minimums. That leaves out a ticket whose terms add up to more than
   63 bits, or whose whole fare would be that large in a carrier's currency. Working it out always ends.
 
 **Its shares**
-- The shares add up to the fare, and no leg gets less than its minimum.
+- The shares add up to the fare, and no leg gets less than its minimum. If that minimum is an amount,
+  the share, converted exactly, is worth at least what it states.
 - An agreement that isn't set aside is paid in full. Its leg gets more only to reach its own minimum,
   or if every leg has a standing agreement and some of the fare is left.
 - One that's set aside names another leg that would fall below its minimum if the agreement were

@@ -99,6 +99,50 @@ test "a mistyped airport stops the run, even if no ticket would use its term" wi
   })
 }
 
+test "ids that really differ are accepted, and printed as they're written" with scenarios {
+  with_example(() => {
+    tickets = "ab-1,{to_boston}ab-01,900.00,USD,BOS-JFK AA Y; JFK-LHR BA Y\n"
+    agreements = "A-1,BA,LHR,JFK,,,400,GBP\nA1,BA,BOS,LHR,,40,,\na1,AA,,,Q,10,,\n"
+    stdout = """
+      Ticket ab-1: USD 900.00
+
+        Leg  Term           Stated         USD   Rounding
+        1    agreement A-1  GBP 400.00  508.58  -0.002327
+
+        Leg  Route    Carrier  Class  Weight   Share  Basis
+        1    LHR-JFK  BA       Y        3451  508.58  agreement A-1
+        2    JFK-BOS  AA       Y         187  391.42  187/187 of 391.42
+             Total                            900.00
+
+        Carrier   Share    Rate  Currency   Converted   Rounding  Payable
+        BA       508.58  0.7865  GBP       399.998170  +0.001830   400.00
+        AA       391.42       1  USD       391.420000   0.000000   391.42
+
+      Ticket ab-01: USD 900.00
+
+        Leg  Term               Stated       USD  Rounding
+        2    minimum TO-LONDON  USD 20.00  20.00
+
+        Leg  Route    Carrier  Class  Weight   Share  Basis
+        1    BOS-JFK  AA       Y         187   46.26  187/3638 of 900.00
+        2    JFK-LHR  BA       Y        3451  853.74  3451/3638 of 900.00
+             Total                            900.00
+
+        Carrier   Share    Rate  Currency   Converted   Rounding  Payable
+        AA        46.26       1  USD        46.260000   0.000000    46.26
+        BA       853.74  0.7865  GBP       671.466510  +0.003490   671.47
+
+      Settlement of 2 tickets
+
+        Carrier  Tickets  Currency    Converted   Rounding  Payable
+        AA             2  USD        437.680000   0.000000   437.68
+        BA             2  GBP       1071.464680  +0.005320  1071.47
+
+      """
+    expect settle(tickets, agreements, "TO-LONDON,,,LHR,,,20,USD\n") == CommandResult { stdout }
+  })
+}
+
 const yen_minimum = "JL-LEG,JL,,,,,2200,JPY\n"
 
 test "a carrier that's raised to a minimum in its own currency is paid at least that"
@@ -128,5 +172,76 @@ test "a carrier that's raised to a minimum in its own currency is paid at least 
       """
     expect settle("T1,300.00,USD,JFK-HND AA Y; HND-ITM JL Y\n", minimums: yen_minimum)
       == CommandResult { stdout }
+  })
+}
+
+test "minimums are rounded up unless they're exact, and agreements to the nearest unit"
+    with scenarios {
+  with_example(() => {
+    tickets = """
+      T1,214.54,USD,JFK-HND AA Y; HND-ITM JL Y
+      T2,214.53,USD,JFK-HND AA Y; HND-ITM JL Y
+      T3,600.00,GBP,LHR-JFK BA Y; JFK-BOS AA Y
+      T4,708.58,USD,LHR-JFK BA Y; JFK-BOS AA Y
+      """
+    stdout = """
+      Ticket T1: USD 214.54
+
+        Leg  Term            Stated         USD   Rounding
+        1    minimum AA-LEG  USD 200.00  200.00
+        2    minimum JL-LEG  JPY 2200     14.54  +0.006077
+
+        Leg  Route    Carrier  Class  Weight   Share  Basis
+        1    JFK-HND  AA       Y        6772  200.00  6772/6772 of 200.00
+        2    HND-ITM  JL       Y         251   14.54  raised to its minimum
+             Total                            214.54
+
+        Carrier   Share    Rate  Currency   Converted  Rounding  Payable
+        AA       200.00       1  USD       200.000000  0.000000   200.00
+        JL        14.54  151.37  JPY        2200.9198   +0.0802     2201
+
+      Ticket T2: REFUSED: its legs' minimums add up to USD 214.54, more than the fare of USD 214.53
+
+      Ticket T3: GBP 600.00
+
+        Leg  Term                   Stated         GBP  Rounding
+        1    agreement BA-ATLANTIC  GBP 400.00  400.00
+        2    minimum AA-LEG         USD 200.00  157.30  0.000000
+
+        Leg  Route    Carrier  Class  Weight   Share  Basis
+        1    LHR-JFK  BA       Y        3451  400.00  agreement BA-ATLANTIC
+        2    JFK-BOS  AA       Y         187  200.00  187/187 of 200.00
+             Total                            600.00
+
+        Carrier   Share      Rate  Currency   Converted   Rounding  Payable
+        BA       400.00         1  GBP       400.000000   0.000000   400.00
+        AA       200.00  1/0.7865  USD       254.291163  -0.001163   254.29
+
+      Ticket T4: USD 708.58
+
+        Leg  Term                   Stated         USD   Rounding
+        1    agreement BA-ATLANTIC  GBP 400.00  508.58  -0.002327
+        2    minimum AA-LEG         USD 200.00  200.00
+
+        Leg  Route    Carrier  Class  Weight   Share  Basis
+        1    LHR-JFK  BA       Y        3451  508.58  agreement BA-ATLANTIC
+        2    JFK-BOS  AA       Y         187  200.00  187/187 of 200.00
+             Total                            708.58
+
+        Carrier   Share    Rate  Currency   Converted   Rounding  Payable
+        BA       508.58  0.7865  GBP       399.998170  +0.001830   400.00
+        AA       200.00       1  USD       200.000000   0.000000   200.00
+
+      Settlement of 3 tickets, leaving out 1 REFUSED
+
+        Carrier  Tickets  Currency   Converted   Rounding  Payable
+        AA             3  USD       654.291163  -0.001163   654.29
+        BA             2  GBP       799.998170  +0.001830   800.00
+        JL             1  JPY        2200.9198    +0.0802     2201
+
+      """
+    result =
+      settle(tickets, "BA-ATLANTIC,BA,LHR,JFK,,,400,GBP\n", "{yen_minimum}AA-LEG,AA,,,,,200,USD\n")
+    expect result.exit_code == 1 and result.stdout == stdout
   })
 }

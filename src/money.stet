@@ -17,6 +17,9 @@ pub data Currency { code: Text, decimals: Decimals, rate: Rate }
 // `rounded` comes straight from the rates, so that nothing is rounded twice.
 pub data Conversion { exact: i128, rounded: Amount }
 
+// How a conversion is rounded to a whole unit. `nearest` takes a half up.
+pub type Direction = nearest | up
+
 const fine_places = 4
 
 table power_of_ten(places: Decimals) -> Int {
@@ -41,35 +44,47 @@ pub fn Currency.amount_of(self, figure: Figure) -> Amount? {
 // The number of smallest units that one unit of the base currency buys, times 10^10.
 fn Currency.scaled_rate(self) -> i128 { i128(@rate.units) * power_of_ten(@decimals) }
 
-// Converts to the nearest smallest unit, with a half going up. Returns none if that's too large.
-pub fn convert(amount: Amount, from: Currency, to: Currency) -> Conversion? {
-  claim (result is not none) == is_convertible(amount, from, to)
-  claim if result is some(conversion) { is_conversion_of(conversion, amount, from, to) }
+// Converts to a whole number of the smallest unit. Returns none if that's too large.
+pub fn convert(
+  amount: Amount,
+  from: Currency,
+  to: Currency,
+  direction: Direction = :nearest,
+) -> Conversion? {
+  claim (result is not none) == (converted(amount, from, to, direction) <= Int.max_value())
+  claim if result is some(conversion) { is_conversion_of(conversion, amount, from, to, direction) }
   claim if from == to { result is some(conversion) and conversion.rounded == amount }
 
-  rounded = try times_ratio(amount, to.scaled_rate(), from.scaled_rate())
-  exact = try times_ratio(fine_units(amount), to.scaled_rate(), from.scaled_rate())
+  proof rounding_is_small(amount * units_bought(to), units_bought(from))
+  rounded = try times_ratio(amount, to.scaled_rate(), from.scaled_rate(), direction)
+  exact = try times_ratio(fine_units(amount), to.scaled_rate(), from.scaled_rate(), :nearest)
   Conversion { exact, rounded: try Amount.of(rounded) }
 }
 
 // Like `mul_div`, which only promises an answer for a ratio of at most one. So the ratio's whole
 // part is multiplied apart.
-fn times_ratio(units: i128, numerator: i128, denominator: i128) -> i128? {
+fn times_ratio(units: i128, numerator: i128, denominator: i128, direction: Direction) -> i128? {
   require units >= 0, numerator >= 0, denominator >= 1
-  claim (result is none) == (rounded_quotient(units * numerator, denominator) > i128.max_value())
-  claim if result is some(product) { product == rounded_quotient(units * numerator, denominator) }
+  claim (result is none)
+    == (rounded_quotient(units * numerator, denominator, direction) > i128.max_value())
+  claim if result is some(product) {
+    product == rounded_quotient(units * numerator, denominator, direction)
+  }
 
-  proof whole_part_comes_out(units, numerator, denominator)
-  part = times_fraction(units, numerator % denominator, denominator)
+  proof whole_part_comes_out(units, numerator, denominator, direction)
+  part = times_fraction(units, numerator % denominator, denominator, direction)
   whole = try units.checked_mul(numerator / denominator)
   whole.checked_add(part)
 }
 
-fn times_fraction(units: i128, numerator: i128, denominator: i128) -> i128 {
+fn times_fraction(units: i128, numerator: i128, denominator: i128, direction: Direction) -> i128 {
   require units >= 0, 0 <= numerator < denominator
-  claim result >= 0 and result == rounded_quotient(units * numerator, denominator)
+  claim result >= 0 and result == rounded_quotient(units * numerator, denominator, direction)
 
-  units.mul_div(numerator, denominator, :half_up) else never
+  match direction {
+    :nearest => units.mul_div(numerator, denominator, :half_up) else never
+    :up => units.mul_div(numerator, denominator, :ceiling) else never
+  }
 }
 
 // What rounding added, in fine units.
@@ -136,45 +151,64 @@ pub spec fn is_worth_at_least(
   amount * units_bought(other) >= least * units_bought(currency)
 }
 
-// What `amount` is worth, to the nearest unit, with a half going up.
-pub spec fn nearest(amount: Int, from: Currency, to: Currency) -> Int {
-  rounded_quotient(amount * units_bought(to), units_bought(from))
+// What `amount` is worth, in whole units.
+pub spec fn converted(amount: Int, from: Currency, to: Currency, direction: Direction) -> Int {
+  rounded_quotient(amount * units_bought(to), units_bought(from), direction)
 }
 
-spec fn rounded_quotient(dividend: Int, divisor: Int) -> Int {
+spec fn rounded_quotient(dividend: Int, divisor: Int, direction: Direction) -> Int {
   require divisor >= 1
   claim if dividend >= 0 {
-    (2 * result - 1) * divisor <= 2 * dividend < (2 * result + 1) * divisor
+    match direction {
+      :nearest => (2 * result - 1) * divisor <= 2 * dividend < (2 * result + 1) * divisor
+      :up => (result - 1) * divisor < dividend <= result * divisor
+    }
   }
 
-  (2 * dividend + divisor) / (2 * divisor)
+  match direction {
+    :nearest => (2 * dividend + divisor) / (2 * divisor)
+    :up => (dividend + divisor - 1) / divisor
+  }
 }
 
 pub spec fn is_convertible(amount: Int, from: Currency, to: Currency) -> Bool {
-  nearest(amount, from, to) <= Int.max_value()
+  converted(amount, from, to, :nearest) <= Int.max_value()
 }
 
 pub spec fn rounding_of(conversion: Conversion) -> Int {
   10_000 * conversion.rounded - conversion.exact
 }
 
-// Both figures come straight from the rates, and they're at most half a smallest unit apart.
+// Both figures come straight from the rates, and they're at most half a smallest unit apart, or one
+// unit if the amount was rounded up.
 pub spec fn is_conversion_of(
   conversion: Conversion,
   amount: Int,
   from: Currency,
   to: Currency,
+  direction: Direction,
 ) -> Bool {
-  conversion.rounded == nearest(amount, from, to)
-    and conversion.exact == nearest(10_000 * amount, from, to)
-    and -5000 <= rounding_of(conversion) <= 5000
+  conversion.rounded == converted(amount, from, to, direction)
+    and conversion.exact == converted(10_000 * amount, from, to, :nearest)
+    and match direction {
+      :nearest => -5000 <= rounding_of(conversion) <= 5000
+      :up => 0 <= rounding_of(conversion) <= 10_000
+    }
 }
 
-proof fn whole_part_comes_out(units: Int, numerator: Int, denominator: Int) {
+proof fn whole_part_comes_out(units: Int, numerator: Int, denominator: Int, direction: Direction) {
   require units >= 0, numerator >= 0, denominator >= 1
-  claim rounded_quotient(units * numerator, denominator)
+  claim rounded_quotient(units * numerator, denominator, direction)
     == units * (numerator / denominator)
-      + rounded_quotient(units * (numerator % denominator), denominator)
+      + rounded_quotient(units * (numerator % denominator), denominator, direction)
+}
+
+proof fn rounding_is_small(dividend: Int, divisor: Int) {
+  require dividend >= 0, divisor >= 1
+
+  spec fine = rounded_quotient(10_000 * dividend, divisor, :nearest)
+  claim -5000 <= 10_000 * rounded_quotient(dividend, divisor, :nearest) - fine <= 5000
+  claim 0 <= 10_000 * rounded_quotient(dividend, divisor, :up) - fine <= 10_000
 }
 
 pub proof fn less_is_convertible(less: Int, amount: Int, from: Currency, to: Currency) {

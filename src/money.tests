@@ -32,6 +32,14 @@ test "a half goes up, and just under a half isn't rounded twice" {
   expect convert(1, usd(), nearly) == Conversion { exact: 5000, rounded: 0 }
 }
 
+test "rounding up adds a unit for any fraction, even one too small to show" {
+  expect convert(20_000, usd(), gbp(), :up) == Conversion { exact: 157_300_000, rounded: 15_730 }
+  expect convert(0, usd(), gbp(), :up) == Conversion { exact: 0, rounded: 0 }
+
+  barely = Currency { code: "XTS", decimals: 2, rate: 1.0000000001 }
+  expect convert(1, usd(), barely, :up) == Conversion { exact: 10_000, rounded: 2 }
+}
+
 test "an amount that's too large once converted is refused" {
   expect convert(Int.max_value(), usd(), jpy()) is none
 }
@@ -41,6 +49,14 @@ test "the largest amount that fits once converted is accepted" {
   half = Int.max_value() / 2
   expect convert(half, usd(), double)?.rounded == 2 * half
   expect convert(half + 1, usd(), double) is none
+}
+
+test "an amount that's only too large once it's rounded up is refused" {
+  // It's worth the largest amount and under half a unit more.
+  weaker = Currency { ..usd(), rate: 1.0000000002 }
+  amount = 9_223_372_035_010_101_400
+  expect convert(amount, usd(), weaker)?.rounded == Int.max_value()
+  expect convert(amount, usd(), weaker, :up) is none
 }
 
 test "a printed amount reads back" (amount: u32, decimals: Decimals) {

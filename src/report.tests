@@ -64,6 +64,16 @@ test "each share says where it comes from" {
     .contains("42.11  agreement A, plus 406/3857 of 20.00\n")
 }
 
+test "a minimum that's rounded up is the one that an agreement is held to" {
+  // EUR 20.00 is USD 21.652.
+  expect report_with(two_legs, "A,BA,,,,,78.35,USD", "M,LH,,,,,20,EUR")
+    .contains("would get USD 21.65, below its minimum of USD 21.66 (M).")
+  expect report_with(two_legs, "A,BA,,,,,78.34,USD", "M,LH,,,,,20,EUR")
+    .contains("78.34  agreement A\n")
+  expect report_with(two_legs, "A,LH,,,,,20,EUR", "M,LH,,,,,20,EUR")
+    .contains("21.66  agreement A, raised to its minimum\n")
+}
+
 test "totals are in order of carrier, and say what they leave out" {
   by_carrier: Map<Text, Total> = Map.of_pairs([
     ("JL", Total { currency: samples.jpy(), tickets: 2, paid: 7, rounding: -2500 }),

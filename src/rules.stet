@@ -24,9 +24,15 @@ spec fn weight_for(known: Tables, flight: Flight) -> Weight? {
   }
 }
 
-spec fn is_application(applied: Applied?, term: Term?, fare: Int, currency: Currency) -> Bool {
+spec fn is_application(
+  applied: Applied?,
+  term: Term?,
+  fare: Int,
+  currency: Currency,
+  direction: Direction,
+) -> Bool {
   listed = term else return applied is none
-  applied is some(found) and terms.is_applied(found, listed, fare, currency)
+  applied is some(found) and terms.is_applied(found, listed, fare, currency, direction)
 }
 
 // Whether the leg has its flight's carrier and weight, and its most specific terms.
@@ -42,8 +48,14 @@ spec fn is_priced(
     and leg.carrier.code == flight.carrier
     and known.carriers.get(flight.carrier) == leg.carrier.currency
     and weight_for(known, flight) == leg.weight
-    and is_application(leg.minimum, term_for(known.minimums, flight), fare, currency)
-    and is_application(leg.agreement, agreement_for(known, flight, leg_count), fare, currency)
+    and is_application(leg.minimum, term_for(known.minimums, flight), fare, currency, :up)
+    and is_application(
+      leg.agreement,
+      agreement_for(known, flight, leg_count),
+      fare,
+      currency,
+      :nearest,
+    )
 }
 
 spec fn are_priced(
@@ -111,7 +123,7 @@ spec fn are_carriers_paid(
       legs.any(leg => leg.carrier == each.carrier)
         and (every j in 0..i { settlements[j].carrier.code != each.carrier.code })
         and each.share == flown_by(each.carrier.code, legs, shares)
-        and money.is_conversion_of(each.paid, each.share, currency, each.carrier.currency)
+        and money.is_conversion_of(each.paid, each.share, currency, each.carrier.currency, :nearest)
     }
 }
 
@@ -141,12 +153,12 @@ spec fn can_price(
     and most_due(flight, leg_count, known, fare, currency) <= Int.max_value()
 }
 
-spec fn worth_of(term: Term?, fare: Int, currency: Currency) -> Int {
-  if term is some(listed) { terms.worth(listed, fare, currency) } else { 0 }
+spec fn worth_of(term: Term?, fare: Int, currency: Currency, direction: Direction) -> Int {
+  if term is some(listed) { terms.worth(listed, fare, currency, direction) } else { 0 }
 }
 
 spec fn least_due(flight: Flight, known: Tables, fare: Int, currency: Currency) -> Int {
-  worth_of(term_for(known.minimums, flight), fare, currency)
+  worth_of(term_for(known.minimums, flight), fare, currency, :up)
 }
 
 spec fn most_due(
@@ -156,7 +168,7 @@ spec fn most_due(
   fare: Int,
   currency: Currency,
 ) -> Int {
-  granted = worth_of(agreement_for(known, flight, leg_count), fare, currency)
+  granted = worth_of(agreement_for(known, flight, leg_count), fare, currency, :nearest)
   max(granted, least_due(flight, known, fare, currency))
 }
 

@@ -39,7 +39,7 @@ pub fn settle(currency: Currency, earnings: [Earning]) -> List<Settlement> {
     every settlement in result {
       settlement.share == earned_by(settlement.carrier, earnings)
         and money.is_conversion_of(
-          settlement.paid, settlement.share, currency, settlement.carrier.currency,
+          settlement.paid, settlement.share, currency, settlement.carrier.currency, :nearest,
         )
     }
   }

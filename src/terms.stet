@@ -1,6 +1,6 @@
 // Agreements and minimums. Both are terms: an amount or a percentage, for the legs in some scope.
 
-import ./money { Amount, Conversion, Currency, FourPlaces }
+import ./money { Amount, Conversion, Currency, Direction, FourPlaces }
 
 // One leg of an itinerary.
 pub data Flight { carrier: Text, from: Text, to: Text, class: Text? = none }
@@ -87,9 +87,10 @@ pub data Applied { term: Term, amount: Amount, conversion: Conversion? = none }
 const hundred_percent = 1_000_000  // in a Percent's units
 
 // Works out what the term comes to in the fare's currency. Returns none if that's too large.
-pub fn Term.apply(self, fare: Amount, currency: Currency) -> Applied? {
-  claim (result is not none) == (worth(self, fare, currency) <= Int.max_value())
-  claim if result is some(applied) { is_applied(applied, self, fare, currency) }
+// `direction` is only for an amount in another currency.
+pub fn Term.apply(self, fare: Amount, currency: Currency, direction: Direction) -> Applied? {
+  claim (result is not none) == (worth(self, fare, currency, direction) <= Int.max_value())
+  claim if result is some(applied) { is_applied(applied, self, fare, currency, direction) }
 
   match @value {
     // Rounding down means that percentages that add up to 100 never overdraw the fare.
@@ -99,26 +100,33 @@ pub fn Term.apply(self, fare: Amount, currency: Currency) -> Applied? {
     }
     :fixed(amount, own) if own == currency => Applied { term: self, amount }
     :fixed(amount, own) => {
-      conversion = try money.convert(amount, own, currency)
+      conversion = try money.convert(amount, own, currency, direction)
       Applied { term: self, amount: conversion.rounded, conversion }
     }
   }
 }
 
 // What a term comes to, in the smallest unit of the fare's currency.
-pub spec fn worth(term: Term, fare: Int, currency: Currency) -> Int {
+pub spec fn worth(term: Term, fare: Int, currency: Currency, direction: Direction) -> Int {
   match term.value {
     :percent(percent) => fare * percent.units / (100 * 10_000)
-    :fixed(amount, own) => money.nearest(amount, own, currency)
+    :fixed(amount, own) => money.converted(amount, own, currency, direction)
   }
 }
 
 // An amount in another currency keeps its conversion, so that its rounding can be shown.
-pub spec fn is_applied(applied: Applied, term: Term, fare: Int, currency: Currency) -> Bool {
+pub spec fn is_applied(
+  applied: Applied,
+  term: Term,
+  fare: Int,
+  currency: Currency,
+  direction: Direction,
+) -> Bool {
   applied.term == term
-    and applied.amount == worth(term, fare, currency)
+    and applied.amount == worth(term, fare, currency, direction)
     and if term.value is :fixed(amount, own) and own != currency {
-      applied.conversion is some(made) and money.is_conversion_of(made, amount, own, currency)
+      applied.conversion is some(made)
+        and money.is_conversion_of(made, amount, own, currency, direction)
     } else {
       applied.conversion is none
     }

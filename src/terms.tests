@@ -40,12 +40,12 @@ test "of any two scopes, the one with more conditions wins, and then the one wit
   }
 }
 
-fn amount_of(value: Value, fare: Amount) -> Amount? {
-  Term { id: "T", value }.apply(fare, usd())?.amount
+fn amount_of(value: Value, fare: Amount, direction: Direction = :nearest) -> Amount? {
+  Term { id: "T", value }.apply(fare, usd(), direction)?.amount
 }
 
 test "a percentage is of the whole fare, rounded down" {
-  expect amount_of(:percent(50), 101) == 50
+  expect amount_of(:percent(50), 101, each(Direction.all)) == 50
   expect amount_of(:percent(12.3456), 1_000_000) == 123_456
   expect amount_of(:percent(100), Int.max_value()) == Int.max_value()
 }
@@ -53,5 +53,5 @@ test "a percentage is of the whole fare, rounded down" {
 test "a fixed amount is converted to the fare's currency" {
   expect amount_of(:fixed(500, usd()), 100) == 500
   expect amount_of(:fixed(10_000, gbp()), 100) == 12_715
-  expect Term { id: "T", value: :fixed(Int.max_value(), usd()) }.apply(1, jpy()) is none
+  expect Term { id: "T", value: :fixed(Int.max_value(), usd()) }.apply(1, jpy(), :nearest) is none
 }

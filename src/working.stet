@@ -4,7 +4,7 @@ part rules
 
 import ./division { Weight }
 import ./itineraries { Ticket }
-import ./money { Amount, Currency }
+import ./money { Amount, Currency, Direction }
 import ./proration { Leg, Proration }
 import ./settlement { Carrier, Earning, Settlement }
 import ./sheet { BadRow }
@@ -97,23 +97,37 @@ fn price_legs(
     carrier = tables.find_carrier(known.carriers, flight.carrier)
     weight = known.weight(flight.from, flight.to)
       else fail BadRow { message: "{flight.route()} isn't in weights.csv" }
-    minimum = best_term(known.minimums, flight, fare, currency)
-    agreement = if is_only_leg { none } else { best_term(known.agreements, flight, fare, currency) }
+
+    // A minimum that's rounded down would be worth less than it states.
+    minimum = best_term(known.minimums, flight, fare, currency, :up)
+    agreement = if is_only_leg {
+      none
+    } else {
+      best_term(known.agreements, flight, fare, currency, :nearest)
+    }
+
     priced.push(PricedLeg { flight, carrier, weight, minimum, agreement })
   }
 
   priced
 }
 
-fn best_term(listed: Terms, flight: Flight, fare: Amount, currency: Currency) -> Applied? {
-  claim succeeds == (worth_of(term_for(listed, flight), fare, currency) <= Int.max_value())
+fn best_term(
+  listed: Terms,
+  flight: Flight,
+  fare: Amount,
+  currency: Currency,
+  direction: Direction,
+) -> Applied? {
+  claim succeeds
+    == (worth_of(term_for(listed, flight), fare, currency, direction) <= Int.max_value())
   claim if succeeds {
-    is_application(result, term_for(listed, flight), fare, currency)
+    is_application(result, term_for(listed, flight), fare, currency, direction)
   }
 
   scope = try terms.most_specific(listed, flight)
   term = listed.get(scope) else panic("the most specific scope is one of those listed")
-  applied = term.apply(fare, currency)
+  applied = term.apply(fare, currency, direction)
     else fail BadRow { message: "{term.id} is too large to convert to {currency.code}" }
   applied
 }

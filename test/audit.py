@@ -62,7 +62,10 @@ def best_term(terms, flight, fare, currency):
         return None, 0
     if percent:
         return name, math.floor(fare * Fraction(percent) / 100 / unit(currency)) * unit(currency)
-    return name, nearest(exchange(Fraction(amount), own, currency), currency)
+    exact = exchange(Fraction(amount), own, currency)
+    if terms is minimums:
+        return name, math.ceil(exact / unit(currency)) * unit(currency)
+    return name, nearest(exact, currency)
 
 
 def write(name, header, rows):
