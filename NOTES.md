@@ -1,30 +1,7 @@
 # Notes
 
 ## Open questions about the spec
-- **Is an agreement set aside for a leg that would be short without it too?** Only if it makes things
-  worse: it grants more than weight would give its leg beside the agreements that stand, before any
-  leg is raised, or it leaves too little to pay the minimums. Otherwise it stands, and the short leg is
-  raised. Read to the letter, the spec would set it aside, but it would then name a minimum that it
-  does nothing to break.
-- **What if weight alone leaves a leg below its minimum?** The leg is raised to its minimum, and the
-  other legs that go by weight pay for it. If the minimums add up to more than the fare, the ticket
-  is refused.
-- **Which of several agreements is set aside?** The one that grants the most beyond what its leg
-  would get with no agreements at all, and so on until no leg is short. In a tie, it's the later
-  leg's. One that grants no more than that, its leg's *plain share*, always stands. Then each that's
-  harmless beside those that stand is put back, earliest first, beginning with those that grant less
-  than their legs would be paid without them.
-- **Does a leg whose agreement was set aside fall back on a less specific one?** No. It goes by weight.
-- **What if an agreement grants less than its own leg's minimum?** The spec sets one aside only for
-  *another* leg, so it stands, and is raised to the minimum.
-- **What if every leg has an agreement?** What they leave is divided by weight among all the legs. If
-  they overdraw the fare, an agreed amount counts as its leg's minimum, and is the one that's named.
-- **May an agreement or a minimum be in another currency than the fare?** Yes. It's converted to
-  the fare's currency before the division, and that rounding is shown beside it. So
-  its rate and that rounding do affect what's left for the other legs, which a settlement's never do.
-- **Is the most specific minimum used, or the highest?** The most specific, as with agreements.
-- **Should a ticket with only one carrier be refused if its fare is below its minimums?** It is, even
-  with one leg, though there's nobody else to pay.
+None.
 
 ## Rules that must always hold
 1. The legs' shares add up to the fare, in its smallest currency unit.
@@ -36,14 +13,33 @@
    Setting it aside never pays its leg more than it granted.
 5. What the agreements and minimums leave is divided by weight, to within one unit.
 6. A carrier's settlement depends on its own legs' shares alone. Currency rounding is shown
-   separately. It's at most half a unit, except on a minimum, where it adds up to a unit.
+   separately. It's at most half a unit, except on a minimum, where it may add as much as a unit.
 7. No ticket is paid twice in a run, however its id's dashes and capitals are typed, and none is left
    out without a word.
 8. No agreement or minimum is accepted with an airport that weights.csv doesn't have.
 
 ## Other rules
 - A ticket's only leg takes the whole fare, and no agreement is looked up for it.
+- A leg's minimum is the most specific that covers it, as with agreements, and not the highest.
+- A leg that weight leaves below its minimum is raised to it, and the other legs that go by weight pay
+  for that.
+- A ticket whose fare is below its minimums is refused, even with one carrier or one leg.
+- An agreement that grants less than its own leg's minimum stands, and is raised to the minimum.
+- An agreement is set aside for a leg that's short anyway only if it makes things worse: it grants more
+  than weight would give its leg beside the agreements that stand, before any leg is raised, or it
+  leaves too little to pay the minimums. Otherwise it stands, and the short leg is raised.
+- Of several agreements, the one that's set aside grants the most beyond what its leg would get with no
+  agreements at all, and so on until no leg is short. In a tie, it's the later leg's. One that grants
+  no more than that, its leg's *plain share*, always stands. Then each that's harmless beside those
+  that stand is put back, earliest first, beginning with those that grant less than their legs would
+  be paid without them.
+- A leg whose agreement is set aside goes by weight, and doesn't fall back on a less specific one.
+- If every leg has an agreement, what they leave is divided by weight among all the legs. If they
+  overdraw the fare, another leg's agreed amount counts as its minimum, and is the one that's named.
 - Odd units go to the legs with the largest remainders, and in a tie to the earlier leg.
+- Converting a term to the fare's currency is part of fixing that term, and its rounding is shown
+  beside it. So its rate and that rounding do affect what's left for the other legs. The spec's rule
+  that rounding never alters another carrier's share is about settlement.
 - A minimum in another currency is rounded up to a whole unit of the fare's, unless it converts exactly.
   That figure is the leg's minimum everywhere: in raising a leg, setting an agreement aside and refusing
   a ticket. An agreement is converted to the nearest unit, so it may pay a little less than it states.
