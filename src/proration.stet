@@ -195,6 +195,7 @@ fn restore_cheap_agreements(fare: Amount, legs: [Leg], edit stakes: List<Stake>)
   }
 
   loop {
+    // Putting an agreement back never overdraws the fare.
     invariant are_stakes_of(legs, stakes) and covers_floors(fare, stakes)
     decreases stakes.count(stake => stake.fixed is none)
 
