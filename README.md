@@ -70,8 +70,9 @@ are handed to the report's wording. They hold for every ticket and every set of 
   with ties broken as above. A percentage is rounded down. An amount in another currency is rounded up
   to a whole unit if it's a minimum, and to the nearest unit if it's an agreement.
 - A ticket isn't refused if the tables have its currency, carriers and routes, and its fare is a whole
-  number of units that covers its minimums. That leaves out a ticket whose terms add up to more than
-  63 bits, or whose whole fare would be that large in a carrier's currency. Working it out always ends.
+  number of units that covers its minimums, rounded as above. That leaves out a ticket whose terms add
+  up to more than 63 bits, or whose whole fare would be that large in a carrier's currency. Working it
+  out always ends.
 
 **Its shares**
 - The shares add up to the fare, and no leg gets less than its minimum. If that minimum is an amount,
