@@ -17,6 +17,11 @@ None.
 7. No ticket is paid twice in a run, however its id's dashes and capitals are typed, and none is left
    out without a word.
 8. No agreement or minimum is accepted with an airport that weights.csv doesn't have.
+9. In clearing, each carrier that flew on a settled ticket, except its issuer, is owed exactly once,
+   from its own shares alone. Clearing never changes a share or a Payable.
+10. The balances add up to exactly zero, and making the transfers leaves each carrier with exactly its
+    balance.
+11. The ledger's rows add up to the report's Settlement and Bills exactly.
 
 ## Other rules
 - A ticket's only leg takes the whole fare, and no agreement is looked up for it.
@@ -73,3 +78,17 @@ None.
   so is a heading that's repeated, even one that's ignored.
 - A quoted cell with a line break and enough commas for a row is malformed, since it may be rows that
   two stray quotes have taken in.
+
+With `--clear`:
+- A bill is converted once, from the fare's currency and not from the Payable, with a half going up.
+  One for zero is still a bill, and counts as a ticket in Bills. The statement rounds nothing again.
+- A ticket's bills, and its rows in the ledger, are in the order that its carriers first fly. The
+  statement's rows are sorted by their first code and then their second.
+- A pair that's even has no transfer. With no transfers, the report says `No transfers`, and with no
+  bills it says `No bills` in place of the whole statement.
+- An unknown clearing currency stops the run, even with no tickets, and so does a missing `issuer`
+  column or an issuer that's blank or isn't a code. A repeated ticket does too, whoever issued each.
+- A ticket is refused by itself if its issuer isn't in carriers.csv, or else if a bill doesn't fit in
+  63 bits. Any other reason comes first. It then counts in no total, Settlement included. The issuer's
+  own share is never billed, so it needn't fit in the clearing currency.
+- The ledger has no working, so only the report shows an agreement that's set aside.
