@@ -6,37 +6,70 @@ import ./money { Figure }
 import ./sheet { BadRow, Code, Id, id_key, is_code }
 import ./terms { Flight }
 
-pub data Ticket { id: Text, fare: Figure, currency: Text, flights: List<Flight> }
-  where flights.size > 0
+pub data Ticket {
+  id: Text,
+  issuer: Text? = none,  // the carrier that holds the fare, which is only read for clearing
+  fare: Figure,
+  currency: Text,
+  flights: List<Flight>,
+} where flights.size > 0
 
 data TicketRow { ticket: Id, fare: Figure, currency: Code, legs: Text }
 TicketRow is csv.Csv
 
-pub fn read_tickets(text: Str) -> List<Ticket> {
+data IssuedRow { ticket: Id, issuer: Code, fare: Figure, currency: Code, legs: Text }
+IssuedRow is csv.Csv
+
+// Without `with_issuers`, an issuer column is ignored like any other.
+pub fn read_tickets(text: Str, with_issuers: Bool = false) -> List<Ticket> {
   claim if succeeds {
     every i, ticket in result {
       every j in 0..i { ticket_key(result[j].id) != ticket_key(ticket.id) }
     }
   }
 
+  claim if succeeds {
+    every ticket in result { (ticket.issuer is not none) == with_issuers }
+  }
+
   var tickets = List<Ticket>(), seen = Set<Text>()
-  sheet.each_row<TicketRow>(text, row => {
-    invariant every ticket in tickets { seen.has(ticket_key(ticket.id)) }
+  if with_issuers {
+    sheet.each_row<IssuedRow>(text, row => {
+      invariant every ticket in tickets { seen.has(ticket_key(ticket.id)) }
 
-    key = ticket_key(row.ticket)
-    if key.is_empty() {
-      fail BadRow { message: "ticket: must have more than dashes" }
-    }
+      rest = TicketRow {
+        ticket: row.ticket,
+        fare: row.fare,
+        currency: row.currency,
+        legs: row.legs,
+      }
 
-    if not seen.add(key) {
-      fail BadRow { message: "ticket {row.ticket} is listed twice" }
-    }
+      tickets.push(read_ticket(rest, row.issuer, edit seen))
+    })
+  } else {
+    sheet.each_row<TicketRow>(text, row => {
+      invariant every ticket in tickets { seen.has(ticket_key(ticket.id)) }
 
-    flights = read_flights(row.legs)
-    tickets.push(Ticket { id: row.ticket, fare: row.fare, currency: row.currency, flights })
-  })
+      tickets.push(read_ticket(row, none, edit seen))
+    })
+  }
 
   tickets
+}
+
+// `seen` has the keys of the tickets so far.
+fn read_ticket(row: TicketRow, issuer: Text?, edit seen: Set<Text>) -> Ticket {
+  key = ticket_key(row.ticket)
+  if key.is_empty() {
+    fail BadRow { message: "ticket: must have more than dashes" }
+  }
+
+  if not seen.add(key) {
+    fail BadRow { message: "ticket {row.ticket} is listed twice" }
+  }
+
+  flights = read_flights(row.legs)
+  Ticket { id: row.ticket, issuer, fare: row.fare, currency: row.currency, flights }
 }
 
 // `id_key` turns other dashes into '-', but not the swung dash, the hyphen bullet, or the modifier

@@ -172,3 +172,30 @@ test "a malformed leg is named" {
     expect problem("T,1,USD,FRA-LHR LH;{leg}") == "2: leg 2 {message}"
   }
 }
+
+const issued_header = "ticket,issuer,fare,currency,legs\n"
+
+fn problem_with_issuers(text: Str) -> Text {
+  _ = read_tickets(text, with_issuers: true) catch e { return "{e.line}: {e.message}" }
+  "none"
+}
+
+test "an issuer is read only if it's asked for" {
+  text = "ticket,fare,currency,legs, Issuer\nT,1,USD,FRA-LHR LH, BA \n"
+  [ticket] = read_tickets(text) else panic("there's one row")
+  expect ticket.issuer is none
+  expect read_tickets(text, with_issuers: true) == [Ticket { ..ticket, issuer: "BA" }]
+}
+
+test "an issuer that's asked for has to be there, and be a code" {
+  expect problem_with_issuers(header) == "1: there's no column named issuer"
+
+  text = "{issued_header}T,{each("", " ", "ba", "not known")},1,USD,FRA-LHR LH\n"
+  expect problem_with_issuers(text) == "2: issuer: must be capital letters and digits"
+  expect read_tickets(text).size == 1
+}
+
+test "a ticket is a repeat whoever issued each copy" {
+  expect problem_with_issuers("{issued_header}t-1,LH,1,USD,FRA-LHR LH\nT1,BA,1,USD,FRA-LHR LH")
+    == "3: ticket T1 is listed twice"
+}
