@@ -127,6 +127,24 @@ spec fn are_carriers_paid(
     }
 }
 
+// Whether the ticket is billed just if it's cleared, and then to its own issuer, which is known.
+spec fn is_billed(work: Working, ticket: Ticket, known: Tables, cleared_in: Currency?) -> Bool {
+  to = cleared_in else return work.billing is none
+  ticket.issuer is some(issuer)
+    and known.carriers.has(issuer)
+    and work.billing is some(billing)
+    and clearing.is_billing_of(billing, issuer, work.settlements, work.currency, to)
+}
+
+// A ticket that clearing mustn't refuse. Its issuer is known, and its fare would fit in one bill.
+spec fn is_billable(ticket: Ticket, known: Tables, cleared_in: Currency?) -> Bool {
+  to = cleared_in else return true
+  ticket.issuer is some(issuer)
+    and known.carriers.has(issuer)
+    and known.currencies.get(ticket.currency) is some(currency)
+    and money.is_convertible(money.units_in(currency, ticket.fare), currency, to)
+}
+
 // A ticket that mustn't be refused. The tables have all that it names, its fare covers its
 // minimums, and its amounts fit in 63 bits.
 spec fn is_payable(ticket: Ticket, known: Tables) -> Bool {

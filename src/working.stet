@@ -1,7 +1,9 @@
-// Takes one ticket from the tables to its settlements, and keeps every step for the report.
+// Takes one ticket from the tables to its settlements and bills, and keeps every step for the
+// report.
 
 part rules
 
+import ./clearing { Billing }
 import ./division { Weight }
 import ./itineraries { Ticket }
 import ./money { Amount, Currency, Direction }
@@ -26,12 +28,14 @@ pub data Working {
   legs: List<PricedLeg>,
   proration: Proration,
   settlements: List<Settlement>,
+  billing: Billing?,
 }
 
-// Fails with the reason if the ticket has to be refused.
-pub fn work_out(ticket: Ticket, known: Tables) -> Working fails BadRow {
+// Fails with the reason if the ticket has to be refused. It's only billed if `cleared_in` is given.
+pub fn work_out(ticket: Ticket, known: Tables, cleared_in: Currency? = none) -> Working
+    fails BadRow {
   claim terminates
-  claim if is_payable(ticket, known) { succeeds }
+  claim if is_payable(ticket, known) and is_billable(ticket, known, cleared_in) { succeeds }
   claim if succeeds { has_fare_of(result, ticket, known) }
   claim if succeeds {
     are_priced(result.legs, ticket.flights, known, result.fare, result.currency)
@@ -64,13 +68,16 @@ pub fn work_out(ticket: Ticket, known: Tables) -> Working fails BadRow {
     are_carriers_paid(result.settlements, result.legs, result.proration.shares, result.currency)
   }
 
+  claim if succeeds { is_billed(result, ticket, known, cleared_in) }
+
   currency = tables.find_currency(known.currencies, ticket.currency)
   fare = tables.amount_in(currency, ticket.fare)
   priced = price_legs(ticket.flights, known, fare, currency)
   proof owed_as_listed(priced, ticket.flights, known, fare, currency)
   divided = divide_fare(fare, currency, priced)
   settlements = pay_carriers(currency, priced, divided.shares)
-  Working { fare, currency, legs: priced, proration: divided, settlements }
+  billing = bill_issuer(ticket, known, settlements, currency, cleared_in)
+  Working { fare, currency, legs: priced, proration: divided, settlements, billing }
 }
 
 fn price_legs(
@@ -215,5 +222,20 @@ fn pay_carriers(currency: Currency, priced: [PricedLeg], shares: [Int]) -> List<
 
   settlement.settle(currency, earnings) catch e {
     fail BadRow { message: "{e.carrier}'s share is too large to convert" }
+  }
+}
+
+fn bill_issuer(
+  ticket: Ticket,
+  known: Tables,
+  settlements: [Settlement],
+  currency: Currency,
+  cleared_in: Currency?,
+) -> Billing? {
+  to = try cleared_in
+  issuer = ticket.issuer else panic("a ticket that's cleared is read with its issuer")
+  _ = tables.find_carrier(known.carriers, issuer)
+  clearing.bill(issuer, settlements, currency, to) catch e {
+    fail BadRow { message: "{e.carrier}'s bill is too large to convert" }
   }
 }

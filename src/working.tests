@@ -59,3 +59,59 @@ test "the largest agreements that add up are set aside without an overflow" {
   working = work("1520000,JPY,{["LHR-JFK BA"; 152].join(";")}", huge)
   expect working.proration.shares.all(share => share == 10_000)
 }
+
+// `row` begins with the issuer.
+fn cleared(row: Str, to: Currency, known: Tables = example_tables()) -> Working {
+  text = "ticket,issuer,fare,currency,legs\nT,{row}"
+  work_out(itineraries.read_tickets(text, with_issuers: true)[0], known, to)
+}
+
+fn bills(row: Str, to: Currency, known: Tables = example_tables()) -> List<Text> {
+  working = cleared(row, to, known) catch BadRow(e) { return ["refused: {e.message}"] }
+  billing = working.billing else panic("a ticket that's cleared is billed")
+  billing.bills.map(each => "{each.settlement.carrier.code} {to.number(each.billed.rounded)}")
+}
+
+test "the issuer owes each other carrier once, in the order that they first fly" {
+  trip = "1800,USD,FRA-LHR LH; LHR-JFK BA; JFK-HND JL"
+  expect bills("LH,{trip}", samples.usd()) == ["BA 508.58", "JL 1218.38"]
+  expect bills("AA,{trip}", samples.usd()) == ["LH 73.04", "BA 508.58", "JL 1218.38"]
+  expect bills("AA,700,USD,MAN-LHR BA; JFK-BOS AA; JFK-LHR BA", samples.usd()) == ["BA 420.00"]
+  expect bills("BA,100,USD,LHR-JFK BA", samples.usd()).is_empty()
+}
+
+test "a bill is converted from the share, with a half going up, even if it's for zero" {
+  no_minimums = Tables { ..example_tables(), minimums: terms_in("") }
+  expect bills("LH,10.00,USD,JFK-BOS AA", samples.gbp(), no_minimums) == ["AA 7.87"]
+  expect bills("LH,0,USD,JFK-BOS AA", samples.gbp(), no_minimums) == ["AA 0.00"]
+
+  // JL is paid JPY 1527, which would be GBP 7.93.
+  expect bills("LH,10.09,USD,JFK-HND JL", samples.gbp(), no_minimums) == ["JL 7.94"]
+}
+
+test "clearing changes nothing else in the working" (fare: u32, to: Currency) {
+  trip = "{Int(fare) + 60},USD,FRA-LHR LH; LHR-JFK BA J; JFK-HND JL J"
+  working = cleared("{each("LH", "AA")},{trip}", to) catch BadRow(e) {
+    expect e.message.ends_with("bill is too large to convert")
+    return
+  }
+
+  expect Working { ..working, billing: none } == work(trip)
+}
+
+test "an unknown issuer or a bill that's too large is the last reason for a refusal" {
+  // A dollar is 10^12 of its smallest units, so 63 bits hold USD 9,223,372.03.
+  dust = Currency { code: "XTS", decimals: 4, rate: 100_000_000 }
+  expect bills("LH,9223372.03,USD,LHR-JFK BA", dust) == ["BA 922337203000000.0000"]
+  expect bills("LH,9223372.04,USD,LHR-JFK BA", dust)
+    == ["refused: BA's bill is too large to convert"]
+  expect bills("BA,9223372.04,USD,LHR-JFK BA", dust).is_empty()
+
+  expect bills("QF,9223372.04,USD,LHR-JFK BA", dust) == ["refused: QF isn't in carriers.csv"]
+  expect bills("QF,100,USD,LHR-SYD BA", dust) == ["refused: LHR-SYD isn't in weights.csv"]
+
+  var known = example_tables()
+  known.carriers["JL"] = dust
+  expect bills("{each("LH", "QF")},9223372.04,USD,JFK-HND JL", dust, known)
+    == ["refused: JL's share is too large to convert"]
+}
