@@ -1,9 +1,10 @@
-// prorate ITINERARIES --tables DIR
+// prorate ITINERARIES --tables DIR [--clear CURRENCY]
 
 import cli
 import io
 import system
 import ./itineraries { Ticket }
+import ./money { Currency }
 import ./report
 import ./settlement { Settlement, Total, sums_in, sums_of }
 import ./sheet { BadLine }
@@ -14,9 +15,12 @@ import ./working { work_out }
 data Options {
   itineraries: cli.File,  // a CSV file of tickets
   tables: cli.File,  // the folder with agreements, carriers, currencies, minimums and weights.csv
+  clear: Text?,  // say what each ticket's issuer owes the other carriers, in this currency
 }
 
-Options is cli.Cli { itineraries as "ITINERARIES", tables as "--tables DIR" }
+Options is cli.Cli {
+  itineraries as "ITINERARIES", tables as "--tables DIR", clear as "--clear CURRENCY"
+}
 
 const exit_refused = 1
 const exit_bad_input = 2
@@ -58,17 +62,27 @@ fn load_tables(folder: cli.File) -> Tables {
   Tables { currencies, carriers, weights, agreements, minimums }
 }
 
+fn clearing_currency(options: Options, known: Tables) -> Currency? {
+  code = try options.clear
+  tables.find_currency(known.currencies, code) catch e { fail BadInput { message: e.message } }
+}
+
 // Prints each ticket and then the totals. Returns how many tickets were refused.
-fn print_report(tickets: [Ticket], known: Tables, print: fn([u8]) fails io.Error) -> Int {
-  // Each ticket is worked out once, in order, with the tables that were given.
-  claim before work_out(ticket, _) { tickets.get(work_out.calls.size) == ticket }
-  claim before work_out(_, used) { identical(used, known) }
+fn print_report(
+  tickets: [Ticket],
+  known: Tables,
+  cleared_in: Currency?,
+  print: fn([u8]) fails io.Error,
+) -> Int {
+  // Each ticket is worked out once, in order, with the tables and the currency that were given.
+  claim before work_out(ticket, _, _) { tickets.get(work_out.calls.size) == ticket }
+  claim before work_out(_, used, to) { identical(used, known) and to == cleared_in }
   claim if succeeds { work_out.calls.size == tickets.size }
 
   // It's then shown once, under its own id: with its working, or else as refused.
   claim before report.ticket(id, shown) {
     shown_count() + 1 == work_out.calls.size
-      and last work_out(ticket, _) returned work
+      and last work_out(ticket, _, _) returned work
       and id == ticket.id
       and shown == work
   }
@@ -99,7 +113,7 @@ fn print_report(tickets: [Ticket], known: Tables, print: fn([u8]) fails io.Error
     invariant refused == report.refused_ticket.calls.size
     invariant every code: Text { sums_in(totals, code) == sums_of(settled_so_far(), code) }
 
-    work = work_out(ticket, known) catch e {
+    work = work_out(ticket, known, cleared_in) catch e {
       refused += 1
       print(report.refused_ticket(ticket.id, e.message))
       complain("ticket {ticket.id} is refused: {e.message}")
@@ -134,15 +148,24 @@ fn run(options: Options) -> u8 {
     last load_tables returned loaded and identical(used, loaded)
   }
 
+  claim before print_report(known: used, cleared_in: to) {
+    match options.clear {
+      some(code) => to is not none and to == used.currencies.get(code)
+      none => to is none
+    }
+  }
+
   claim print_report.calls.size <= 1
   claim if succeeds and result == 0 { print_report returned 0 and io.with_stdout returned _ }
 
   known = load_tables(options.tables)
+  cleared_in = clearing_currency(options, known)
+  with_issuers = cleared_in is not none
   file = options.itineraries
-  tickets = load(file.path(), file.text(), text => itineraries.read_tickets(text))
+  tickets = load(file.path(), file.text(), text => itineraries.read_tickets(text, with_issuers))
 
   var refused = 0
-  io.with_stdout(print => refused = print_report(tickets, known, print)) catch e {
+  io.with_stdout(print => refused = print_report(tickets, known, cleared_in, print)) catch e {
     complain("the report is incomplete: {e.reason}")
     return exit_output_lost
   }

@@ -245,3 +245,56 @@ test "minimums are rounded up unless they're exact, and agreements to the neares
     expect result.exit_code == 1 and result.stdout == stdout
   })
 }
+
+const issued_header = "ticket,issuer,fare,currency,legs\n"
+
+// Runs these tickets with these options. Call it inside `with_example`.
+fn clear(tickets: Str, options: Str) -> CommandResult {
+  write_file("in.csv", issued_header + tickets)
+  run_command("in.csv --tables t {options}")
+}
+
+fn remove_terms() {
+  write_file("t/agreements.csv", samples.term_header)
+  write_file("t/minimums.csv", samples.term_header)
+}
+
+test "a cleared ticket names its issuer, and ends with its bills" with scenarios {
+  with_example(() => {
+    remove_terms()
+    expect clear("T3,LH,10.09,USD,JFK-HND JL\n", "--clear GBP").stdout.starts_with("""
+      Ticket T3: USD 10.09, issued by LH
+
+        Leg  Route    Carrier  Class  Weight  Share  Basis
+        1    JFK-HND  JL                6772  10.09  6772/6772 of 10.09
+             Total                            10.09
+
+        Carrier  Share    Rate  Currency  Converted  Rounding  Payable
+        JL       10.09  151.37  JPY       1527.3233   -0.3233     1527
+
+        Issuer  Owes  Share    Rate  Converted   Rounding   GBP
+        LH      JL    10.09  0.7865   7.935785  +0.004215  7.94
+
+      Settlement of 1 ticket
+      """)
+  })
+}
+
+test "a bad issuer or clearing currency stops the run" with scenarios {
+  with_example(() => {
+    expect run_command("in.csv --tables t --clear USD")
+      == bad_input("in.csv: line 1: there's no column named issuer")
+    expect clear("T1,BA,{to_boston}T2,,{to_boston}", "--clear USD")
+      == bad_input("in.csv: line 3: issuer: must be capital letters and digits")
+    expect clear("T1,BA,{to_boston}", "--clear CHF") == bad_input("CHF isn't in currencies.csv")
+    expect clear("", "--clear usd") == bad_input("usd isn't in currencies.csv")
+  })
+}
+
+test "without --clear, an issuer column is ignored" with scenarios {
+  with_example(() => {
+    (first, second) = ("200.00,USD,LHR-JFK BA\n", "157.30,GBP,JFK-LHR AA\n")
+    plain = settle("T1,{first}T2,{second}")
+    expect plain.exit_code == 0 and clear("T1,,{first}T2,not known,{second}", "") == plain
+  })
+}

@@ -9,9 +9,16 @@ import ./terms { Applied }
 import ./working { Working }
 
 pub fn ticket(id: Str, work: Working) -> Text {
-  sections = [terms_table(work), set_aside_lines(work), shares_table(work), settlements_table(work)]
+  sections = [
+    terms_table(work),
+    set_aside_lines(work),
+    shares_table(work),
+    settlements_table(work),
+    bills_table(work),
+  ]
   body = sections.filter(section => not section.is_empty()).map(section => indented(section))
-  "Ticket {id}: {work.currency.money(work.fare)}\n\n{body.join("\n")}\n"
+  issued = if work.billing is some(billing) { ", issued by {billing.issuer}" } else { "" }
+  "Ticket {id}: {work.currency.money(work.fare)}{issued}\n\n{body.join("\n")}\n"
 }
 
 pub fn refused_ticket(id: Str, reason: Str) -> Text { "Ticket {id}: REFUSED: {reason}\n\n" }
@@ -153,10 +160,35 @@ fn settlements_table(work: Working) -> Text {
   unicode.format_table(rows, [:left, :right, :right, :left, :right, :right, :right])
 }
 
-// The currency, the amount before rounding, the rounding and the amount that's paid.
+fn bills_table(work: Working) -> Text {
+  billing = work.billing else return ""
+  if billing.bills.is_empty() { return "" }
+
+  to = billing.currency
+  var rows: List<List<Text>> = [
+    ["Issuer", "Owes", "Share", "Rate", "Converted", "Rounding", to.code],
+  ]
+  for bill in billing.bills {
+    cells: List<Text> = [
+      billing.issuer,
+      bill.settlement.carrier.code,
+      work.currency.number(bill.settlement.share),
+      rate(work.currency, to),
+    ]
+    rows.push(cells + rounding_cells(to, bill.billed.rounded, bill.billed.rounding()))
+  }
+
+  unicode.format_table(rows, [:left, :left, :right, :right, :right, :right, :right])
+}
+
 fn payment_cells(currency: Currency, paid: i128, rounding: i128) -> List<Text> {
+  [currency.code] + rounding_cells(currency, paid, rounding)
+}
+
+// The amount before rounding, the rounding and the amount that's paid.
+fn rounding_cells(currency: Currency, paid: i128, rounding: i128) -> List<Text> {
   converted = currency.fine_number(money.fine_units(paid) - rounding)
-  [currency.code, converted, signed(currency, rounding), currency.number(paid)]
+  [converted, signed(currency, rounding), currency.number(paid)]
 }
 
 // A cross rate is shown as the quotient that it is, since conversion never rounds it.
