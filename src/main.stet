@@ -4,10 +4,12 @@ import cli
 import io
 import system
 import ./itineraries { Ticket }
+import ./clearing { Bill }
 import ./money { Currency }
 import ./report
 import ./settlement { Settlement, Total, sums_in, sums_of }
 import ./sheet { BadLine }
+import ./statement { Accounts, Pair }
 import ./tables { Tables }
 import ./working { work_out }
 
@@ -107,11 +109,25 @@ fn print_report(
 
   claim if succeeds { report.totals.calls.size == 1 }
 
-  var totals = Map<Text, Total>(), refused = 0
+  // The statement adds up the bills of those same tickets.
+  claim before report.clearing_statement(by_pair, to) {
+    cleared_in == to and shown_count() == tickets.size and every pair: Pair {
+      statement.sums_in(by_pair, pair) == statement.sums_of(billed_so_far(pair))
+    }
+  }
+
+  claim if succeeds {
+    report.clearing_statement.calls.size == if cleared_in is none { 0 } else { 1 }
+  }
+
+  var totals = Map<Text, Total>(), accounts = Accounts(), refused = 0
   for at, ticket in tickets {
     invariant work_out.calls.size == at and shown_count() == at
     invariant refused == report.refused_ticket.calls.size
     invariant every code: Text { sums_in(totals, code) == sums_of(settled_so_far(), code) }
+    invariant every pair: Pair {
+      statement.sums_in(accounts, pair) == statement.sums_of(billed_so_far(pair))
+    }
 
     work = work_out(ticket, known, cleared_in) catch e {
       refused += 1
@@ -121,10 +137,12 @@ fn print_report(
     }
 
     settlement.add_to_totals(edit totals, work.settlements)
+    if work.billing is some(billing) { statement.add_bills(edit accounts, billing) }
     print(report.ticket(ticket.id, work))
   }
 
   print(report.totals(totals, tickets.size - refused, refused))
+  if cleared_in is some(currency) { print(report.clearing_statement(accounts, currency)) }
   refused
 }
 
@@ -132,6 +150,16 @@ spec fn shown_count() -> Int { report.ticket.calls.size + report.refused_ticket.
 
 spec fn settled_so_far() -> [Settlement] {
   work_out.calls.flat_map(call => if call.result is some(work) { work.settlements } else { [] })
+}
+
+spec fn billed_so_far(pair: Pair) -> [Bill] {
+  work_out.calls.flat_map(call => {
+    if call.result is some(work) and work.billing is some(billing) {
+      statement.between(pair, billing.issuer, billing.bills)
+    } else {
+      []
+    }
+  })
 }
 
 fn complain(message: Str) { Log.line("prorate: {system.unquoted_line(message)}") }

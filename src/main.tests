@@ -298,3 +298,47 @@ test "without --clear, an issuer column is ignored" with scenarios {
     expect plain.exit_code == 0 and clear("T1,,{first}T2,not known,{second}", "") == plain
   })
 }
+
+test "an unknown issuer's ticket counts in no total, and an issuer never owes itself"
+    with scenarios {
+  with_example(() => {
+    tickets = """
+      T1,QF,900.00,USD,LHR-JFK BA Y; JFK-BOS AA Y
+      T2,BA,500.00,GBP,LHR-JFK BA Y
+      T3,QF,900.00,USD,LHR-HND JL Y
+      """
+    stdout = """
+      Ticket T1: REFUSED: QF isn't in carriers.csv
+
+      Ticket T2: GBP 500.00, issued by BA
+
+        Leg  Term             Stated       GBP   Rounding
+        1    minimum ANY-LEG  USD 15.00  11.80  +0.002500
+
+        Leg  Route    Carrier  Class  Weight   Share  Basis
+        1    LHR-JFK  BA       Y        3451  500.00  3451/3451 of 500.00
+             Total                            500.00
+
+        Carrier   Share  Rate  Currency   Converted  Rounding  Payable
+        BA       500.00     1  GBP       500.000000  0.000000   500.00
+
+      Ticket T3: REFUSED: LHR-HND isn't in weights.csv
+
+      Settlement of 1 ticket, leaving out 2 REFUSED
+
+        Carrier  Tickets  Currency   Converted  Rounding  Payable
+        BA             1  GBP       500.000000  0.000000   500.00
+
+      No bills
+
+      """
+    stderr = """
+      prorate: ticket T1 is refused: QF isn't in carriers.csv
+      prorate: ticket T3 is refused: LHR-HND isn't in weights.csv
+
+      """
+    expect clear(tickets, "--clear EUR") == CommandResult { exit_code: 1, stdout, stderr }
+    expect clear("", "--clear EUR")
+      == CommandResult { stdout: "Settlement of 0 tickets\n\nNo bills\n" }
+  })
+}

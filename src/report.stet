@@ -5,6 +5,7 @@ import ./division
 import ./money { Currency }
 import ./proration { Breach }
 import ./settlement { Total }
+import ./statement { Accounts }
 import ./terms { Applied }
 import ./working { Working }
 
@@ -39,6 +40,44 @@ pub fn totals(by_carrier: Map<Text, Total>, settled: Int, refused: Int) -> Text 
   }
 
   "{heading}\n{indented(unicode.format_table(rows, [:left, :right, :left, :right, :right, :right]))}"
+}
+
+// Says who owes whom. It follows the totals.
+pub fn clearing_statement(accounts: Accounts, currency: Currency) -> Text {
+  if accounts.is_empty() { return "\nNo bills\n" }
+  accounts_section(accounts, currency)
+}
+
+fn accounts_section(accounts: Accounts, currency: Currency) -> Text {
+  var rows: List<List<Text>> = [
+    ["Issuer", "Owes", "Tickets", "Currency", "Payable", "Converted", "Rounding", currency.code],
+  ]
+  for entry in accounts.entry_list().sorted_by(each => (each.key.0[..], each.key.1[..])) {
+    account = entry.value
+    cells: List<Text> = [
+      entry.key.0,
+      entry.key.1,
+      "{account.tickets}",
+      account.own.code,
+      account.own.number(account.payable),
+    ]
+    rows.push(cells + rounding_cells(currency, account.billed, account.rounding))
+  }
+
+  titled_table("Bills", currency, rows, [
+    :left,
+    :left,
+    :right,
+    :left,
+    :right,
+    :right,
+    :right,
+    :right,
+  ])
+}
+
+fn titled_table(title: Str, currency: Currency, rows: [List<Text>], alignments: [Align]) -> Text {
+  "\n{title} in {currency.code}\n\n{indented(unicode.format_table(rows, alignments))}"
 }
 
 // Lists each leg's agreement and minimum, and what they come to in the fare's currency.

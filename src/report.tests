@@ -152,3 +152,26 @@ test "the most extreme tickets are reported or refused, and never stop the run" 
   expect settled > 400 and set_aside > 100
   expect totals(by_carrier, settled, 0).starts_with("Settlement of {settled} tickets")
 }
+
+test "bills are in order of issuer and then carrier" {
+  account = statement.Account {
+    own: samples.jpy(),
+    tickets: 2,
+    payable: 15,
+    billed: 10,
+    rounding: -2500,
+  }
+
+  accounts: Accounts =
+    Map.of_pairs([(("AB", "C"), account), (("A", "Z"), account), (("A", "BC"), account)])
+  expect clearing_statement(accounts, samples.usd()).starts_with("""
+
+    Bills in USD
+
+      Issuer  Owes  Tickets  Currency  Payable  Converted   Rounding   USD
+      A       BC          2  JPY            15   0.102500  -0.002500  0.10
+      A       Z           2  JPY            15   0.102500  -0.002500  0.10
+      AB      C           2  JPY            15   0.102500  -0.002500  0.10
+
+    """)
+}

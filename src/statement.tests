@@ -1,0 +1,21 @@
+import ./clearing
+import ./samples { gbp, jpy, usd }
+import ./settlement { Carrier, Earning }
+
+test "an account adds up one issuer's bills from one carrier, and isn't rounded again" {
+  jl = Carrier { code: "JL", currency: jpy() }
+  settlements = settlement.settle(usd(), [Earning { carrier: jl, share: 1000 }])
+  var accounts = Accounts()
+  for issuer in ["LH", "JL", "BA", "LH"] {
+    add_bills(edit accounts, clearing.bill(issuer, settlements, usd(), gbp()))
+  }
+
+  // USD 10.00 is GBP 7.865.
+  expect accounts == Map.of_pairs([
+    (
+      ("LH", "JL"),
+      Account { own: jpy(), tickets: 2, payable: 3000, billed: 1574, rounding: 10_000 },
+    ),
+    (("BA", "JL"), Account { own: jpy(), tickets: 1, payable: 1500, billed: 787, rounding: 5000 }),
+  ])
+}
