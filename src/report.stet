@@ -5,7 +5,7 @@ import ./division
 import ./money { Currency }
 import ./proration { Breach }
 import ./settlement { Total }
-import ./statement { Accounts }
+import ./statement { Accounts, Balance }
 import ./terms { Applied }
 import ./working { Working }
 
@@ -46,6 +46,8 @@ pub fn totals(by_carrier: Map<Text, Total>, settled: Int, refused: Int) -> Text 
 pub fn clearing_statement(accounts: Accounts, currency: Currency) -> Text {
   if accounts.is_empty() { return "\nNo bills\n" }
   accounts_section(accounts, currency)
+    + transfers_section(accounts, currency)
+    + balances_section(accounts, currency)
 }
 
 fn accounts_section(accounts: Accounts, currency: Currency) -> Text {
@@ -74,6 +76,35 @@ fn accounts_section(accounts: Accounts, currency: Currency) -> Text {
     :right,
     :right,
   ])
+}
+
+fn transfers_section(accounts: Accounts, currency: Currency) -> Text {
+  transfers = statement.transfers(accounts)
+  if transfers.is_empty() { return "\nNo transfers\n" }
+
+  var rows: List<List<Text>> = [["From", "To", currency.code]]
+  for transfer in transfers.sorted_by(each => (each.from[..], each.to[..])) {
+    rows.push([transfer.from, transfer.to, currency.number(transfer.amount)])
+  }
+
+  titled_table("Transfers", currency, rows, [:left, :left, :right])
+}
+
+fn balances_section(accounts: Accounts, currency: Currency) -> Text {
+  var rows: List<List<Text>> = [["Carrier", "Is owed", "Owes", "Net"]], total = Balance {}
+  for entry in statement.balances(accounts).entry_list().sorted_by(each => each.key[..]) {
+    rows.push(balance_row(entry.key, entry.value, currency))
+    total.is_owed += entry.value.is_owed
+    total.owes += entry.value.owes
+  }
+
+  rows.push(balance_row("Total", total, currency))
+  titled_table("Balances", currency, rows, [:left, :right, :right, :right])
+}
+
+fn balance_row(name: Str, balance: Balance, currency: Currency) -> List<Text> {
+  net = "{if balance.net() > 0 { "+" } else { "" }}{currency.number(balance.net())}"
+  [name, currency.number(balance.is_owed), currency.number(balance.owes), net]
 }
 
 fn titled_table(title: Str, currency: Currency, rows: [List<Text>], alignments: [Align]) -> Text {

@@ -1,4 +1,4 @@
-// Adds up a run's bills.
+// Adds up a run's bills, and nets them into transfers and balances.
 
 import ./clearing { Bill, Billing }
 import ./money { Currency }
@@ -42,7 +42,95 @@ pub fn add_bills(edit accounts: Accounts, billing: Billing) {
   }
 }
 
+pub data Transfer { from: Text, to: Text, amount: i128 }
+
+// Returns a transfer for each pair of carriers that isn't even, in no particular order.
+pub fn transfers(accounts: Accounts) -> List<Transfer> {
+  // Of each two carriers, the one that owes more pays the difference, and the other pays nothing.
+  claim every each in result {
+    each.amount > 0 and each.amount == excess(accounts, each.from, each.to)
+  }
+
+  claim every pair: Pair {
+    result.count(each => (each.from, each.to) == pair)
+      == if excess(accounts, pair.0, pair.1) > 0 { 1 } else { 0 }
+  }
+
+  // Making them leaves each carrier with exactly its balance.
+  claim every code: Text {
+    result.sum(each => gain(code, each.from, each.to, each.amount))
+      == owed_to(code, accounts) - owed_by(code, accounts)
+  }
+
+  // What the first of each pair owes the second, less what it's owed back.
+  var nets = Map<Pair, i128>()
+  for (issuer, carrier), account in accounts {
+    if issuer < carrier {
+      nets.get_or_insert((issuer, carrier), 0) += account.billed
+    } else {
+      nets.get_or_insert((carrier, issuer), 0) -= account.billed
+    }
+  }
+
+  var found = List<Transfer>()
+  for (first, second), net in nets {
+    if net > 0 {
+      found.push(Transfer { from: first, to: second, amount: net })
+    }
+
+    if net < 0 {
+      found.push(Transfer { from: second, to: first, amount: -net })
+    }
+  }
+
+  found
+}
+
+pub data Balance { is_owed: i128 = 0, owes: i128 = 0 }
+
+pub fn Balance.net(self) -> i128 {
+  claim result == @is_owed - @owes
+
+  @is_owed - @owes
+}
+
+// Returns the balance of each carrier that has an account, on either side.
+pub fn balances(accounts: Accounts) -> Map<Text, Balance> {
+  claim every pair, _ in accounts { result.has(pair.0) and result.has(pair.1) }
+  claim every code, balance in result {
+    balance.is_owed == owed_to(code, accounts) and balance.owes == owed_by(code, accounts)
+  }
+
+  claim result.values().sum(each => each.is_owed - each.owes) == 0
+
+  var by_carrier = Map<Text, Balance>()
+  for (issuer, carrier), account in accounts {
+    by_carrier.get_or_insert(issuer, Balance {}).owes += account.billed
+    by_carrier.get_or_insert(carrier, Balance {}).is_owed += account.billed
+  }
+
+  by_carrier
+}
+
 // What follows is for claims.
+
+spec fn owed_to(code: Text, accounts: Accounts) -> Int {
+  accounts.entry_list().sum(each => if each.key.1 == code { each.value.billed } else { 0 })
+}
+
+spec fn owed_by(code: Text, accounts: Accounts) -> Int {
+  accounts.entry_list().sum(each => if each.key.0 == code { each.value.billed } else { 0 })
+}
+
+// How much more `from` owes `to` than it's owed back.
+spec fn excess(accounts: Accounts, from: Text, to: Text) -> Int {
+  sums_in(accounts, (from, to)).billed - sums_in(accounts, (to, from)).billed
+}
+
+// What the carrier with this code gains when `from` pays `to`.
+spec fn gain(code: Text, from: Text, to: Text, amount: Int) -> Int {
+  (if to == code { amount } else { 0 }) - (if from == code { amount } else { 0 })
+}
 
 // An Account's figures, with no limit on their size.
 pub spec data Sums { tickets: Int, payable: Int, billed: Int, rounding: Int }
