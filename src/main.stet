@@ -1,24 +1,26 @@
-// prorate ITINERARIES --tables DIR [--clear CURRENCY]
+// prorate ITINERARIES --tables DIR [--clear CURRENCY [--ledger]]
 
 import cli
 import io
 import system
 import ./itineraries { Ticket }
 import ./clearing { Bill }
+import ./ledger
 import ./money { Currency }
 import ./report
 import ./settlement { Settlement, Total, sums_in, sums_of }
 import ./sheet { BadLine }
 import ./statement { Accounts, Pair }
 import ./tables { Tables }
-import ./working { work_out }
+import ./working { Working, work_out }
 
 // Divides each ticket's fare among the carriers that fly it, and prints their settlements.
 data Options {
   itineraries: cli.File,  // a CSV file of tickets
   tables: cli.File,  // the folder with agreements, carriers, currencies, minimums and weights.csv
   clear: Text?,  // say what each ticket's issuer owes the other carriers, in this currency
-}
+  ledger: Bool,  // with --clear, print CSV for the accounts in place of the report
+} where clear is not none or not ledger, "--ledger needs --clear"
 
 Options is cli.Cli {
   itineraries as "ITINERARIES", tables as "--tables DIR", clear as "--clear CURRENCY"
@@ -69,11 +71,13 @@ fn clearing_currency(options: Options, known: Tables) -> Currency? {
   tables.find_currency(known.currencies, code) catch e { fail BadInput { message: e.message } }
 }
 
-// Prints each ticket and then the totals. Returns how many tickets were refused.
+// Prints each ticket and then the totals, or else the ledger. Returns how many tickets were
+// refused.
 fn print_report(
   tickets: [Ticket],
   known: Tables,
   cleared_in: Currency?,
+  as_ledger: Bool,
   print: fn([u8]) fails io.Error,
 ) -> Int {
   // Each ticket is worked out once, in order, with the tables and the currency that were given.
@@ -82,22 +86,11 @@ fn print_report(
   claim if succeeds { work_out.calls.size == tickets.size }
 
   // It's then shown once, under its own id: with its working, or else as refused.
-  claim before report.ticket(id, shown) {
-    shown_count() + 1 == work_out.calls.size
-      and last work_out(ticket, _, _) returned work
-      and id == ticket.id
-      and shown == work
-  }
-
-  claim before report.refused_ticket(id, _) {
-    shown_count() + 1 == work_out.calls.size
-      and not (last work_out returned _)
-      and tickets.get(shown_count())?.id == id
-  }
-
-  claim if succeeds {
-    shown_count() == tickets.size and result == report.refused_ticket.calls.size
-  }
+  claim before report.ticket(id, shown) { not as_ledger and is_next_settled(id, shown) }
+  claim before ledger.ticket(id, shown) { as_ledger and is_next_settled(id, shown) }
+  claim before report.refused_ticket(id, _) { not as_ledger and is_next_refused(id, tickets) }
+  claim before ledger.refused_ticket(id, _, _) { as_ledger and is_next_refused(id, tickets) }
+  claim if succeeds { shown_count() == tickets.size and result == refused_count() }
 
   // The totals come last, and add up the settlements of just the tickets that weren't refused.
   claim before report.totals(by_carrier, settled, refused) {
@@ -107,7 +100,9 @@ fn print_report(
       and every code: Text { sums_in(by_carrier, code) == sums_of(settled_so_far(), code) }
   }
 
-  claim if succeeds { report.totals.calls.size == 1 }
+  claim if succeeds {
+    report.totals.calls.size == if as_ledger { 0 } else { 1 }
+  }
 
   // The statement adds up the bills of those same tickets.
   claim before report.clearing_statement(by_pair, to) {
@@ -117,13 +112,16 @@ fn print_report(
   }
 
   claim if succeeds {
-    report.clearing_statement.calls.size == if cleared_in is none { 0 } else { 1 }
+    report.clearing_statement.calls.size == if as_ledger or cleared_in is none { 0 } else { 1 }
   }
+
+  if as_ledger { print(ledger.heading) }
 
   var totals = Map<Text, Total>(), accounts = Accounts(), refused = 0
   for at, ticket in tickets {
     invariant work_out.calls.size == at and shown_count() == at
-    invariant refused == report.refused_ticket.calls.size
+    invariant refused == refused_count()
+    invariant as_ledger or ledger.ticket.calls.size + ledger.refused_ticket.calls.size == 0
     invariant every code: Text { sums_in(totals, code) == sums_of(settled_so_far(), code) }
     invariant every pair: Pair {
       statement.sums_in(accounts, pair) == statement.sums_of(billed_so_far(pair))
@@ -131,22 +129,47 @@ fn print_report(
 
     work = work_out(ticket, known, cleared_in) catch e {
       refused += 1
-      print(report.refused_ticket(ticket.id, e.message))
+      if as_ledger {
+        print(ledger.refused_ticket(ticket.id, ticket.issuer, e.message))
+      } else {
+        print(report.refused_ticket(ticket.id, e.message))
+      }
+
       complain("ticket {ticket.id} is refused: {e.message}")
       continue
     }
 
     settlement.add_to_totals(edit totals, work.settlements)
     if work.billing is some(billing) { statement.add_bills(edit accounts, billing) }
-    print(report.ticket(ticket.id, work))
+    print(if as_ledger { ledger.ticket(ticket.id, work) } else { report.ticket(ticket.id, work) })
   }
 
+  if as_ledger { return refused }
   print(report.totals(totals, tickets.size - refused, refused))
   if cleared_in is some(currency) { print(report.clearing_statement(accounts, currency)) }
   refused
 }
 
-spec fn shown_count() -> Int { report.ticket.calls.size + report.refused_ticket.calls.size }
+spec fn refused_count() -> Int {
+  report.refused_ticket.calls.size + ledger.refused_ticket.calls.size
+}
+
+spec fn shown_count() -> Int {
+  report.ticket.calls.size + ledger.ticket.calls.size + refused_count()
+}
+
+spec fn is_next_settled(id: Str, shown: Working) -> Bool {
+  shown_count() + 1 == work_out.calls.size
+    and last work_out(ticket, _, _) returned work
+    and id == ticket.id
+    and shown == work
+}
+
+spec fn is_next_refused(id: Str, tickets: [Ticket]) -> Bool {
+  shown_count() + 1 == work_out.calls.size
+    and not (last work_out returned _)
+    and tickets.get(shown_count())?.id == id
+}
 
 spec fn settled_so_far() -> [Settlement] {
   work_out.calls.flat_map(call => if call.result is some(work) { work.settlements } else { [] })
@@ -193,7 +216,9 @@ fn run(options: Options) -> u8 {
   tickets = load(file.path(), file.text(), text => itineraries.read_tickets(text, with_issuers))
 
   var refused = 0
-  io.with_stdout(print => refused = print_report(tickets, known, cleared_in, print)) catch e {
+  io.with_stdout(
+    print => refused = print_report(tickets, known, cleared_in, options.ledger, print)
+  ) catch e {
     complain("the report is incomplete: {e.reason}")
     return exit_output_lost
   }

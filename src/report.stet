@@ -268,7 +268,7 @@ fn rate(from: Currency, to: Currency) -> Text {
   if from.rate == 1 { to_rate } else { "{to_rate}/{from.rate.text().without_trailing_zeros()}" }
 }
 
-fn signed(currency: Currency, fine_units: i128) -> Text {
+pub fn signed(currency: Currency, fine_units: i128) -> Text {
   "{if fine_units > 0 { "+" } else { "" }}{currency.fine_number(fine_units)}"
 }
 
