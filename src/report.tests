@@ -1,3 +1,4 @@
+import ./clearing
 import ./itineraries { Ticket }
 import ./samples { example_tables, terms_in }
 import ./settlement
@@ -172,6 +173,32 @@ test "bills are in order of issuer and then carrier" {
       A       BC          2  JPY            15   0.102500  -0.002500  0.10
       A       Z           2  JPY            15   0.102500  -0.002500  0.10
       AB      C           2  JPY            15   0.102500  -0.002500  0.10
+
+    """)
+}
+
+test "bills that only just fit in 63 bits add up to a statement that doesn't" {
+  currency = Currency { code: "XTS", decimals: 4, rate: 1 }
+  carrier = settlement.Carrier { code: "B", currency }
+  settlements =
+    settlement.settle(currency, [settlement.Earning { carrier, share: Int.max_value() }])
+  var accounts = Accounts()
+  for issuer in ["A", "A", "C"] {
+    statement.add_bills(edit accounts, clearing.bill(issuer, settlements, currency, currency))
+  }
+
+  expect clearing_statement(accounts, currency).ends_with("""
+      From  To                    XTS
+      A     B   1844674407370955.1614
+      C     B    922337203685477.5807
+
+    Balances in XTS
+
+      Carrier                Is owed                   Owes                     Net
+      A                       0.0000  1844674407370955.1614  -1844674407370955.1614
+      B        2767011611056432.7421                 0.0000  +2767011611056432.7421
+      C                       0.0000   922337203685477.5807   -922337203685477.5807
+      Total    2767011611056432.7421  2767011611056432.7421                  0.0000
 
     """)
 }

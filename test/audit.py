@@ -1,5 +1,6 @@
 #!/usr/bin/env python3
 """Runs the built program on many random tickets, and audits what it prints with exact fractions."""
+import csv
 import itertools
 import math
 import os
@@ -214,6 +215,94 @@ def audit_settlements(text, currency, flights, shares):
         rounded[carrier] += Fraction(rounding)
 
 
+def audit_bills(text, issuer, currency, clearing):
+    """Checks a cleared ticket's bills, and returns the rows that the ledger should have for it."""
+    payments = table(text, "Payable")
+    bills = table(text, f"Rounding +{clearing}") if "Issuer" in text else []
+    owed = [[issuer, carrier, share] for carrier, share, *_ in payments if carrier != issuer]
+    assert [row[:3] for row in bills] == owed
+
+    bill_cells = {issuer: ["", "", ""]}
+    for _, carrier, share, rate, converted, rounding, bill in bills:
+        worth = exchange(Fraction(share), currency, clearing)
+        dividend, _, divisor = rate.partition("/")
+        assert Fraction(share) * Fraction(dividend) / Fraction(divisor or 1) == worth
+        assert Fraction(bill) == nearest(worth, clearing) == Fraction(converted) + Fraction(rounding)
+        assert abs(Fraction(converted) - worth) <= unit(clearing) / 20_000
+        bill_cells[carrier] = [clearing, rounding, bill]
+
+    seen.update(["issuer_flew" if len(bills) < len(payments) else "issuer_did_not_fly"])
+    seen.update([] if bills else ["no_bills"])
+    return [
+        [issuer, carrier, currency, share, own, rounding, payable, *bill_cells[carrier], ""]
+        for carrier, share, _, own, _, rounding, payable in payments
+    ]
+
+
+def figures(text, last_heading):
+    """Like `table`, with each number as a fraction."""
+    rows = table(text, last_heading)
+    return [[cell if cell.isalpha() else Fraction(cell) for cell in row] for row in rows]
+
+
+def audit_statement(text, entries, clearing):
+    """Checks the Settlement and the statement against the ledger's rows."""
+    def sums(rows, amount, rounding):
+        total, added = (sum(Fraction(row[name]) for row in rows) for name in (amount, rounding))
+        return [total - added, added, total]
+
+    settlement, bills, owes = [], [], Counter()
+    for carrier, own in sorted(CARRIERS.items()):
+        rows = [row for row in entries if row["carrier"] == carrier]
+        settlement.append([carrier, len(rows), own, *sums(rows, "payable", "rounding")])
+        for issuer in {row["issuer"] for row in rows if row["bill"]}:
+            owed = [row for row in rows if row["issuer"] == issuer]
+            payable = sum(Fraction(row["payable"]) for row in owed)
+            bills.append([issuer, carrier, len(owed), own, payable, *sums(owed, "bill", "bill_rounding")])
+            owes[issuer, carrier] = bills[-1][-1]
+
+    assert figures(text, "Payable") == settlement
+    assert figures(text, f"Rounding +{clearing}") == sorted(bills)
+
+    transfers = figures(text, f"To +{clearing}")
+    assert transfers == sorted([a, b, owes[a, b] - owes[b, a]] for a, b in owes if owes[a, b] > owes[b, a])
+
+    *balances, total = figures(text, "Net")
+    assert [row[0] for row in balances] == sorted({code for pair in owes for code in pair})
+    assert total == ["Total", sum(owes.values()), sum(owes.values()), 0]
+    for code, is_owed, owed, net in balances:
+        assert is_owed == sum(bill for pair, bill in owes.items() if pair[1] == code)
+        assert owed == sum(bill for pair, bill in owes.items() if pair[0] == code)
+        assert net == is_owed - owed == sum(n * ((b == code) - (a == code)) for a, b, n in transfers)
+
+
+def audit_clearing(clearing):
+    """Checks the cleared report against the plain one, and the ledger against the cleared report."""
+    report = subprocess.run([*command, "--clear", clearing], capture_output=True, text=True)
+    ledger = subprocess.run([*report.args, "--ledger"], capture_output=True, text=True)
+    assert report.returncode == ledger.returncode == 1 and report.stderr == ledger.stderr
+    *texts, statement = re.split(r"^(?=Ticket|Settlement)", report.stdout, flags=re.M)[1:]
+    assert len(texts) == len(tickets)
+
+    expected = []
+    for n, (text, plain, issuer, (_, currency, _)) in enumerate(zip(texts, workings, issuers, tickets)):
+        if "REFUSED" not in plain and issuer not in CARRIERS:
+            plain = f"Ticket {n}: REFUSED: {issuer} isn't in carriers.csv\n\n"
+            seen["unknown_issuer"] += 1
+        if "REFUSED" in plain:
+            assert text == plain, text
+            expected.append([str(n), issuer, *[""] * 9, plain.split("REFUSED: ")[1].strip()])
+        else:
+            assert text.split("  Issuer")[0] == plain.replace("\n", f", issued by {issuer}\n", 1), text
+            expected += [[str(n), *row] for row in audit_bills(text, issuer, currency, clearing)]
+
+    left_out = sum("REFUSED" in text for text in texts)
+    assert len(report.stderr.splitlines()) == left_out
+    assert statement.startswith(f"Settlement of {len(texts) - left_out:,} tickets, leaving out {left_out} ")
+    assert list(csv.reader(ledger.stdout.splitlines()))[1:] == expected
+    audit_statement(statement, list(csv.DictReader(ledger.stdout.splitlines())), clearing)
+
+
 def random_flights(count):
     return [
         (rng.choice(list(CARRIERS)), *rng.sample(AIRPORTS, 2), rng.choice([*CLASSES, ""]))
@@ -230,6 +319,7 @@ agreements = random_terms("A", 25, most_percent=70, most_dollars=600)
 minimums = random_terms("M", 12, most_percent=0.2, most_dollars=90)
 tickets = [(*random_money(2000), random_flights(rng.randint(1, 6))) for _ in range(TICKETS)]
 tickets.append(("60000", "USD", random_flights(LONGEST_TICKET)))
+issuers = [*rng.choices([*CARRIERS, "QF"], k=TICKETS), "BA"]
 
 write("currencies.csv", "currency,decimals,rate", [(c, *rest) for c, rest in CURRENCIES.items()])
 write("carriers.csv", "carrier,currency", CARRIERS.items())
@@ -237,8 +327,8 @@ write("weights.csv", "from,to,weight", [(*route, miles) for route, miles in weig
 for name, terms in [("agreements.csv", agreements), ("minimums.csv", minimums)]:
     header = "carrier,from,to,class,id,percent,amount,currency"
     write(name, header, [scope + term for scope, term in terms.items()])
-write("in.csv", "ticket,fare,currency,legs", [
-    (n, fare, currency, "; ".join("{1}-{2} {0} {3}".format(*flight) for flight in flights))
+write("in.csv", "ticket,issuer,fare,currency,legs", [
+    (n, issuers[n], fare, currency, "; ".join("{1}-{2} {0} {3}".format(*flight) for flight in flights))
     for n, (fare, currency, flights) in enumerate(tickets)
 ])
 
@@ -266,7 +356,11 @@ assert [(row[0], int(row[1]), row[2], *map(Fraction, row[3:])) for row in table(
     for code, own in sorted(CARRIERS.items())
 ]
 
+for clearing in ["JPY", "KWD"]:
+    audit_clearing(clearing)
+
 cases = ["refused", "standing", "set_aside", "raised", "no_class", "way_back"]
 cases += ["names_agreement", "names_minimum", "names_zero"]
+cases += ["issuer_flew", "issuer_did_not_fly", "no_bills", "unknown_issuer"]
 assert all(seen[case] > 100 for case in cases), seen
 print(dict(seen))
