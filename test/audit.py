@@ -141,11 +141,14 @@ def audit_shares(text, fare, currency, flights):
             else:
                 assert bases[i].split(",")[0] == f"agreement {name}"
 
+    def exact_shares(fixed):
+        """Returns a function that gives a leg's exact share."""
+        sharing = {i for i in range(len(flights)) if i not in fixed} or set(fixed)
+        per_weight = Fraction(fare - sum(fixed.values()), sum(weight(flights[i]) for i in sharing))
+        return lambda leg: fixed.get(leg, 0) + (per_weight * weight(flights[leg]) if leg in sharing else 0)
+
     def exact_share(leg, fixed):
-        sharing = [i for i in range(len(flights)) if i not in fixed] or list(fixed)
-        whole = sum(weight(flights[i]) for i in sharing)
-        part = Fraction(weight(flights[leg]), whole) if leg in sharing else 0
-        return fixed.get(leg, 0) + (fare - sum(fixed.values())) * part
+        return exact_shares(fixed)(leg)
 
     standing = {i: amount for i, amount in promised.items() if i not in set_aside}
     raised = {i: floors[i] for i, basis in enumerate(bases) if basis == "raised to its minimum"}
@@ -189,8 +192,9 @@ def audit_shares(text, fare, currency, flights):
 
         # A leg that's short anyway isn't named in place of one that the agreement makes short.
         if other in raised and not is_unpayable and promised[i] > shares[i]:
+            share_if_honored = exact_shares(fixed | {i: promised[i]})
             for j in set(range(len(flights))) - set(fixed) - {i}:
-                assert exact_share(j, fixed | {i: promised[i]}) > floors[j] - unit(currency)
+                assert share_if_honored(j) > floors[j] - unit(currency)
 
     seen.update(standing=len(standing), set_aside=len(set_aside), raised=len(raised))
     seen.update("no_class" for flight in flights if not flight[3])
