@@ -235,6 +235,14 @@ fn bill_issuer(
   to = try cleared_in
   issuer = ticket.issuer else panic("a ticket that's cleared is read with its issuer")
   _ = tables.find_carrier(known.carriers, issuer)
+
+  spec fare = settlements.sum(each => each.share)
+  prove every each in settlements {
+    if money.is_convertible(fare, currency, to) { money.is_convertible(each.share, currency, to) }
+  } by {
+    money.less_is_convertible(each.share, fare, currency, to)
+  }
+
   clearing.bill(issuer, settlements, currency, to) catch e {
     fail BadRow { message: "{e.carrier}'s bill is too large to convert" }
   }
