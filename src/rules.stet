@@ -136,6 +136,28 @@ spec fn is_billed(work: Working, ticket: Ticket, known: Tables, cleared_in: Curr
     and clearing.is_billing_of(billing, issuer, work.settlements, work.currency, to)
 }
 
+// Whether each carrier that flew, except the issuer, is owed once for its own legs, and no other
+// is.
+spec fn are_carriers_owed(
+  billing: Billing,
+  legs: [PricedLeg],
+  shares: [Int],
+  currency: Currency,
+) -> Bool {
+  bills = billing.bills
+  (every leg in legs {
+    leg.carrier.code == billing.issuer or bills.any(bill => bill.settlement.carrier == leg.carrier)
+  })
+    and every i, bill in bills {
+      code = bill.settlement.carrier.code
+      share = flown_by(code, legs, shares)
+      code != billing.issuer
+        and legs.any(leg => leg.carrier.code == code)
+        and (every j in 0..i { bills[j].settlement.carrier.code != code })
+        and money.is_conversion_of(bill.billed, share, currency, billing.currency, :nearest)
+    }
+}
+
 // A ticket that clearing mustn't refuse. Its issuer is known, and its fare would fit in one bill.
 spec fn is_billable(ticket: Ticket, known: Tables, cleared_in: Currency?) -> Bool {
   to = cleared_in else return true
@@ -206,4 +228,25 @@ proof fn owed_as_listed(
     == flights.sum(flight => least_due(flight, known, fare, currency))
   claim legs.sum(leg => most_for(leg))
     == flights.sum(flight => most_due(flight, flights.size, known, fare, currency))
+}
+
+proof fn owed_as_paid(
+  billing: Billing,
+  settlements: [Settlement],
+  legs: [PricedLeg],
+  shares: [Int],
+  currency: Currency,
+) {
+  require are_carriers_paid(settlements, legs, shares, currency)
+  require clearing.is_billing_of(billing, billing.issuer, settlements, currency, billing.currency)
+  claim are_carriers_owed(billing, legs, shares, currency)
+
+  owed = settlements.filter(each => each.carrier.code != billing.issuer)
+  prove owed.size == billing.bills.size
+  prove every i, bill in billing.bills { bill.settlement == owed[i] }
+  prove every i, each in owed {
+    every j in 0..i { owed[j].carrier.code != each.carrier.code }
+  }
+
+  prove every bill in billing.bills { settlements.has(bill.settlement) }
 }

@@ -69,6 +69,9 @@ pub fn work_out(ticket: Ticket, known: Tables, cleared_in: Currency? = none) -> 
   }
 
   claim if succeeds { is_billed(result, ticket, known, cleared_in) }
+  claim if succeeds and result.billing is some(billing) {
+    are_carriers_owed(billing, result.legs, result.proration.shares, result.currency)
+  }
 
   currency = tables.find_currency(known.currencies, ticket.currency)
   fare = tables.amount_in(currency, ticket.fare)
@@ -77,6 +80,10 @@ pub fn work_out(ticket: Ticket, known: Tables, cleared_in: Currency? = none) -> 
   divided = divide_fare(fare, currency, priced)
   settlements = pay_carriers(currency, priced, divided.shares)
   billing = bill_issuer(ticket, known, settlements, currency, cleared_in)
+  if billing is some(made) {
+    proof owed_as_paid(made, settlements, priced, divided.shares, currency)
+  }
+
   Working { fare, currency, legs: priced, proration: divided, settlements, billing }
 }
 
