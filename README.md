@@ -2,7 +2,8 @@
 
 Divides an airline fare among the carriers that fly its legs. Each leg gets its most specific
 agreement, unless that would push another leg below its minimum, and the rest goes by weight. It
-prints the working for each ticket, and what each carrier is paid in its own currency.
+prints the working for each ticket, and what each carrier is paid in its own currency. It can also
+say who owes whom, and write a ledger for the accounts.
 
     stet build
     tmp/main example/itineraries.csv --tables example/tables
@@ -31,6 +32,37 @@ That prints [example/report.txt](example/report.txt). Here is part of it:
 | 3 | The report couldn't be written in full. |
 | 141 | Its reader stopped early, as `head` does. |
 
+## Who owes whom
+
+The airline that issued a ticket holds its fare, and owes the other carriers their shares. `--clear`
+names the currency in which they pay one another, and the itineraries then need an `issuer` column.
+
+    tmp/main example/issued.csv --tables example/tables --clear USD
+
+That prints [example/cleared.txt](example/cleared.txt). Each ticket ends with its bills, one for each
+other carrier that flew: its shares, converted once to the clearing currency. Three tables follow the
+Settlement. They add up the tickets' figures, and nothing is rounded again.
+
+| Table | What it has |
+|-|-|
+| Bills | What each issuer owes each carrier. |
+| Transfers | For each pair of carriers that isn't even, the difference, paid by the one that owes more. |
+| Balances | What each carrier is owed, what it owes and the net. |
+
+A ticket is refused if its issuer isn't in carriers.csv, or if a bill doesn't fit in 63 bits. It's then
+left out of the Settlement too.
+
+With `--ledger` as well, CSV is printed in place of the whole report, with the same exit codes and
+messages. A settled ticket has a row for each carrier that flew, and the issuer's own has no bill. A
+refused ticket has one row, with the reason. There are no totals.
+
+    ticket,issuer,carrier,fare_currency,share,currency,rounding,payable,bill_currency,bill_rounding,bill,refused
+    220-1001,LH,LH,USD,73.04,EUR,+0.002952,67.47,,,,
+    220-1001,LH,BA,USD,508.58,GBP,+0.001830,400.00,USD,0.000000,508.58,
+
+Ids are written just as they were read. In a spreadsheet, import the `ticket` column as text, or it may
+drop an id's leading zeros, or run one that begins with `=` as a formula.
+
 ## The files
 
 They're all CSV with a row of headings, and the folder needs all five tables, even one that has only
@@ -38,7 +70,7 @@ its headings. A table can't be a link that leads out of the folder. Codes are in
 
 | File | Columns | |
 |-|-|-|
-| the itineraries | `ticket,fare,currency,legs` | Legs look like `FRA-LHR LH; LHR-JFK BA J`: a route, a carrier and perhaps a class. |
+| the itineraries | `ticket,fare,currency,legs` | Legs look like `FRA-LHR LH; LHR-JFK BA J`: a route, a carrier and perhaps a class. `--clear` needs `issuer` too, a carrier's code, which is otherwise ignored. |
 | weights.csv | `from,to,weight` | A whole number from 1 up, such as miles. It holds both ways, unless the way back is listed too. |
 | agreements.csv | `id,carrier,from,to,class,percent,amount,currency` | Give a percent of the whole fare, or an amount and its currency. |
 | minimums.csv | the same | A leg that no row covers has a minimum of zero. |
@@ -71,8 +103,9 @@ are handed to the report's wording. They hold for every ticket and every set of 
   to a whole unit if it's a minimum, and to the nearest unit if it's an agreement.
 - A ticket isn't refused if the tables have its currency, carriers and routes, and its fare is a whole
   number of units that covers its minimums, rounded as above. That leaves out a ticket whose terms add
-  up to more than 63 bits, or whose whole fare would be that large in a carrier's currency. Working it
-  out always ends.
+  up to more than 63 bits, or whose whole fare would be that large in a carrier's currency. With `--clear`,
+  its issuer has to be known too, and its whole fare has to fit in the clearing currency. Working it out
+  always ends.
 
 **Its shares**
 - The shares add up to the fare, and no leg gets less than its minimum. If that minimum is an amount,
@@ -103,6 +136,19 @@ are handed to the report's wording. They hold for every ticket and every set of 
 - Each carrier's totals add up its payments and rounding on just the tickets that weren't refused. A
   run that reads its files exits with 0 only if no ticket was refused and the report was written.
 
+**Who owes whom**
+- All of the above holds with or without `--clear`. A ticket's shares and Payables are fixed by the
+  ticket and the tables, whatever its issuer and the clearing currency are.
+- A cleared ticket is only settled if its issuer is known. Each carrier that flew, except the issuer,
+  then has one bill, and no other has any. It's the sum of that carrier's own legs' shares, converted
+  straight from the fare's currency to the nearest unit, with a half going up.
+- For each issuer and carrier, Bills counts and adds up the bills, their rounding and their Payables, on
+  just the tickets that weren't refused.
+- Of each two carriers, the one that owes more makes one transfer, of the difference. There are no other
+  transfers, and making them leaves each carrier with exactly what it's owed less what it owes.
+- Each carrier in Bills has a balance, which adds up the bills on each side. The balances add up to
+  exactly zero.
+
 ## What's only tested
 
 - That once the short legs have been raised, no agreement stands that holds another leg at its
@@ -112,12 +158,16 @@ are handed to the report's wording. They hold for every ticket and every set of 
   table, that a term with known airports is accepted, and that a repeated id is noticed if it only
   looks the same or, for a ticket, differs in its dashes and capitals.
 - Turning the figures into text and printing it. That includes the id of the minimum that a set-aside
-  agreement names, the Basis column, the currency of a total and the reason for a refusal.
+  agreement names, the Basis column, the currency of a total and the reason for a refusal. It also includes
+  the order of rows, that the statement has no spare row of zeros, and its Net column and Total row.
+- That the ledger's rows add up to the report's Settlement and Bills. It's proved that both are made
+  from the same working, but not how the rows are written from it.
 - That no sum overflows. The proofs are about calls that return, and overflow is checked at run time,
   where it would stop the run with exit code 101. A ticket that's too large is refused first, and a
   test tries every kind of number at the ends of its range.
 
 test/audit.py runs the built program on 10,000 random tickets, and checks the printed terms, shares,
-set-aside agreements, settlements and totals with exact fractions. A million such tickets took 25
-seconds and 900 MB. Time grows about as the cube of a ticket's length: one of 500 legs took 0.2
-seconds, and one of 5,000 took 20.
+set-aside agreements, settlements and totals with exact fractions. It then clears them in two
+currencies, and checks the bills, the statement and the ledger. A million such tickets took about 20
+seconds and 900 MB, or 26 seconds with `--clear` and 11 as a ledger. Time grows about as the cube of a
+ticket's length: one of 500 legs took 0.2 seconds, and one of 5,000 took 20.
