@@ -14,14 +14,16 @@ None.
 5. What the agreements and minimums leave is divided by weight, to within one unit.
 6. A carrier's settlement depends on its own legs' shares alone. Currency rounding is shown
    separately. It's at most half a unit, except on a minimum, where it may add as much as a unit.
-7. No ticket is paid twice in a run, however its id's dashes and capitals are typed, and none is left
-   out without a word.
+7. No ticket is paid twice in a run, whichever files list it and however its id's dashes and capitals
+   are typed, and none is left out without a word.
 8. No agreement or minimum is accepted with an airport that weights.csv doesn't have.
 9. In clearing, each carrier that flew on a settled ticket, except its issuer, is owed exactly once,
    from its own shares alone. Clearing never changes a share or a Payable.
 10. The balances add up to exactly zero, and making the transfers leaves each carrier with exactly its
     balance.
 11. The ledger's rows add up to the report's Settlement and Bills exactly.
+12. A ticket's shares, Payables and bills don't depend on which file it's in, or on the order of the
+    files.
 
 ## Other rules
 - A ticket's only leg takes the whole fare, and no agreement is looked up for it.
@@ -78,6 +80,15 @@ None.
   so is a heading that's repeated, even one that's ignored.
 - A quoted cell with a line break and enough commas for a row is malformed, since it may be rows that
   two stray quotes have taken in.
+
+With several itineraries files:
+- A ticket that's in two files stops the run, as one that's twice in a file does, even if the rows
+  agree or one would be refused. It's the later file that's wrong, so the message has that file and its
+  line. Naming a file twice repeats its tickets.
+- The tables and the clearing currency are checked first, and then each file in full, in the order that
+  they're named.
+- A refused ticket's message gives its file whenever more than one is named, even if the others have
+  only their headings. The message doesn't give its line.
 
 With `--clear`:
 - A bill is converted once, from the fare's currency and not from the Payable, with a half going up.
