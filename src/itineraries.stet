@@ -20,8 +20,14 @@ TicketRow is csv.Csv
 data IssuedRow { ticket: Id, issuer: Code, fare: Figure, currency: Code, legs: Text }
 IssuedRow is csv.Csv
 
+// Reads a run's files one after another, so that no ticket is accepted from two of them.
+pub type Reader { with_issuers: Bool, seen: Set<Text> = Set() }
+
 // Without `with_issuers`, an issuer column is ignored like any other.
-pub fn read_tickets(text: Str, with_issuers: Bool = false) -> List<Ticket> {
+pub fn Reader.new(with_issuers: Bool = false) -> Reader { Reader { with_issuers } }
+
+// Returns the tickets in the next file.
+pub fn Reader.read_tickets(edit self, text: Str) -> List<Ticket> {
   claim if succeeds {
     every i, ticket in result {
       every j in 0..i { ticket_key(result[j].id) != ticket_key(ticket.id) }
@@ -29,13 +35,13 @@ pub fn read_tickets(text: Str, with_issuers: Bool = false) -> List<Ticket> {
   }
 
   claim if succeeds {
-    every ticket in result { (ticket.issuer is not none) == with_issuers }
+    every ticket in result { (ticket.issuer is not none) == @with_issuers }
   }
 
-  var tickets = List<Ticket>(), seen = Set<Text>()
-  if with_issuers {
+  var tickets = List<Ticket>()
+  if @with_issuers {
     sheet.each_row<IssuedRow>(text, row => {
-      invariant every ticket in tickets { seen.has(ticket_key(ticket.id)) }
+      invariant every ticket in tickets { @seen.has(ticket_key(ticket.id)) }
 
       rest = TicketRow {
         ticket: row.ticket,
@@ -44,13 +50,13 @@ pub fn read_tickets(text: Str, with_issuers: Bool = false) -> List<Ticket> {
         legs: row.legs,
       }
 
-      tickets.push(read_ticket(rest, row.issuer, edit seen))
+      tickets.push(read_ticket(rest, row.issuer, edit @seen))
     })
   } else {
     sheet.each_row<TicketRow>(text, row => {
-      invariant every ticket in tickets { seen.has(ticket_key(ticket.id)) }
+      invariant every ticket in tickets { @seen.has(ticket_key(ticket.id)) }
 
-      tickets.push(read_ticket(row, none, edit seen))
+      tickets.push(read_ticket(row, none, edit @seen))
     })
   }
 

@@ -1,4 +1,4 @@
-import ./samples
+import ./samples { read_tickets }
 
 const header = "ticket,fare,currency,legs\n"
 
@@ -198,4 +198,15 @@ test "an issuer that's asked for has to be there, and be a code" {
 test "a ticket is a repeat whoever issued each copy" {
   expect problem_with_issuers("{issued_header}t-1,LH,1,USD,FRA-LHR LH\nT1,BA,1,USD,FRA-LHR LH")
     == "3: ticket T1 is listed twice"
+}
+
+test "a ticket is a repeat if any earlier file had it" {
+  var reader = Reader(with_issuers: each(false, true))
+  expect reader.read_tickets("{issued_header}ab-1,LH,1,USD,FRA-LHR LH").size == 1
+  expect reader.read_tickets("{issued_header}ab-2,LH,1,USD,FRA-LHR LH").size == 1
+
+  twin = each("ab-1", "AB1", "a\u{2011}b 1")
+  expect reader.read_tickets(
+    "{issued_header}ab-3,BA,1,USD,FRA-LHR LH\n{twin},BA,2,GBP,LHR-JFK BA"
+  ) fails sheet.BadLine { line: 3, .. }
 }

@@ -192,7 +192,7 @@ fn run(options: Options) -> u8 {
   // The report is of just the tickets and tables that were read, and 0 means that it settled them
   // all.
   claim before print_report(tickets: reported) {
-    last itineraries.read_tickets returned read and reported == read
+    last itineraries.Reader.read_tickets returned read and reported == read
   }
 
   claim before print_report(known: used) {
@@ -211,9 +211,9 @@ fn run(options: Options) -> u8 {
 
   known = load_tables(options.tables)
   cleared_in = clearing_currency(options, known)
-  with_issuers = cleared_in is not none
+  var reader = itineraries.Reader(with_issuers: cleared_in is not none)
   file = options.itineraries
-  tickets = load(file.path(), file.text(), text => itineraries.read_tickets(text, with_issuers))
+  tickets = load(file.path(), file.text(), text => reader.read_tickets(text))
 
   var refused = 0
   io.with_stdout(

@@ -1,6 +1,7 @@
 // Values that several modules' tests share.
 
 import unicode
+import ./itineraries { Ticket }
 import ./money { Currency }
 import ./tables { Tables }
 import ./terms { Terms }
@@ -35,6 +36,12 @@ pub fn example_tables() -> Tables {
 pub fn terms_in(rows: Str) -> Terms {
   example = example_tables()
   tables.read_terms(term_header + rows, example.currencies, example.carriers, example.weights)
+}
+
+// Reads this as a run's only itineraries file.
+pub fn read_tickets(text: Str, with_issuers: Bool = false) -> List<Ticket> {
+  var reader = itineraries.Reader(with_issuers)
+  reader.read_tickets(text)
 }
 
 fn chars_where(is_wanted: fn(Char) -> Bool) -> List<Char> {

@@ -1,7 +1,7 @@
 import ./samples { example_tables, terms_in }
 
 fn work(row: Str, known: Tables = example_tables()) -> Working {
-  work_out(itineraries.read_tickets("ticket,fare,currency,legs\nT,{row}")[0], known)
+  work_out(samples.read_tickets("ticket,fare,currency,legs\nT,{row}")[0], known)
 }
 
 fn refusal(row: Str, known: Tables = example_tables()) -> Text {
@@ -63,7 +63,7 @@ test "the largest agreements that add up are set aside without an overflow" {
 // `row` begins with the issuer.
 fn cleared(row: Str, to: Currency, known: Tables = example_tables()) -> Working {
   text = "ticket,issuer,fare,currency,legs\nT,{row}"
-  work_out(itineraries.read_tickets(text, with_issuers: true)[0], known, to)
+  work_out(samples.read_tickets(text, with_issuers: true)[0], known, to)
 }
 
 fn bills(row: Str, to: Currency, known: Tables = example_tables()) -> List<Text> {
