@@ -1,4 +1,4 @@
-// prorate ITINERARIES --tables DIR [--clear CURRENCY [--ledger]]
+// prorate ITINERARIES... --tables DIR [--clear CURRENCY [--ledger]]
 
 import cli
 import io
@@ -16,11 +16,13 @@ import ./working { Working, work_out }
 
 // Divides each ticket's fare among the carriers that fly it, and prints their settlements.
 data Options {
-  itineraries: cli.File,  // a CSV file of tickets
-  tables: cli.File,  // the folder with agreements, carriers, currencies, minimums and weights.csv
-  clear: Text?,  // say what each ticket's issuer owes the other carriers, in this currency
-  ledger: Bool,  // with --clear, print CSV for the accounts in place of the report
+  itineraries: Files,  // one or more CSV files of tickets, each with its own headings
+  tables: cli.File,    // the folder with agreements, carriers, currencies, minimums and weights.csv
+  clear: Text?,        // say what each ticket's issuer owes the other carriers, in this currency
+  ledger: Bool,        // with --clear, print CSV for the accounts in place of the report
 } where clear is not none or not ledger, "--ledger needs --clear"
+
+type Files = List<cli.File> where it.size > 0
 
 Options is cli.Cli {
   itineraries as "ITINERARIES", tables as "--tables DIR", clear as "--clear CURRENCY"
@@ -64,6 +66,15 @@ fn load_tables(folder: cli.File) -> Tables {
     text => tables.read_terms(text, currencies, carriers, weights),
   )
   Tables { currencies, carriers, weights, agreements, minimums }
+}
+
+fn load_tickets(files: [cli.File], with_issuers: Bool) -> List<Ticket> {
+  var reader = itineraries.Reader(with_issuers), tickets = List<Ticket>()
+  for file in files {
+    tickets.append(load(file.path(), file.text(), text => reader.read_tickets(text)))
+  }
+
+  tickets
 }
 
 fn clearing_currency(options: Options, known: Tables) -> Currency? {
@@ -192,7 +203,7 @@ fn run(options: Options) -> u8 {
   // The report is of just the tickets and tables that were read, and 0 means that it settled them
   // all.
   claim before print_report(tickets: reported) {
-    last itineraries.Reader.read_tickets returned read and reported == read
+    last load_tickets returned read and reported == read
   }
 
   claim before print_report(known: used) {
@@ -211,9 +222,7 @@ fn run(options: Options) -> u8 {
 
   known = load_tables(options.tables)
   cleared_in = clearing_currency(options, known)
-  var reader = itineraries.Reader(with_issuers: cleared_in is not none)
-  file = options.itineraries
-  tickets = load(file.path(), file.text(), text => reader.read_tickets(text))
+  tickets = load_tickets(options.itineraries, with_issuers: cleared_in is not none)
 
   var refused = 0
   io.with_stdout(
