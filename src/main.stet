@@ -68,13 +68,25 @@ fn load_tables(folder: cli.File) -> Tables {
   Tables { currencies, carriers, weights, agreements, minimums }
 }
 
-fn load_tickets(files: [cli.File], with_issuers: Bool) -> List<Ticket> {
-  var reader = itineraries.Reader(with_issuers), tickets = List<Ticket>()
+// An itineraries file. Among the run's tickets, its own follow the previous file's and stop before
+// `end`.
+data Source { name: Text, end: Int }
+
+fn load_tickets(files: [cli.File], with_issuers: Bool) -> (List<Ticket>, List<Source>) {
+  var reader = itineraries.Reader(with_issuers), tickets = List<Ticket>(), sources = List<Source>()
   for file in files {
     tickets.append(load(file.path(), file.text(), text => reader.read_tickets(text)))
+    sources.push(Source { name: file.text(), end: tickets.size })
   }
 
-  tickets
+  (tickets, sources)
+}
+
+// What comes first in a message about the ticket at this position: its file, if there are several.
+fn file_prefix(sources: [Source], at: Int) -> Text {
+  if sources.size == 1 { return "" }
+  own = sources[sources.partition_point(source => source.end <= at)]
+  "{own.name}: "
 }
 
 fn clearing_currency(options: Options, known: Tables) -> Currency? {
@@ -86,6 +98,7 @@ fn clearing_currency(options: Options, known: Tables) -> Currency? {
 // refused.
 fn print_report(
   tickets: [Ticket],
+  sources: [Source],
   known: Tables,
   cleared_in: Currency?,
   as_ledger: Bool,
@@ -146,7 +159,7 @@ fn print_report(
         print(report.refused_ticket(ticket.id, e.message))
       }
 
-      complain("ticket {ticket.id} is refused: {e.message}")
+      complain("{file_prefix(sources, at)}ticket {ticket.id} is refused: {e.message}")
       continue
     }
 
@@ -203,7 +216,7 @@ fn run(options: Options) -> u8 {
   // The report is of just the tickets and tables that were read, and 0 means that it settled them
   // all.
   claim before print_report(tickets: reported) {
-    last load_tickets returned read and reported == read
+    last load_tickets returned read and reported == read.0
   }
 
   claim before print_report(known: used) {
@@ -222,11 +235,11 @@ fn run(options: Options) -> u8 {
 
   known = load_tables(options.tables)
   cleared_in = clearing_currency(options, known)
-  tickets = load_tickets(options.itineraries, with_issuers: cleared_in is not none)
+  (tickets, sources) = load_tickets(options.itineraries, with_issuers: cleared_in is not none)
 
   var refused = 0
   io.with_stdout(
-    print => refused = print_report(tickets, known, cleared_in, options.ledger, print)
+    print => refused = print_report(tickets, sources, known, cleared_in, options.ledger, print)
   ) catch e {
     complain("the report is incomplete: {e.reason}")
     return exit_output_lost

@@ -1,5 +1,6 @@
 // These tests run the real main on a simulated machine that holds the example.
 
+import random
 import server/scenarios { CommandResult, run_command, write_file }
 import ./samples
 
@@ -832,5 +833,88 @@ test "a ticket that's in two files stops the run, at the later one" with scenari
 test "the help shows that several files may be named" with scenarios {
   with_airlines(() => {
     expect run_command("--help").stdout.starts_with("usage: prorate [options] ITINERARIES...\n")
+  })
+}
+
+test "a refused ticket's message gives its file, and the ledger doesn't" with scenarios {
+  with_airlines(() => {
+    write_file("lh.csv", "{lh_csv}FRA-LHR LH; LHR-JFK QF,EUR,500.00,desk,LH,220-2\n")
+    stdout = """
+      ticket,issuer,carrier,fare_currency,share,currency,rounding,payable,bill_currency,bill_rounding,bill,refused
+      125-1,BA,LH,GBP,40.00,EUR,0.000000,45.00,USD,0.000000,50.00,
+      125-1,BA,BA,GBP,360.00,GBP,0.000000,360.00,,,,
+      125-2,BA,BA,GBP,400.00,GBP,0.000000,400.00,,,,
+      125-2,BA,JL,GBP,600.00,JPY,0.0000,112500,USD,0.000000,750.00,
+      220-1,LH,LH,EUR,25.00,EUR,0.000000,25.00,,,,
+      220-1,LH,BA,EUR,175.00,GBP,+0.004444,155.56,USD,-0.004444,194.44,
+      220-2,LH,,,,,,,,,,QF isn't in carriers.csv
+      131-1,JL,JL,JPY,90000,JPY,0.0000,90000,,,,
+      131-1,JL,LH,JPY,6000,EUR,0.000000,36.00,USD,0.000000,40.00,
+      220-9,LH,LH,EUR,40.00,EUR,0.000000,40.00,,,,
+      220-9,LH,JL,EUR,600.00,JPY,0.0000,100000,USD,+0.003333,666.67,
+
+      """
+    stderr = "prorate: lh.csv: ticket 220-2 is refused: QF isn't in carriers.csv\n"
+    expect run_command("ba.csv lh.csv jl.csv --tables t --clear USD --ledger")
+      == CommandResult { exit_code: 1, stdout, stderr }
+  })
+}
+
+test "a file with only its headings adds nothing, but counts as a second file" with scenarios {
+  with_airlines(() => {
+    expect run_command("quiet.csv quiet.csv --tables t")
+      == CommandResult { stdout: "Settlement of 0 tickets\n" }
+
+    write_file("sent/qf.csv", "{header}081-1,1,USD,LHR-JFK QF\n")
+    alone = run_command("sent/qf.csv --tables t")
+    expect alone.stderr == "prorate: ticket 081-1 is refused: QF isn't in carriers.csv\n"
+
+    stderr = "prorate: sent/qf.csv: ticket 081-1 is refused: QF isn't in carriers.csv\n"
+    expect run_command("{each("quiet.csv sent/qf.csv", "sent/qf.csv quiet.csv")} --tables t")
+      == CommandResult { ..alone, stderr }
+  })
+}
+
+table Trip | issuer: Str | currency: Str | legs: Str                    | is_refused: Bool {
+  shared   | "LH"        | "EUR"         | "FRA-LHR LH; LHR-JFK BA"     | false
+  agreed   | "BA"        | "GBP"         | "JFK-LHR BA J; LHR-HND JL J" | false
+  alone    | "BA"        | "USD"         | "LHR-HND JL"                 | false
+  unknown  | "JL"        | "USD"         | "LHR-JFK QF"                 | true
+}
+
+// One airline's file, whose columns are in the order that `shuffle` seeds.
+data Sent { trips: List<Trip>, shuffle: u8 }
+
+test "files give what they would if they were pasted together, and a refusal names its own" (
+  first: Sent,
+  second: Sent,
+  others: List<Sent>,
+) with scenarios {
+  with_airlines(() => {
+    var names = "", pasted = "", stderr = ""
+    for number, sent in [first, second] + others {
+      var order = [0, 1, 2, 3, 4, 5], rng = random.new(sent.shuffle)
+      rng.shuffle(edit order)
+
+      headings = ["ticket", "issuer", "fare", "currency", "legs", "note {number}"]
+      var text = order.map(column => headings[column]).join(",")
+      for at, trip in sent.trips {
+        id = "{number}.{at}"
+        cells: List<Text> = [id, trip.issuer, "{100 + at}", trip.currency, trip.legs, "web"]
+        text.add("\n{order.map(column => cells[column]).join(",")}")
+        pasted.add("{cells[..5].join(",")}\n")
+        if trip.is_refused {
+          stderr.add("prorate: {number}.csv: ticket {id} is refused: QF isn't in carriers.csv\n")
+        }
+      }
+
+      write_file("{number}.csv", text)
+      names.add("{number}.csv ")
+    }
+
+    for options in ["", "--clear USD", "--clear JPY --ledger"] {
+      expect run_command("{names}--tables t {options}")
+        == CommandResult { ..clear(pasted, options), stderr }
+    }
   })
 }
