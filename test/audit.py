@@ -12,6 +12,7 @@ from fractions import Fraction
 
 TICKETS = 10_000
 LONGEST_TICKET = 500
+FILES = 2_000
 CURRENCIES = {"USD": (2, "1"), "GBP": (2, "0.7865"), "JPY": (0, "151.37"), "KWD": (3, "0.30751")}
 CARRIERS = {"AA": "USD", "UA": "USD", "BA": "GBP", "JL": "JPY", "KU": "KWD"}
 AIRPORTS = ["BOS", "HND", "JFK", "KWI", "LHR", "MAN"]
@@ -305,6 +306,32 @@ def audit_clearing(clearing):
     assert statement.startswith(f"Settlement of {len(texts) - left_out:,} tickets, leaving out {left_out} ")
     assert list(csv.reader(ledger.stdout.splitlines()))[1:] == expected
     audit_statement(statement, list(csv.DictReader(ledger.stdout.splitlines())), clearing)
+    return report
+
+
+def audit_files(whole):
+    """Deals the tickets at random into many files, and checks their run against that of one file."""
+    with open("in.csv") as file:
+        headings, *rows = csv.reader(file)
+    dealt = {f"sent/{n}.csv": [] for n in rng.sample(range(FILES), FILES)}
+    for n in rng.sample(range(len(rows)), len(rows)):
+        dealt[f"sent/{rng.randrange(FILES)}.csv"].append(n)
+
+    os.mkdir("sent")
+    for name, numbers in dealt.items():
+        order = rng.sample(range(len(headings)), len(headings))
+        write(name, ",".join(headings[i] for i in order), [[rows[n][i] for i in order] for n in numbers])
+
+    program, _, *options = whole.args
+    run = subprocess.run([program, *dealt, *options], capture_output=True, text=True)
+    *texts, statement = re.split(r"^(?=Ticket|Settlement)", whole.stdout, flags=re.M)[1:]
+    listed = [(name, n) for name, numbers in dealt.items() for n in numbers]
+    assert run.returncode == 1 and run.stdout == "".join(texts[n] for _, n in listed) + statement
+    assert run.stderr.splitlines() == [
+        f"prorate: {name}: ticket {n} is refused: {texts[n].split('REFUSED: ')[1].strip()}"
+        for name, n in listed
+        if "REFUSED" in texts[n]
+    ]
 
 
 def random_flights(count):
@@ -361,7 +388,8 @@ assert [(row[0], int(row[1]), row[2], *map(Fraction, row[3:])) for row in table(
 ]
 
 for clearing in ["JPY", "KWD"]:
-    audit_clearing(clearing)
+    cleared = audit_clearing(clearing)
+audit_files(cleared)
 
 cases = ["refused", "standing", "set_aside", "raised", "no_class", "way_back"]
 cases += ["names_agreement", "names_minimum", "names_zero"]
