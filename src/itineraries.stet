@@ -21,19 +21,23 @@ data IssuedRow { ticket: Id, issuer: Code, fare: Figure, currency: Code, legs: T
 IssuedRow is csv.Csv
 
 // Reads a run's files one after another, so that no ticket is accepted from two of them.
-pub type Reader { with_issuers: Bool, seen: Set<Text> = Set() }
+pub type Reader { pub readonly with_issuers: Bool, pub readonly seen: Set<Text> = Set() }
 
 // Without `with_issuers`, an issuer column is ignored like any other.
 pub fn Reader.new(with_issuers: Bool = false) -> Reader { Reader { with_issuers } }
 
 // Returns the tickets in the next file.
 pub fn Reader.read_tickets(edit self, text: Str) -> List<Ticket> {
+  claim if succeeds { has_no_repeats(result) }
+
+  // None of them was seen before, and nothing that was seen is forgotten.
   claim if succeeds {
-    every i, ticket in result {
-      every j in 0..i { ticket_key(result[j].id) != ticket_key(ticket.id) }
+    every ticket in result {
+      @seen.has(ticket_key(ticket.id)) and not (old @seen).has(ticket_key(ticket.id))
     }
   }
 
+  claim every key in old @seen { @seen.has(key) }
   claim if succeeds {
     every ticket in result { (ticket.issuer is not none) == @with_issuers }
   }
@@ -63,6 +67,12 @@ pub fn Reader.read_tickets(edit self, text: Str) -> List<Ticket> {
   tickets
 }
 
+pub spec fn has_no_repeats(tickets: [Ticket]) -> Bool {
+  every i, ticket in tickets {
+    every j in 0..i { ticket_key(tickets[j].id) != ticket_key(ticket.id) }
+  }
+}
+
 // `seen` has the keys of the tickets so far.
 fn read_ticket(row: TicketRow, issuer: Text?, edit seen: Set<Text>) -> Ticket {
   key = ticket_key(row.ticket)
@@ -84,7 +94,7 @@ const dashes: [Char; 5] = ['-', '\u{2053}', '\u{2043}', '\u{2d7}', '\u{2796}']
 
 // Two tickets are the same if their keys are. Unlike a term's id, a ticket's number may be typed
 // with or without its dashes, and with A to Z in either case.
-fn ticket_key(id: Str) -> Text {
+pub fn ticket_key(id: Str) -> Text {
   var key = ""
   for c in id_key(id).chars {
     if not dashes.has(c) { key.push_char(c.upper_ascii()) }

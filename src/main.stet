@@ -73,13 +73,34 @@ fn load_tables(folder: cli.File) -> Tables {
 data Source { name: Text, end: Int }
 
 fn load_tickets(files: [cli.File], with_issuers: Bool) -> (List<Ticket>, List<Source>) {
+  // Each file is read once, in order, and the run has just their tickets.
+  claim before io.read_text(path, _) { identical(path, files[io.read_text.calls.size].path()) }
+  claim before itineraries.Reader.read_tickets(_, text) {
+    last io.read_text returned contents and text == contents
+  }
+
+  claim if succeeds {
+    itineraries.Reader.read_tickets.calls.size == files.size and result.0 == read_so_far()
+  }
+
+  // No ticket is there twice, even from two files.
+  claim if succeeds { itineraries.has_no_repeats(result.0) }
+
   var reader = itineraries.Reader(with_issuers), tickets = List<Ticket>(), sources = List<Source>()
-  for file in files {
+  for at, file in files {
+    invariant io.read_text.calls.size == at and itineraries.Reader.read_tickets.calls.size == at
+    invariant tickets == read_so_far()
+    invariant every ticket in tickets { reader.seen.has(itineraries.ticket_key(ticket.id)) }
+
     tickets.append(load(file.path(), file.text(), text => reader.read_tickets(text)))
     sources.push(Source { name: file.text(), end: tickets.size })
   }
 
   (tickets, sources)
+}
+
+spec fn read_so_far() -> [Ticket] {
+  itineraries.Reader.read_tickets.calls.flat_map(call => call.result else [])
 }
 
 // What comes first in a message about the ticket at this position: its file, if there are several.
@@ -215,6 +236,7 @@ fn complain(message: Str) { Log.line("prorate: {system.unquoted_line(message)}")
 fn run(options: Options) -> u8 {
   // The report is of just the tickets and tables that were read, and 0 means that it settled them
   // all.
+  claim before load_tickets(files, _) { identical(files, options.itineraries) }
   claim before print_report(tickets: reported) {
     last load_tickets returned read and reported == read.0
   }
