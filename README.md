@@ -63,6 +63,23 @@ refused ticket has one row, with the reason. There are no totals.
 Ids are written just as they were read. In a spreadsheet, import the `ticket` column as text, or it may
 drop an id's leading zeros, or run one that begins with `=` as a formula.
 
+## Each airline's file
+
+Name one or more itineraries files, just as the airlines sent them:
+
+    tmp/main ba.csv lh.csv jl.csv --tables tables --clear USD
+
+Each has its own headings, in any order, and may have other columns. With `--clear`, each needs `issuer`,
+since a file may hold anyone's tickets and its name means nothing. Tickets come in the order that the
+files are named, and then of their rows. There's one Settlement, statement or ledger for the whole run,
+which doesn't mention the files.
+
+A file that can't be read or is malformed stops the run. The message names the first such file as it was
+typed, and counts lines within it. A ticket that an earlier file had stops the run too, at the later one.
+When more than one file is named, a refused ticket's message on standard error gives its file:
+
+    prorate: lh.csv: ticket 220-2 is refused: QF isn't in carriers.csv
+
 ## The files
 
 They're all CSV with a row of headings, and the folder needs all five tables, even one that has only
@@ -85,13 +102,17 @@ A term's carrier has to be in carriers.csv, and its airports in either column of
 run stops, even if no ticket would use it. There needn't be a weight between its two airports. There's
 no list of classes, so a mistyped class can't be noticed: the term just misses the legs it was meant for.
 
-A ticket that's listed twice stops the run, whatever spaces, dashes or capitals from A to Z its id is
-typed with, so `ab-1`, `AB-1` and `AB1` are one ticket. A ticket that's in two separate runs isn't
-noticed, and nor is a repeat that's typed with a look-alike letter from another alphabet.
+A ticket that's listed twice, in one file or in two, stops the run, whatever spaces, dashes or capitals
+from A to Z its id is typed with, so `ab-1`, `AB-1` and `AB1` are one ticket. A ticket that's in two
+separate runs isn't noticed, and nor is a repeat that's typed with a look-alike letter from another
+alphabet.
 
 ## What's proved
 
 No agreement or minimum is accepted with an airport that isn't among the weights that were read.
+
+Each itineraries file that's named is read once, in order, and the report is of just the tickets that
+were read from them, in that order.
 
 The other proofs start from the tickets and tables as they've been read, and stop at the figures that
 are handed to the report's wording. They hold for every ticket and every set of tables.
@@ -131,8 +152,9 @@ are handed to the report's wording. They hold for every ticket and every set of 
 - Each carrier that flew a leg, and no other, is paid once: the sum of its own legs' shares, converted
   to the nearest unit of its currency. No other carrier's share or rate goes into that conversion.
 - Converted is right to its last decimal, and Rounding is the difference, which is at most half a unit.
-- No two tickets in a run have exactly the same id. Each is worked out once, with the tables that were
-  read, and is put into words once, with its working or as refused, unless the output fails.
+- No two tickets in a run have exactly the same id, even if they're from different files. Each is worked
+  out once, with the tables that were read, and is put into words once, with its working or as refused,
+  unless the output fails.
 - Each carrier's totals add up its payments and rounding on just the tickets that weren't refused. A
   run that reads its files exits with 0 only if no ticket was refused and the report was written.
 
@@ -157,6 +179,9 @@ are handed to the report's wording. They hold for every ticket and every set of 
 - Reading the files: that every row becomes a ticket or stops the run, that each file fills the right
   table, that a term with known airports is accepted, and that a repeated id is noticed if it only
   looks the same or, for a ticket, differs in its dashes and capitals.
+- That a ticket is read the same whichever file it's in, and wherever that file is named, so that several
+  files give what they would if they were pasted into one. Also that a message names the right file and
+  line.
 - Turning the figures into text and printing it. That includes the id of the minimum that a set-aside
   agreement names, the Basis column, the currency of a total and the reason for a refusal. It also includes
   the order of rows, that the statement has no spare row of zeros, and its Net column and Total row.
@@ -168,6 +193,8 @@ are handed to the report's wording. They hold for every ticket and every set of 
 
 test/audit.py runs the built program on 10,000 random tickets, and checks the printed terms, shares,
 set-aside agreements, settlements and totals with exact fractions. It then clears them in two
-currencies, and checks the bills, the statement and the ledger. A million such tickets took about 20
-seconds and 900 MB, or 26 seconds with `--clear` and 11 as a ledger. Time grows about as the cube of a
-ticket's length: one of 500 legs took 0.2 seconds, and one of 5,000 took 20.
+currencies, and checks the bills, the statement and the ledger. Last, it deals them into 2,000 files, and
+checks that each ticket and the totals come out the same. A million such tickets took about 20 seconds
+and 900 MB, or 26 seconds with `--clear` and 11 as a ledger. Splitting a million among 20,000 files cost
+no more. Time grows about as the cube of a ticket's length: one of 500 legs took 0.2 seconds, and one of
+5,000 took 20.
