@@ -112,7 +112,8 @@ alphabet.
 No agreement or minimum is accepted with an airport that isn't among the weights that were read.
 
 Each itineraries file that's named is read once, in order, and the report is of just the tickets that
-were read from them, in that order.
+were read from them, in that order. It isn't proved that every row of a file is read, and a known bug
+loses rows that have ditto marks (`"`) in three columns: see [REVIEWS.md](REVIEWS.md).
 
 The other proofs start from the tickets and tables as they've been read, and stop at the figures that
 are handed to the report's wording. They hold for every ticket and every set of tables.
@@ -121,12 +122,13 @@ are handed to the report's wording. They hold for every ticket and every set of 
 - The fare that's divided is the ticket's own, and each leg has its route's weight.
 - Each leg has its most specific minimum and, if there are several legs, its most specific agreement,
   with ties broken as above. A percentage is rounded down. An amount in another currency is rounded up
-  to a whole unit if it's a minimum, and to the nearest unit if it's an agreement.
+  to a whole unit if it's a minimum, and to the nearest unit if it's an agreement. The rules below are
+  about those rounded figures, so an agreement for JPY 2200 on a fare in dollars may pay JPY 2199.
 - A ticket isn't refused if the tables have its currency, carriers and routes, and its fare is a whole
-  number of units that covers its minimums, rounded as above. That leaves out a ticket whose terms add
-  up to more than 63 bits, or whose whole fare would be that large in a carrier's currency. With `--clear`,
-  its issuer has to be known too, and its whole fare has to fit in the clearing currency. Working it out
-  always ends.
+  number of units that covers its minimums. With `--clear`, its issuer has to be known too. This isn't
+  proved for amounts over 63 bits: its terms added up, or its whole fare in a carrier's currency or the
+  clearing currency.
+- Working a ticket out always ends.
 
 **Its shares**
 - The shares add up to the fare, and no leg gets less than its minimum. If that minimum is an amount,
@@ -136,22 +138,25 @@ are handed to the report's wording. They hold for every ticket and every set of 
 - One that's set aside names another leg that would fall below its minimum if the agreement were
   honored beside those that stand. If every leg would then have an agreement, that minimum is the
   other leg's agreed amount.
-- It's also to blame: it would lower what weight pays the other legs, or leave too little for their
-  minimums. The named leg may be short without it too, and is then raised. A leg never gets more by
-  losing its agreement than the agreement granted.
-- It doesn't name a leg that's short anyway if it would take another leg over a unit below its
-  minimum. That leaves out an agreement that gains its leg no more than a unit, or beside which the
-  minimums can't all be paid.
-- An agreement always stands if it grants no more than its leg would get with no agreements at all.
-  One that grants more than that, and more than its leg's weight is worth, never stands while weight
-  leaves another leg over a unit short. Both are measured before any leg is raised to its minimum.
+- An agreement is only set aside if it would lower what weight pays the other legs, or leave too little
+  for their minimums. Its leg then never gets more than the agreement granted.
+- The leg that's named may be short even without the agreement, and is then raised to its minimum. But
+  if the agreement would take some other leg from its minimum or above to more than a unit below, a leg
+  that it makes short is named instead. That isn't proved if the agreement gains its own leg a unit or
+  less, or leaves too little to pay all the minimums.
+- An agreement always stands if it grants no more than its leg's *plain share*, which is what the leg
+  would get if the ticket had its minimums but no agreements.
+- Suppose that dividing what the standing agreements leave by weight, before any leg is raised, puts a
+  leg more than a unit below its minimum. Then each of those agreements grants no more than its leg's
+  plain share, or else no more than its leg's weight is worth in that division.
 - What the agreements and the raised minimums leave is divided by weight, to within one unit. A leg is
   only fixed at its minimum if weight would give it less.
 
 **What's paid**
 - Each carrier that flew a leg, and no other, is paid once: the sum of its own legs' shares, converted
   to the nearest unit of its currency. No other carrier's share or rate goes into that conversion.
-- Converted is right to its last decimal, and Rounding is the difference, which is at most half a unit.
+- On each ticket, Converted is right to its last decimal. Rounding is what it takes to make the Payable,
+  and is at most half a unit. A run's totals add those up, so their Rounding may be larger.
 - No two tickets in a run have exactly the same id, even if they're from different files. Each is worked
   out once, with the tables that were read, and is put into words once, with its working or as refused,
   unless the output fails.
