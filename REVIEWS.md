@@ -78,3 +78,74 @@ These aren't counted as bugs, and most are deliberate, but each could hurt. The 
   output that's full or closed.
 - Byte-order marks, line endings, cells of several lines, a second row of headings, other stray quotes,
   and numbers that are oddly written or at their limits, in the itineraries and the tables.
+
+## 2027-01-07, a second look, at 82ad69f
+
+Two more bugs, one rare and one small. The code hasn't changed since the review above, so its three are
+still open, and its first is still the worst. The inputs were run in the same way.
+
+### Bugs, worst first
+
+**4. A short file whose lines end in U+0085 loses all its rows without a word.** That's the line ending
+which `iconv -f IBM037` makes of a mainframe's. Name this file after example/itineraries.csv:
+
+    printf 'ticket,fare,currency,legs,agent\302\205T1,900,USD,FRA-LHR LH,Meier\302\205' > nel.csv
+
+- Right: stop with exit code 2, as it does when lines end in a bare CR, or else settle T1. Rule 7 of
+  NOTES.md says that no ticket is left out without a word.
+- Seen: exit code 0, no message, and just the example's three tickets. Nobody is paid for T1.
+
+U+2028 does the same. So does a table: with just BA-ATLANTIC in such an agreements.csv, and a last column
+named `note`, `T,900,USD,FRA-LHR LH; LHR-JFK BA` pays BA GBP 633.34 in place of 400.00.
+
+It's rare, since the last column has to be an ignored one and the rows can't have a cell in common. A file
+with two tickets in USD was stopped, though with `line 1: two columns have the same name`.
+
+**5. A space beside a quoted cell stops the run.**
+
+    ticket,fare,currency,legs
+    T, 900, USD, "FRA-LHR LH; LHR-JFK BA"
+
+- Right: settle T. NOTES.md says that spaces around cells are ignored, and the row is settled without its
+  quotes, or without its spaces.
+- Seen: exit code 2, with `line 2: an unquoted cell contains a quote`. A space after the closing quote
+  stops it too. So do headings that end in `legs, , `, though `legs,,` is accepted.
+
+### For the owner to decide
+
+These aren't counted as bugs, but each could hurt, and each exits with 0.
+
+- **May two agreements be set aside for each other's legs, when both could be paid?** Take
+  `T,1000,USD,FRA-LHR LH; LHR-JFK BA; JFK-BOS AA`, with minimums of USD 110 for LH and 50 for AA, and
+  agreements of USD 130 for LH and 80 for AA. Both stand, and the shares are 130, 790 and 80. Now add an
+  agreement of 85% for BA. All three are set aside, and the shares are 110, 840 and 50. LH's names AA's
+  minimum and AA's names LH's, though neither is broken if both stand. So BA takes USD 50 from them by an
+  agreement that's itself set aside. That follows the order in NOTES.md, which puts agreements back one
+  at a time. Two agreements named each other like this, when both could be paid, on 154 of the 120,000
+  close calls below.
+- **Should an ignored column that bears on the money be pointed out?** A ticket with `VOID` in a column
+  named `status` is paid. With `J` in a column named `class`, and not in the legs, JL-BUSINESS is missed.
+  A flight number, as in `LHR-JFK BA 117`, is taken for a class.
+- **Should a number that may have been meant another way be refused?** With no minimums, a fare of
+  `1.800`, as a German airline may write 1,800, is settled as USD 1.80, and `150.000` as JPY 150. The
+  example's minimums do get the second refused. A percent of `0.3`, as a spreadsheet may save 30%, is 0.3%.
+- **Should the tables all come from one moment?** I moved a link from January's folder to February's while
+  a long weights.csv was being read. The run took January's rates and February's agreements, so
+  BA-ATLANTIC came to USD 381.44, where January gives 508.58 and February 600.00. With small tables
+  there's very little time for that to happen.
+- **Should a table that's cut short be noticed?** This adds to the first question of the review above.
+  With `JPY,0,151.37` cut to `JPY,0,15`, the example pays JL a tenth of its due.
+- **Should a repeated option be refused?** Of two `--tables` or two `--clear`, the last is used.
+
+### What else was tried, with nothing found
+
+- 120,000 close calls of 2 to 16 legs, with 74,076 set-aside agreements. Their shares, the Basis column,
+  the minimum that's named and its id, and rules 3 and 4 were checked with exact fractions, odd units apart.
+- Codes such as `NAN`, `NULL` and `00`, currencies with 0, 3 and 4 decimals, rates that end in zeros, ids
+  that look like comments, and ids with commas or quotes in the ledger.
+- The command line, odd names and links for the tables' folder, 3,000 files with 64 descriptors allowed,
+  and the report and the ledger piped back in.
+- 100,000 refusals with standard error slow, full, closed or sent to the same file as the ledger, and a
+  report that reaches the limit on a file's size.
+- A million weights, 300,000 agreements and 1,000 carriers, clearing 200,000 tickets, which took 6.5
+  seconds. Files of 16,384 columns or a million blank rows, and tickets of 1,000 legs, took under a second.
