@@ -918,3 +918,39 @@ test "files give what they would if they were pasted together, and a refusal nam
     }
   })
 }
+
+const quoted_row = "a quoted cell seems to take in the next row"
+
+test "ditto marks in three columns stop the run, and don't lose a ticket" with scenarios {
+  with_example(() => {
+    write_file(
+      "in.csv",
+      """
+        ticket,agent,office,sold,issuer,fare,currency,legs
+        220-1,Meier,FRA,5 Jan,LH,900.00,USD,FRA-LHR LH; LHR-JFK BA
+        220-2,",",",LH,1800.00,USD,LHR-JFK BA; JFK-HND JL
+        220-3,",",",LH,700.00,USD,FRA-LHR LH; LHR-JFK AA
+
+        """,
+    )
+    expect run_command("in.csv --tables t --clear USD --ledger")
+      == bad_input("in.csv: line 3: {quoted_row}")
+  })
+}
+
+test "ditto marks in three columns don't lose an agreement" with scenarios {
+  with_example(() => {
+    write_file("in.csv", "{header}T1,900,USD,FRA-LHR LH; LHR-JFK BA\n")
+    write_file(
+      "t/agreements.csv",
+      """
+        id,carrier,from,to,class,percent,amount,currency,by,on,ref
+        JL-BUSINESS,JL,,,J,60,,,Ann,5 Jan,x
+        BA-ALL,BA,,,,30,,,",","
+        BA-ATLANTIC,BA,LHR,JFK,,,400,GBP,",","
+
+        """,
+    )
+    expect run_command("in.csv --tables t") == bad_input("t/agreements.csv: line 3: {quoted_row}")
+  })
+}
