@@ -1,3 +1,4 @@
+import random
 import ./samples
 
 data Stop { airport: Code, name: Id? }
@@ -55,6 +56,52 @@ test "wherever two quotes are put, every row is read or the file is refused" {
       expect found.size == 3
     }
   }
+}
+
+test "whichever notes are ditto marks, every row is read as it's written or the file is refused" {
+  ending = each(["\n", "\r\n", "\r"] + samples.unusual_line_endings)
+  for dittos in 0..1 << 12 {
+    notes = List.filled_by(12, at => if (dittos >> at) & 1 == 1 { "\"" } else { "x" })
+    rows = List.filled_by(
+      3,
+      at => "{notes[4 * at]},A{at},{notes[4 * at + 1..4 * at + 4].join(",")},N{at}",
+    )
+    found = stops("a,airport,b,c,d,name\n{rows.join(ending)}") catch _ { continue }
+    expect found == ["A0 N0", "A1 N1", "A2 N2"]
+  }
+}
+
+test "however many quotes are put below the headings, every row is read or the file is refused" {
+  var rng = random.new(1), accepted = 0
+  for _ in 0..20_000 {
+    var rows = ",LHR,,,,A\nx,JFK,,x,,\n,HND,,,,C\n"
+    for _ in 0..2 * rng.between(2, 5) { rows.insert(rng.below(rows.size + 1), "\"") }
+
+    found = stops("a,airport,b,c,d,name\n{rows}") catch _ { continue }
+    expect found.size == 3
+    accepted += 1
+  }
+
+  expect accepted > 0
+}
+
+test "a row of several lines is malformed just if it has the commas of two rows" {
+  // The row has three commas of its own, so it takes three more.
+  first = each(0..4)
+  second = each(0..4)
+  ending = each("", "\n", "\r\n")
+  row = "LHR,\"{",".repeat(first)}\",\"{ending}{",".repeat(second)}\",A"
+  expect problem("airport,a,b,name\nJFK,,,\n{row}\n")
+    == if ending != "" and first + second >= 3 {
+      "3: a quoted cell seems to take in the next row"
+    } else {
+      "none"
+    }
+}
+
+test "a heading is malformed if it has a line break and the commas of the columns that are needed" {
+  expect problem("airport,name,a,b,\"c,\nd\"\n") == "1: a quoted cell seems to take in the next row"
+  expect problem("airport,name,\"a,b,c,d,e\",\"f\ng\"\n") == "none"
 }
 
 test "a note may have several lines, or many commas" {
