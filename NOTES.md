@@ -1,7 +1,10 @@
 # Notes
 
 ## Open questions about the spec
-None.
+- Should a row that's cut short be noticed if a stray quote joins it to the next? `T1,"` and then
+  `T2,",900,USD,FRA-LHR LH` hold too few commas for two rows, and read just like a note of two lines, which
+  has to be accepted. So T1 is settled with T2's fare. Rule 13 holds where the rows that are joined are
+  complete.
 
 ## Rules that must always hold
 1. The legs' shares add up to the fare, in its smallest currency unit.
@@ -24,6 +27,7 @@ None.
 11. The ledger's rows add up to the report's Settlement and Bills exactly.
 12. A ticket's shares, Payables and bills don't depend on which file it's in, or on the order of the
     files.
+13. Stray quotes below the headings never lose a complete row unnoticed.
 
 ## Other rules
 - A ticket's only leg takes the whole fare, and no agreement is looked up for it.
@@ -78,8 +82,8 @@ None.
 - Headings may be in any order or case. Other columns, empty lines, rows of blank cells below the
   headings and spaces around cells are ignored. A row with too few or too many cells is malformed, and
   so is a heading that's repeated, even one that's ignored.
-- A quoted cell with a line break and enough commas for a row is malformed, since it may be rows that
-  two stray quotes have taken in.
+- In README.md's limit on a row of several lines, a lone CR, U+000B, U+000C, U+001E, U+0085, U+2028 and
+  U+2029 end a line too. In its limit on a heading, only LF does.
 
 With several itineraries files:
 - A ticket that's in two files stops the run, as one that's twice in a file does, even if the rows

@@ -94,6 +94,17 @@ its headings. A table can't be a link that leads out of the folder. Codes are in
 | carriers.csv | `carrier,currency` | The currency that the carrier is paid in. |
 | currencies.csv | `currency,decimals,rate` | How much of it one unit of a base currency buys. Any base will do. |
 
+A quoted cell may have several lines. But stray quotes, such as ditto marks (`"`), can make one row of
+several, so there are two limits, and a file that's past either is malformed:
+
+- Below the headings, a row that runs over several lines has to hold fewer commas than two rows would,
+  counting those inside its cells. With eight columns, that's at most 13. The message gives its first line.
+- A heading that has a line break has to hold fewer commas than a row of just the columns above would. In
+  the itineraries that's at most two, or three with `--clear`.
+
+Quotes that stay within those limits aren't noticed. So a row can still be lost if they join it to the
+headings, or to a line that has too few cells to be a row.
+
 An agreement or a minimum covers the legs that match its `carrier`, `from`, `to` and `class`, where a
 blank matches anything. The most specific is the one that fills in the most of those four. Among as
 many, they count in that order. [NOTES.md](NOTES.md) has the finer rules.
@@ -112,8 +123,7 @@ alphabet.
 No agreement or minimum is accepted with an airport that isn't among the weights that were read.
 
 Each itineraries file that's named is read once, in order, and the report is of just the tickets that
-were read from them, in that order. It isn't proved that every row of a file is read, and a known bug
-loses rows that have ditto marks (`"`) in three columns: see [REVIEWS.md](REVIEWS.md).
+were read from them, in that order. That every row of a file is read is only tested.
 
 The other proofs start from the tickets and tables as they've been read, and stop at the figures that
 are handed to the report's wording. They hold for every ticket and every set of tables.

@@ -85,5 +85,11 @@ pub fn twin_ids() -> List<(Text, Text)> {
 }
 
 // What ends a line on other machines, besides LF, CR LF and CR.
-pub const unusual_line_endings: List<Text> =
-  ["\u{85}", "\u{2028}", "\u{2029}", "\u{b}", "\u{c}", "\u{1e}"]
+pub const unusual_line_endings: List<Text> = [
+  "\u{85}",
+  "\u{2028}",
+  "\u{2029}",
+  "\u{b}",
+  "\u{c}",
+  "\u{1e}",
+]

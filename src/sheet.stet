@@ -54,7 +54,7 @@ pub fn each_row<Row: csv.Csv + Owned>(text: Str, handle: fn(Row) fails BadRow) {
   {
     var reader = csv.named_reader(text, ',')
     columns = csv.column_names<Row>()
-    check_no_rows_are_quoted(reader.names, columns.size, reader.line)
+    check_headings(reader.names, columns.size, reader.line)
     reader.rename_columns(name => name.trim().lower_ascii())
     for column in columns {
       if not reader.names.has(column) {
@@ -63,7 +63,7 @@ pub fn each_row<Row: csv.Csv + Owned>(text: Str, handle: fn(Row) fails BadRow) {
     }
 
     while reader.next() {
-      check_no_rows_are_quoted(reader.row, reader.names.size, reader.line)
+      if may_be_several_rows(reader.row) { fail quoted_row(reader.line) }
       if reader.row.all(cell => cell.is_blank()) { continue }
       row = reader.decode<Row>(csv.RecordOptions { trim_cells: true })
       handle(row) catch e { fail BadLine { line: reader.line, message: e.message } }
@@ -77,10 +77,26 @@ pub fn each_row<Row: csv.Csv + Owned>(text: Str, handle: fn(Row) fails BadRow) {
   }
 }
 
-// Two stray quotes, such as ditto marks, make one cell of all the rows between them. That cell has
-// a line break, and at least as many commas as a row of `width` cells.
-fn check_no_rows_are_quoted(cells: [Text], width: Int, line: Int) {
-  if cells.any(cell => cell.has('\n') and cell.count(",") >= width - 1) {
-    fail BadLine { line, message: "a quoted cell seems to take in the next row" }
+// Two stray quotes make one heading of all the rows between them. That heading has a line break,
+// and at least the commas of a row that has only the columns that are needed.
+fn check_headings(headings: [Text], needed_columns: Int, line: Int) {
+  if headings.any(heading => heading.has('\n') and heading.count(",") >= needed_columns - 1) {
+    fail quoted_row(line)
   }
+}
+
+// Stray quotes, such as ditto marks, can make one row of several. It then has the commas of at
+// least two: one row's between its cells, and the rest inside them, in any number of cells.
+fn may_be_several_rows(cells: [Text]) -> Bool {
+  cells.sum(cell => cell.count(",")) >= cells.size - 1
+    and cells.any(cell => cell.char_list().any(c => is_line_ending(c)))
+}
+
+// Only LF and CR LF end a row, but quotes can take in rows that were ended with any of these.
+fn is_line_ending(c: Char) -> Bool {
+  c is '\n' | '\r' | '\u{b}' | '\u{c}' | '\u{1e}' | '\u{85}' | '\u{2028}' | '\u{2029}'
+}
+
+fn quoted_row(line: Int) -> BadLine {
+  BadLine { line, message: "a quoted cell seems to take in the next row" }
 }
