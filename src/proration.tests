@@ -52,6 +52,16 @@ test "agreements that only work together both stand" {
   expect shares_of(1000, [short_hop, Leg { weight: 98 }, short_hop]) == [150, 700, 150]
 }
 
+test "two agreements aren't set aside for each other because a third was" {
+  first = Leg { weight: 406, minimum: 110, granted: 130 }
+  last = Leg { weight: 187, minimum: 50, granted: 80 }
+  expect shares_of(1000, [first, Leg { weight: 3451 }, last]) == [130, 790, 80]
+
+  result = prorate(1000, [first, Leg { weight: 3451, granted: 850 }, last])
+  expect result.shares == [130, 790, 80]
+  expect result.breaches == [none, Breach { leg: 0, minimum: 130, would_get: 70 }, none]
+}
+
 test "an agreement that takes nothing from the others isn't blamed for a short leg" {
   result = prorate(1000, [
     Leg { weight: 1, minimum: 100 },
