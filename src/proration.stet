@@ -78,6 +78,13 @@ pub fn prorate(fare: Amount, legs: [Leg]) -> Proration {
     }
   }
 
+  // No agreements stay set aside that could stand together, beside the others.
+  claim if succeeds {
+    every together: List<Stake> {
+      if could_stand(fare, legs, result.agreed, together) { together == result.agreed }
+    }
+  }
+
   // One that does the harm isn't left standing, with the short leg raised at the others' cost.
   claim if succeeds {
     is_no_leg_crowded_out(fare, divide_plainly(fare, legs), result.agreed)
@@ -406,6 +413,25 @@ spec fn is_none_far_short(fare: Int, stakes: [Stake]) -> Bool {
       not weight_gives_less(fare, stakes, stake.weight, stake.minimum - 1)
     }
   }
+}
+
+// Whether `together` honors every agreement that `stakes` does, and perhaps others, without
+// overdrawing the fare or leaving a leg short before any rounding.
+spec fn could_stand(fare: Int, legs: [Leg], stakes: [Stake], together: [Stake]) -> Bool {
+  are_stakes_of(legs, together)
+    and keeps_agreements(stakes, together)
+    and division.left_to_divide(fare, together) >= 0
+    and every stake in together {
+      if stake.fixed is none {
+        not weight_gives_less(fare, together, stake.weight, stake.minimum)
+      }
+    }
+}
+
+// Whether `after` differs from `before` only in legs that weren't fixed.
+spec fn keeps_agreements(before: [Stake], after: [Stake]) -> Bool {
+  after.size == before.size
+    and every i, stake in before { stake.fixed is none or after[i] == stake }
 }
 
 pub spec fn are_breaches_real(

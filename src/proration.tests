@@ -326,3 +326,49 @@ test "no leg is held at its minimum by an agreement that stands" {
 
   expect compared > 1000
 }
+
+// Draws a ticket whose short hops depend on their agreements, beside long legs that may be granted
+// most of the fare.
+fn ticket_with_short_hops(edit rng: random.Rng) -> (Amount, List<Leg>) {
+  var legs = List<Leg>()
+  for _ in 0..rng.between(3, 8) {
+    weight = rng.between(1, 8)
+    minimum = weight * rng.between(8, 20)
+    legs.push(match rng.below(6) {
+      0 => Leg { weight, minimum: minimum / 2 }
+      1 | 2 => Leg { weight: 5 * weight, granted: rng.between(0, 1000) }
+      else => Leg { weight, minimum, granted: minimum + rng.between(-5, 30) }
+    })
+  }
+
+  (max(10 * legs.sum(leg => leg.weight), legs.sum(leg => leg.minimum)), legs)
+}
+
+// Whether these amounts can be paid, and weight gives each other leg its minimum before rounding.
+fn leaves_none_short(fare: Int, legs: [Leg], fixed: [Int?]) -> Bool {
+  open = List.filled_by(legs.size, i => Int(i)).filter(i => fixed[i] is none).map(i => legs[i])
+  rest = fare - fixed.sum(amount => amount else 0)
+  whole = open.sum(leg => leg.weight)
+  rest >= 0 and open.all(leg => rest * leg.weight >= leg.minimum * whole)
+}
+
+// This tries every set of them, and so doesn't depend on the order in which they're put back.
+test "no agreements stay set aside that could stand together" {
+  var rng = random.new(3), tried = 0
+  for _ in 0..5000 {
+    (fare, legs) = ticket_with_short_hops(edit rng)
+    result = prorate(fare, legs)
+    set_aside = List.filled_by(legs.size, i => Int(i)).filter(i => result.breaches[i] is not none)
+    for chosen in 1..1 << set_aside.size {
+      var fixed: List<Int?> = result.agreed.map(stake => stake.fixed.map(amount => Int(amount)))
+      for bit, i in set_aside {
+        if (chosen >> bit) & 1 == 1 { fixed[i] = max(legs[i].granted else 0, legs[i].minimum) }
+      }
+
+      expect not leaves_none_short(fare, legs, fixed)
+      tried += 1
+    }
+  }
+
+  expect tried > 10_000
+}
