@@ -28,6 +28,8 @@
 12. A ticket's shares, Payables and bills don't depend on which file it's in, or on the order of the
     files.
 13. Stray quotes below the headings never lose a complete row unnoticed.
+14. No agreements stay set aside that could stand together, beside the others, with no leg short, odd
+    units apart.
 
 ## Other rules
 - A ticket's only leg takes the whole fare, and no agreement is looked up for it.
@@ -44,6 +46,10 @@
   no more than that, its leg's *plain share*, always stands. Then each that's harmless beside those
   that stand is put back, earliest first, beginning with those that grant less than their legs would
   be paid without them.
+- After that, each agreement that's still set aside is tried beside those that stand, earliest first and
+  before any leg is raised. If every leg that's then short has a set-aside agreement, those are added
+  too, and so on. If that ends with no leg short and the fare not overdrawn, they all stand, and putting
+  back starts again. Minimums are named beside the agreements that finally stand.
 - A leg whose agreement is set aside goes by weight, and doesn't fall back on a less specific one.
 - If every leg has an agreement, what they leave is divided by weight among all the legs. If they
   overdraw the fare, another leg's agreed amount counts as its minimum, and is the one that's named.

@@ -104,8 +104,7 @@ pub fn prorate(fare: Amount, legs: [Leg]) -> Proration {
   if legs.sum(leg => leg.minimum) > fare { fail MinimumsExceedFare {} }
 
   var agreed = set_aside_agreements(fare, legs)
-  restore_cheap_agreements(fare, legs, edit agreed)
-  breaches = restore_harmless_agreements(fare, legs, edit agreed)
+  breaches = restore_agreements(fare, legs, edit agreed)
   raised = division.raise_to_minimums(fare, agreed)
   shares = divide(fare, raised)
   prove every i, breach in breaches {
@@ -188,6 +187,18 @@ fn find_greediest(stakes: [Stake], plain_shares: [Int]) -> Size? {
   }
 
   greediest
+}
+
+// Puts agreements back, singly and then in groups, and returns what each of the others would break.
+fn restore_agreements(fare: Amount, legs: [Leg], edit stakes: List<Stake>) -> List<Breach?> {
+  require is_divisible(legs)
+  proved require are_stakes_of(legs, stakes) and covers_floors(fare, stakes)
+
+  loop {
+    restore_cheap_agreements(fare, legs, edit stakes)
+    breaches = restore_harmless_agreements(fare, legs, edit stakes)
+    stakes = with_first_group(fare, legs, stakes) else return breaches
+  }
 }
 
 // Puts back each agreement that grants less than its leg would be paid without it. That leaves more
@@ -280,6 +291,40 @@ fn restore_harmless_agreements(
   }
 
   breaches
+}
+
+// Agreements that each leave another's leg short may be harmless together. This returns the stakes
+// with the first such group put back, if there is one.
+fn with_first_group(fare: Amount, legs: [Leg], stakes: [Stake]) -> List<Stake>? {
+  proved require are_stakes_of(legs, stakes)
+
+  for at, leg in legs {
+    if stakes[at] == leg.with_agreement() { continue }
+    if with_group(fare, legs, stakes, at) is some(restored) { return restored }
+  }
+
+  none
+}
+
+// Puts back the agreement of the leg at `at`, then those of the legs that are short, and so on
+// until none is. Returns none if a short leg has no agreement to put back, which includes a leg
+// whose agreed amount overdraws the fare.
+fn with_group(fare: Amount, legs: [Leg], stakes: [Stake], at: Size) -> List<Stake>? {
+  require at < legs.size
+  proved require are_stakes_of(legs, stakes)
+
+  var trial = copy stakes
+  trial[at] = legs[at].with_agreement()
+  loop {
+    shares = divide(fare, trial)
+    if find_short_leg(trial, shares) is none { return trial }
+
+    for i, leg in legs {
+      if shares[i] >= trial[i].floor() { continue }
+      if trial[i] == leg.with_agreement() { return none }
+      trial[i] = leg.with_agreement()
+    }
+  }
 }
 
 // Finds the minimum that would be broken by putting back the agreement of the leg at `at`.

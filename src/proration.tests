@@ -199,18 +199,9 @@ fn model_raise(fare: Int, legs: [Leg], fixed: List<Int?>) -> List<Int> {
   model_divide(fare, legs, model_fix_short_legs(fare, legs, fixed))
 }
 
-// Returns the shares, and which legs' agreements are set aside.
-fn model(fare: Int, legs: [Leg]) -> (List<Int>, List<Bool>) {
-  promised: List<Int?> = legs.map(leg => leg.granted.map(amount => Int(max(amount, leg.minimum))))
-  plain = model_raise(fare, legs, List<Int?>.filled(legs.size, none))
+// Puts agreements back one at a time.
+fn model_put_back(fare: Int, legs: [Leg], promised: [Int?], take fixed: List<Int?>) -> List<Int?> {
   positions = List.filled_by(legs.size, i => Int(i))
-  greedy = positions.filter(i => (promised[i] else 0) > plain[i])
-
-  var fixed = copy promised
-  for i in greedy.sorted_by(i => (plain[i] - (promised[i] else 0), -i)) {
-    if not model_short_legs(fare, legs, fixed).is_empty() { fixed[i] = none }
-  }
-
   for _ in legs {
     paid = model_raise(fare, legs, fixed)
     cheap = positions.first_where(i => fixed[i] != promised[i] and (promised[i] else 0) < paid[i])
@@ -233,6 +224,47 @@ fn model(fare: Int, legs: [Leg]) -> (List<Int>, List<Bool>) {
       if is_within_weight and positions.sum(j => fixed[j] else legs[j].minimum) <= fare { break }
       fixed[i] = none
     }
+  }
+
+  fixed
+}
+
+// Tries the agreement at `first` with those of the legs that are then short, and so on.
+fn model_group(
+  fare: Int,
+  legs: [Leg],
+  promised: [Int?],
+  take fixed: List<Int?>,
+  first: Int,
+) -> List<Int?>? {
+  var adding: List<Int> = [first]
+  while not adding.is_empty() {
+    if adding.any(i => fixed[i] == promised[i]) { return none }
+    for i in adding { fixed[i] = promised[i] }
+    adding = model_short_legs(fare, legs, fixed)
+  }
+
+  if fixed.sum(amount => amount else 0) > fare { return none }
+  fixed
+}
+
+// Returns the shares, and which legs' agreements are set aside.
+fn model(fare: Int, legs: [Leg]) -> (List<Int>, List<Bool>) {
+  promised: List<Int?> = legs.map(leg => leg.granted.map(amount => Int(max(amount, leg.minimum))))
+  plain = model_raise(fare, legs, List<Int?>.filled(legs.size, none))
+  positions = List.filled_by(legs.size, i => Int(i))
+  greedy = positions.filter(i => (promised[i] else 0) > plain[i])
+
+  var fixed = copy promised
+  for i in greedy.sorted_by(i => (plain[i] - (promised[i] else 0), -i)) {
+    if not model_short_legs(fare, legs, fixed).is_empty() { fixed[i] = none }
+  }
+
+  loop {
+    fixed = model_put_back(fare, legs, promised, fixed)
+    set_aside = positions.filter(i => fixed[i] != promised[i])
+    groups = set_aside.filter_map(i => model_group(fare, legs, promised, fixed, i))
+    fixed = groups.first() else break
   }
 
   (model_raise(fare, legs, fixed), positions.map(i => fixed[i] != promised[i]))
@@ -342,6 +374,14 @@ fn ticket_with_short_hops(edit rng: random.Rng) -> (Amount, List<Leg>) {
   }
 
   (max(10 * legs.sum(leg => leg.weight), legs.sum(leg => leg.minimum)), legs)
+}
+
+test "tickets with short hops agree with the model" {
+  var rng = random.new(4)
+  for _ in 0..5000 {
+    (fare, legs) = ticket_with_short_hops(edit rng)
+    expect_as_model(fare, legs)
+  }
 }
 
 // Whether these amounts can be paid, and weight gives each other leg its minimum before rounding.
