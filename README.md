@@ -154,6 +154,9 @@ are handed to the report's wording. They hold for every ticket and every set of 
   if the agreement would take some other leg from its minimum or above to more than a unit below, a leg
   that it makes short is named instead. That isn't proved if the agreement gains its own leg a unit or
   less, or leaves too little to pay all the minimums.
+- No agreements stay set aside that could stand together, beside the others, without overdrawing the
+  fare or leaving a leg short. A leg counts as short here if weight gives it less than its minimum before
+  rounding, even where an odd unit would make that up.
 - An agreement always stands if it grants no more than its leg's *plain share*, which is what the leg
   would get if the ticket had its minimums but no agreements.
 - Suppose that dividing what the standing agreements leave by weight, before any leg is raised, puts a

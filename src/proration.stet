@@ -1,6 +1,6 @@
 // Decides which of a ticket's agreements stand, and gives each leg its share.
 
-part proofs/proration
+part proofs/groups, proofs/proration
 
 import ./division {
   Stake, Weight, covers_floors, divide, find_short_leg, is_all_fixed, weight_gives_less,
@@ -79,11 +79,7 @@ pub fn prorate(fare: Amount, legs: [Leg]) -> Proration {
   }
 
   // No agreements stay set aside that could stand together, beside the others.
-  claim if succeeds {
-    every together: List<Stake> {
-      if could_stand(fare, legs, result.agreed, together) { together == result.agreed }
-    }
-  }
+  claim if succeeds { could_no_more_stand(fare, legs, result.agreed) }
 
   // One that does the harm isn't left standing, with the short leg raised at the others' cost.
   claim if succeeds {
@@ -114,6 +110,8 @@ pub fn prorate(fare: Amount, legs: [Leg]) -> Proration {
       losing_is_no_gain(fare, agreed, raised, shares, i, promised(legs[i]) else 0)
     }
   }
+
+  proof no_group_is_left(fare, legs, agreed, raised, breaches)
 
   Proration { agreed, breaches, raised, shares }
 }
@@ -193,11 +191,30 @@ fn find_greediest(stakes: [Stake], plain_shares: [Int]) -> Size? {
 fn restore_agreements(fare: Amount, legs: [Leg], edit stakes: List<Stake>) -> List<Breach?> {
   require is_divisible(legs)
   proved require are_stakes_of(legs, stakes) and covers_floors(fare, stakes)
+  claim are_stakes_of(legs, stakes) and covers_floors(fare, stakes)
+  claim are_breaches_real(fare, legs, stakes, division.raise_to_minimums(fare, stakes), result)
+  claim has_no_findable_group(fare, legs, stakes)
+  claim keeps_agreements(old stakes, stakes)
+  claim every plain: List<Int> {
+    if is_no_leg_crowded_out(fare, plain, old stakes) { is_no_leg_crowded_out(fare, plain, stakes) }
+  }
 
   loop {
+    invariant are_stakes_of(legs, stakes) and covers_floors(fare, stakes)
+    invariant keeps_agreements(old stakes, stakes)
+    invariant every plain: List<Int> {
+      if is_no_leg_crowded_out(fare, plain, old stakes) {
+        is_no_leg_crowded_out(fare, plain, stakes)
+      }
+    }
+
+    decreases stakes.count(stake => stake.fixed is none)
+
+    spec before = stakes
     restore_cheap_agreements(fare, legs, edit stakes)
     breaches = restore_harmless_agreements(fare, legs, edit stakes)
     stakes = with_first_group(fare, legs, stakes) else return breaches
+    proof fewer_are_open(before, stakes)
   }
 }
 
@@ -297,8 +314,16 @@ fn restore_harmless_agreements(
 // with the first such group put back, if there is one.
 fn with_first_group(fare: Amount, legs: [Leg], stakes: [Stake]) -> List<Stake>? {
   proved require are_stakes_of(legs, stakes)
+  claim if result is some(restored) { is_sound_group(fare, legs, stakes, restored) }
+  claim if result is none { has_no_findable_group(fare, legs, stakes) }
 
   for at, leg in legs {
+    invariant every together: List<Stake> {
+      if is_findable_group(fare, legs, stakes, together) {
+        every i in 0..at { together[i] == stakes[i] }
+      }
+    }
+
     if stakes[at] == leg.with_agreement() { continue }
     if with_group(fare, legs, stakes, at) is some(restored) { return restored }
   }
@@ -311,20 +336,76 @@ fn with_first_group(fare: Amount, legs: [Leg], stakes: [Stake]) -> List<Stake>? 
 // whose agreed amount overdraws the fare.
 fn with_group(fare: Amount, legs: [Leg], stakes: [Stake], at: Size) -> List<Stake>? {
   require at < legs.size
-  proved require are_stakes_of(legs, stakes)
+  proved require are_stakes_of(legs, stakes) and stakes[at].fixed != promised(legs[at])
+  claim if result is some(restored) { is_sound_group(fare, legs, stakes, restored) }
+  claim if result is none {
+    every together: List<Stake> {
+      if is_findable_group(fare, legs, stakes, together) { together[at] == stakes[at] }
+    }
+  }
 
   var trial = copy stakes
   trial[at] = legs[at].with_agreement()
   loop {
-    shares = divide(fare, trial)
-    if find_short_leg(trial, shares) is none { return trial }
+    invariant are_stakes_of(legs, trial) and keeps_agreements(stakes, trial)
+    invariant trial[at].fixed is not none
 
-    for i, leg in legs {
-      if shares[i] >= trial[i].floor() { continue }
-      if trial[i] == leg.with_agreement() { return none }
-      trial[i] = leg.with_agreement()
+    // It never strays outside a group that could stand.
+    invariant every together: List<Stake> {
+      if is_findable_group(fare, legs, stakes, together) and together[at] != stakes[at] {
+        keeps_agreements(trial, together)
+      }
+    }
+
+    decreases trial.count(stake => stake.fixed is none)
+
+    shares = divide(fare, trial)
+    if find_short_leg(trial, shares) is none {
+      proof floors_are_covered(trial, shares)
+      proof none_is_far_short(fare, trial, shares)
+      return trial
+    }
+
+    prove every together: List<Stake> {
+      if is_findable_group(fare, legs, stakes, together) and together[at] != stakes[at] {
+        are_short_legs_in(together, trial, shares)
+      }
+    } by {
+      only_the_group_is_short(fare, legs, stakes, trial, shares, together)
+    }
+
+    spec before = trial
+    trial = try with_short_legs_agreed(legs, trial, shares)
+    proof fewer_are_open(before, trial)
+  }
+}
+
+// Returns none unless each short leg has an agreement that's set aside.
+fn with_short_legs_agreed(legs: [Leg], take stakes: List<Stake>, shares: [Int]) -> List<Stake>? {
+  require shares.size == legs.size, stakes.size == legs.size
+  claim if result is some(after) {
+    after.size == legs.size and every i, stake in old stakes {
+      if shares[i] < stake.floor() {
+        after[i] == legs[i].with_agreement() and after[i] != stake
+      } else {
+        after[i] == stake
+      }
     }
   }
+
+  claim if result is none {
+    any i, stake in old stakes {
+      shares[i] < stake.floor() and stake == legs[i].with_agreement()
+    }
+  }
+
+  for i, leg in legs {
+    if shares[i] >= stakes[i].floor() { continue }
+    if stakes[i] == leg.with_agreement() { return none }
+    stakes[i] = leg.with_agreement()
+  }
+
+  stakes
 }
 
 // Finds the minimum that would be broken by putting back the agreement of the leg at `at`.
@@ -457,6 +538,12 @@ spec fn is_none_far_short(fare: Int, stakes: [Stake]) -> Bool {
     if stake.fixed is none {
       not weight_gives_less(fare, stakes, stake.weight, stake.minimum - 1)
     }
+  }
+}
+
+spec fn could_no_more_stand(fare: Int, legs: [Leg], stakes: [Stake]) -> Bool {
+  every together: List<Stake> {
+    if could_stand(fare, legs, stakes, together) { together == stakes }
   }
 }
 
