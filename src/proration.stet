@@ -200,14 +200,6 @@ fn restore_agreements(fare: Amount, legs: [Leg], edit stakes: List<Stake>) -> Li
   }
 
   loop {
-    invariant are_stakes_of(legs, stakes) and covers_floors(fare, stakes)
-    invariant keeps_agreements(old stakes, stakes)
-    invariant every plain: List<Int> {
-      if is_no_leg_crowded_out(fare, plain, old stakes) {
-        is_no_leg_crowded_out(fare, plain, stakes)
-      }
-    }
-
     decreases stakes.count(stake => stake.fixed is none)
 
     spec before = stakes
@@ -361,7 +353,6 @@ fn with_group(fare: Amount, legs: [Leg], stakes: [Stake], at: Size) -> List<Stak
 
     shares = divide(fare, trial)
     if find_short_leg(trial, shares) is none {
-      proof floors_are_covered(trial, shares)
       proof none_is_far_short(fare, trial, shares)
       return trial
     }

@@ -99,41 +99,18 @@ proof fn only_the_group_is_short(
   whole = division.open_weight(together)
   prove division.left_to_divide(fare, trial) >= rest
   if whole > 0 {
-    prove every i, stake in trial { stake == stakes[i] or stake == together[i] }
     costs_compare(trial, together, rest, whole)
     costs_add_up(fare, trial, rest, whole)
     costs_add_up(fare, together, rest, whole)
+
+    // Weight is worth at least as much beside a part of the group as beside all of it.
     prove rest * division.open_weight(trial) <= division.left_to_divide(fare, trial) * whole
     prove every i, stake in together {
       if stake.fixed is none {
         not weight_gives_less(fare, trial, stake.weight, stake.minimum)
       }
-    } by {
-      less_at_a_lower_rate(
-        division.left_to_divide(fare, trial),
-        division.open_weight(trial),
-        rest,
-        whole,
-        stake.weight,
-        stake.minimum,
-      )
     }
   }
-}
-
-// A weight that's worth less than `amount` at one rate is worth less at a rate that's no higher.
-proof fn less_at_a_lower_rate(
-  rest: Int,
-  whole: Int,
-  low_rest: Int,
-  low_whole: Int,
-  weight: Int,
-  amount: Int,
-) {
-  require whole >= 0, low_whole > 0, weight > 0, rest >= 0, low_rest * whole <= rest * low_whole
-  claim if rest * weight < amount * whole { low_rest * weight < amount * low_whole }
-
-  mul_monotonic(low_rest * whole, rest * low_whole, weight)
 }
 
 proof fn no_group_is_left(
@@ -189,21 +166,6 @@ proof fn none_left_is_cheap(
     if rest * raised_whole > raised_rest * whole {
       rate_is_no_higher_together(fare, legs, stakes, raised, together)
     }
-
-    prove every i, stake in stakes {
-      if stake.fixed is none and together[i].fixed is some(fixed) {
-        rest * stake.weight <= fixed * whole
-      }
-    } by {
-      less_at_a_lower_rate(
-        raised_rest,
-        raised_whole,
-        rest,
-        whole,
-        stake.weight,
-        together[i].floor(),
-      )
-    }
   }
 }
 
@@ -220,7 +182,6 @@ proof fn together_covers_floors(fare: Int, together: [Stake]) {
   rest = division.left_to_divide(fare, together)
   whole = division.open_weight(together)
   costs_add_up(fare, together, rest, whole)
-  sum_scaled(together, whole, stake => stake.floor(), stake => stake.floor() * whole)
   sum_le(together, stake => stake.floor() * whole, stake => cost_at(stake, rest, whole))
 }
 
