@@ -62,6 +62,47 @@ test "two agreements aren't set aside for each other because a third was" {
   expect result.breaches == [none, Breach { leg: 0, minimum: 130, would_get: 70 }, none]
 }
 
+test "of two groups that can't both stand, the one that starts at the earlier leg does" {
+  // The first and third legs' agreements can stand with the second's or the fourth's.
+  legs = [
+    Leg { weight: 1, minimum: 100, granted: 150 },
+    Leg { weight: 1, minimum: 10, granted: 110 },
+    Leg { weight: 1, minimum: 80, granted: 190 },
+    Leg { weight: 10, granted: 600 },
+    Leg { weight: 5, minimum: 50 },
+  ]
+  expect shares_of(1000, legs) == [150, 110, 190, 367, 183]
+  expect_as_model(1000, legs)
+}
+
+test "one group may be put back after another" {
+  legs = [
+    Leg { weight: 1, minimum: 60, granted: 160 },
+    Leg { weight: 2, minimum: 90, granted: 140 },
+    Leg { weight: 1, minimum: 30, granted: 170 },
+    Leg { weight: 2, minimum: 50, granted: 170 },
+    Leg { weight: 20, granted: 800 },
+  ]
+  expect shares_of(1000, legs) == [160, 140, 170, 170, 360]
+  expect_as_model(1000, legs)
+}
+
+test "after a group, agreements are put back singly before another group is tried" {
+  // The third leg's is harmless alone. The second's needs the fourth's, and then leaves no room for
+  // it.
+  legs = [
+    Leg { weight: 1, minimum: 60, granted: 80 },
+    Leg { weight: 1, granted: 150 },
+    Leg { weight: 2, granted: 100 },
+    Leg { weight: 1, minimum: 20, granted: 90 },
+    Leg { weight: 1, minimum: 90, granted: 230 },
+    Leg { weight: 20, granted: 300 },
+    Leg { weight: 10, minimum: 60 },
+  ]
+  expect shares_of(1000, legs) == [80, 18, 100, 90, 230, 300, 182]
+  expect_as_model(1000, legs)
+}
+
 test "an agreement that takes nothing from the others isn't blamed for a short leg" {
   result = prorate(1000, [
     Leg { weight: 1, minimum: 100 },
