@@ -1074,3 +1074,24 @@ test "agreements that can only be paid together stand, unless another leg would 
     expect run_command("in.csv --tables t") == CommandResult { stdout }
   })
 }
+
+test "a ticket that's lost its leading zeros isn't paid again" with scenarios {
+  with_example(() => {
+    to_boston_by_aa = "AA,900,USD,LHR-JFK BA; JFK-BOS AA\n"
+    write_file("aa.csv", "{issued_header}001-2412345678,{to_boston_by_aa}")
+    write_file(
+      "ba.csv",
+      "{issued_header}125-1,BA,900,USD,FRA-LHR LH; LHR-JFK BA\n12412345678,{to_boston_by_aa}",
+    )
+    expect run_command("aa.csv ba.csv --tables t --clear USD")
+      == bad_input("ba.csv: line 3: ticket 12412345678 is listed twice")
+  })
+}
+
+test "a ticket whose number a spreadsheet has rounded isn't paid again" with scenarios {
+  with_example(() => {
+    rest = "BA,900,USD,FRA-LHR LH; LHR-JFK BA\n"
+    expect clear("1252412345678,{rest}1.25241E+12,{rest}", "")
+      == bad_input("in.csv: line 3: ticket 1.25241E+12 has lost its number")
+  })
+}
