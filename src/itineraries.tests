@@ -63,7 +63,7 @@ table Symbol | capital: Str | small: Str {
   z          | "Z"          | "\u{ff5a}"
   accented   | "A\u{301}"   | "\u{e1}"
   slashed    | "\u{d8}"     | "\u{d8}"
-  zero       | "0"          | "0"
+  zero       | "0"          | "\u{ff10}"
   dot        | "."          | "."
 }
 
@@ -90,7 +90,8 @@ test "a ticket is a repeat just if its number is, however that's typed" (
   for keys in tickets.filter(keys => not keys.is_empty()) {
     id = typed(keys)
     rows.add("{id},1,USD,FRA-LHR LH\n")
-    number = keys.map(key => key.symbol)
+    first_that_counts = keys.find_where(key => key.symbol != :zero) else keys.size
+    number = keys[first_that_counts..].map(key => key.symbol)
     if numbers.has(number) {
       expect problem(rows) == "{numbers.size + 2}: ticket {id} is listed twice"
       return
@@ -101,6 +102,47 @@ test "a ticket is a repeat just if its number is, however that's typed" (
   }
 
   expect read_tickets(header + rows).map(ticket => ticket.id) == ids
+}
+
+// The ways that a spreadsheet may save a whole number: as it is, padded, or rounded to some digits.
+fn saved_forms(number: Int) -> List<Text> {
+  digits = "{number}"
+  var forms: List<Text> = [digits, number.zero_pad(13), number.zero_pad(20)]
+  for kept in 1..=digits.size {
+    mantissa = if kept == 1 { "{digits[..1]}" } else { "{digits[..1]}.{digits[1..kept]}" }
+    forms.push("{mantissa}E+{(digits.size - 1).zero_pad(2)}")
+    forms.push("{mantissa}e+{digits.size - 1}")
+  }
+
+  forms
+}
+
+test "no ticket is paid twice, however a spreadsheet saves its number" (airline: u8, serial: u32) {
+  written = "{Int(airline).zero_pad(3)}-{Int(serial).zero_pad(10)}"
+  for saved in saved_forms(Int(airline) * 10_000_000_000 + serial) {
+    for (first, second) in [(written, saved), (saved, written)] {
+      expect problem("{first},1,USD,FRA-LHR LH\n{second},1,USD,FRA-LHR LH") != "none"
+    }
+  }
+}
+
+test "only zeros at the start of a ticket's id are ignored, and other marks count" {
+  ids: List<Text> = ["00", "T01", "T1", "010", "100", "1", "125-241", "125/241", "0/1", "1.0"]
+  rows = ids.map(id => "{id},1,USD,FRA-LHR LH\n").join("")
+  expect read_tickets(header + rows).map(ticket => ticket.id) == ids
+
+  twin = each("0", "0-0", "-0 01", "0t1", "10")
+  expect problem("{rows}{twin},1,USD,FRA-LHR LH") == "12: ticket {twin} is listed twice"
+}
+
+test "an id has lost its number just if it ends in E+ and digits" {
+  for id in ["1.25241E+12", "1e+5", "E+0", "A+1E+12", "1E+12\u{200b}", "1\u{ff25}+\u{ff11}"] {
+    expect problem("{id},1,USD,FRA-LHR LH") == "2: ticket {id} has lost its number"
+  }
+
+  for id in ["1E12", "1E-12", "1E+", "1E+12A", "1E+1.2", "1E+1-2", "1F+12", "+12", "1E++2", "É+1"] {
+    expect problem("{id},1,USD,FRA-LHR LH") == "none"
+  }
 }
 
 test "no dash makes a ticket a new one, wherever it's put" {

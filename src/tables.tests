@@ -99,3 +99,8 @@ test "dashes and capitals tell one term from another" {
   found = terms_in("A-1,BA,,,,1,,\nA1,AA,,,,1,,\na1,JL,,,,1,,\n--,LH,,,,1,,")
   expect found.values().map(term => term.id) == ["A-1", "A1", "a1", "--"]
 }
+
+test "a term's id keeps its leading zeros, and may end in E+ and digits" {
+  found = terms_in("01,BA,,,,1,,\n1,AA,,,,1,,\n1E+12,JL,,,,1,,")
+  expect found.values().map(term => term.id) == ["01", "1", "1E+12"]
+}
