@@ -18,7 +18,7 @@
 6. A carrier's settlement depends on its own legs' shares alone. Currency rounding is shown
    separately. It's at most half a unit, except on a minimum, where it may add as much as a unit.
 7. No ticket is paid twice in a run, whichever files list it and however its id's dashes and capitals
-   are typed, and none is left out without a word.
+   are typed, with or without its leading zeros, and none is left out without a word.
 8. No agreement or minimum is accepted with an airport that weights.csv doesn't have.
 9. In clearing, each carrier that flew on a settled ticket, except its issuer, is owed exactly once,
    from its own shares alone. Clearing never changes a share or a Payable.
@@ -80,6 +80,10 @@
 - For tickets, dashes of any kind and the case of A to Z are ignored as well, even under an accent, so
   `é1` is `É1`. An id with nothing to see but dashes is malformed. A repeat is named by the later line
   and its id as written. `A-1`, `A1` and `a1` are still three agreements, or three minimums.
+- Zeros at the start of a ticket's id are ignored once those differences have been, so `0-01` is `1`. `0`
+  is still an id, the same as `00`. `01` and `1` are two agreements, or two minimums.
+- In asking whether a ticket's id ends in `E+` or `e+` and digits, spaces, characters that can't be seen
+  and the form of a letter or digit are ignored, but dashes aren't. A term's id may end that way.
 - A ticket is refused by itself if its currency, a carrier or a weight is missing, if its fare has a
   fraction of the smallest unit, or if its amounts don't fit in 63 bits.
 - A fare may be zero but not negative, so there are no refunds.

@@ -114,7 +114,11 @@ run stops, even if no ticket would use it. There needn't be a weight between its
 no list of classes, so a mistyped class can't be noticed: the term just misses the legs it was meant for.
 
 A ticket that's listed twice, in one file or in two, stops the run, whatever spaces, dashes or capitals
-from A to Z its id is typed with, so `ab-1`, `AB-1` and `AB1` are one ticket. A ticket that's in two
+from A to Z its id is typed with, so `ab-1`, `AB-1` and `AB1` are one ticket. Zeros at its start are
+ignored too, since a spreadsheet drops them: `001-2412345678` is `12412345678`, but `T01` isn't `T1`. An id
+that ends in `E+` or `e+` and digits, as `1.25241E+12` does, has lost its number, and stops the run.
+
+Other marks, such as `/`, still count, so `125/241` and `125-241` are both paid. A ticket that's in two
 separate runs isn't noticed, and nor is a repeat that's typed with a look-alike letter from another
 alphabet.
 
@@ -196,7 +200,7 @@ are handed to the report's wording. They hold for every ticket and every set of 
 - Which of several agreements gives way, and who gets an odd unit, against a plain model.
 - Reading the files: that every row becomes a ticket or stops the run, that each file fills the right
   table, that a term with known airports is accepted, and that a repeated id is noticed if it only
-  looks the same or, for a ticket, differs in its dashes and capitals.
+  looks the same or, for a ticket, differs in its dashes, capitals and leading zeros.
 - That a ticket is read the same whichever file it's in, and wherever that file is named, so that several
   files give what they would if they were pasted into one. Also that a message names the right file and
   line.

@@ -80,6 +80,10 @@ fn read_ticket(row: TicketRow, issuer: Text?, edit seen: Set<Text>) -> Ticket {
     fail BadRow { message: "ticket: must have more than dashes" }
   }
 
+  if has_lost_its_number(row.ticket) {
+    fail BadRow { message: "ticket {row.ticket} has lost its number" }
+  }
+
   if not seen.add(key) {
     fail BadRow { message: "ticket {row.ticket} is listed twice" }
   }
@@ -88,16 +92,27 @@ fn read_ticket(row: TicketRow, issuer: Text?, edit seen: Set<Text>) -> Ticket {
   Ticket { id: row.ticket, issuer, fare: row.fare, currency: row.currency, flights }
 }
 
+// A spreadsheet may save 1252412345678 as 1.25241E+12, which could be any of many tickets.
+fn has_lost_its_number(id: Str) -> Bool {
+  visible = id_key(id)
+  (before, some(exponent)) = visible.cut_last('+') else return false
+  (before.ends_with("E") or before.ends_with("e"))
+    and not exponent.is_empty()
+    and exponent.bytes.all(byte => byte.is_digit())
+}
+
 // `id_key` turns other dashes into '-', but not the swung dash, the hyphen bullet, or the modifier
 // and heavy minus signs.
 const dashes: [Char; 5] = ['-', '\u{2053}', '\u{2043}', '\u{2d7}', '\u{2796}']
 
 // Two tickets are the same if their keys are. Unlike a term's id, a ticket's number may be typed
-// with or without its dashes, and with A to Z in either case.
+// with or without its dashes and leading zeros, and with A to Z in either case.
 pub fn ticket_key(id: Str) -> Text {
   var key = ""
   for c in id_key(id).chars {
-    if not dashes.has(c) { key.push_char(c.upper_ascii()) }
+    if dashes.has(c) { continue }
+    if key == "0" { key.clear() }  // A leading zero is only kept if nothing follows it.
+    key.push_char(c.upper_ascii())
   }
 
   unicode.nfkd(key)  // Accents that a dash kept apart have to be put in order.
