@@ -1095,3 +1095,19 @@ test "a ticket whose number a spreadsheet has rounded isn't paid again" with sce
       == bad_input("in.csv: line 3: ticket 1.25241E+12 has lost its number")
   })
 }
+
+test "a file whose lines end in an unusual way stops the run, and doesn't lose its rows"
+    with scenarios {
+  with_example(() => {
+    message = "line 1: the headings have a control character or an unusual line ending"
+    write_file("in.csv", "{header}T0,900,USD,FRA-LHR LH; LHR-JFK BA\n")
+    write_file("nel.csv", "ticket,fare,currency,legs,agent\u{85}T1,900,USD,FRA-LHR LH,Meier\u{85}")
+    expect run_command("in.csv nel.csv --tables t") == bad_input("nel.csv: {message}")
+
+    write_file(
+      "t/agreements.csv",
+      "{samples.term_header.trim()},note\u{2028}BA-ATLANTIC,BA,LHR,JFK,,,400,GBP,x\u{2028}",
+    )
+    expect run_command("in.csv --tables t") == bad_input("t/agreements.csv: {message}")
+  })
+}
