@@ -104,6 +104,39 @@ test "a heading is malformed if it has a line break and the commas of the column
   expect problem("airport,name,\"a,b,c,d,e\",\"f\ng\"\n") == "none"
 }
 
+test "however a file's lines end, every row is read or the file is refused" {
+  endings = ["\n", "\r\n", "\r", "\n\r", "\u{0}"] + samples.unusual_line_endings
+  after_headings = each(endings)
+  after_rows = each(endings)
+  rows = ["LHR,A,x", "JFK,B,y", "HND,C,z"][..each(1..=3)]
+  text = "airport,name,note{after_headings}{rows.join(after_rows)}{each("", after_rows)}"
+  found = stops(text) catch _ { return }
+  expect found.size == rows.size
+}
+
+test "a heading may have any character but a control character or a line separator" {
+  for code in 0..0x3000 {
+    c = Char.of(u32(code)) else panic("there are no surrogates here")
+    if c == '"' { continue }
+    is_refused = c is not '\t' | '\r' | '\n'
+      and (code < 0x20 or 0x7f <= code <= 0x9f or code is 0x2028 | 0x2029)
+    expected = if is_refused {
+      "3: the headings have a control character or an unusual line ending"
+    } else {
+      "none"
+    }
+
+    expect problem("\n\nairport,name,\"{c}\"\n") == expected
+    expect problem("airport,name,note\nLHR,A,\"{c}\"\n") == "none"
+  }
+}
+
+test "a long file with unusual line endings isn't blamed for repeating a heading" {
+  ending = each(samples.unusual_line_endings)
+  expect problem("airport,name,note{ending}LHR,A,x{ending}JFK,A,x{ending}")
+    == "1: the headings have a control character or an unusual line ending"
+}
+
 test "a note may have several lines, or many commas" {
   text = "airport,name,\"long\nnote\"\nLHR,A,\"one, two\nthree\"\nJFK,B,\"a, b, c, d\"\n"
   expect stops(text) == ["LHR A", "JFK B"]
