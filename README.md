@@ -94,6 +94,9 @@ its headings. A table can't be a link that leads out of the folder. Codes are in
 | carriers.csv | `carrier,currency` | The currency that the carrier is paid in. |
 | currencies.csv | `currency,decimals,rate` | How much of it one unit of a base currency buys. Any base will do. |
 
+Lines end in LF or CR LF. A file whose lines end in some other way would be all headings, so it's malformed
+if its headings hold U+2028, U+2029 or any control character but a tab, CR or LF.
+
 A quoted cell may have several lines. But stray quotes, such as ditto marks (`"`), can make one row of
 several, so there are two limits, and a file that's past either is malformed:
 

@@ -52,9 +52,11 @@ fn is_dash(c: Char) -> Bool { unicode.category(c) == :dash_punctuation or c == m
 // a misspelled heading can't turn a condition off. Other columns are ignored.
 pub fn each_row<Row: csv.Csv + Owned>(text: Str, handle: fn(Row) fails BadRow) {
   {
-    var reader = csv.named_reader(text, ',')
     columns = csv.column_names<Row>()
-    check_headings(reader.names, columns.size, reader.line)
+    (headings, line) = first_row(text)
+    check_headings(headings, columns.size, line)
+
+    var reader = csv.named_reader(text, ',')
     reader.rename_columns(name => name.trim().lower_ascii())
     for column in columns {
       if not reader.names.has(column) {
@@ -77,12 +79,32 @@ pub fn each_row<Row: csv.Csv + Owned>(text: Str, handle: fn(Row) fails BadRow) {
   }
 }
 
-// Two stray quotes make one heading of all the rows between them. That heading has a line break,
-// and at least the commas of a row that has only the columns that are needed.
+// Returns its cells, if there is one, and its line.
+fn first_row(text: Str) -> (List<Text>, Int) {
+  var reader = csv.reader(text, ',')
+  _ = reader.next()
+  (reader.row, reader.line)
+}
+
+// Refuses headings that may have taken in the rows below them.
 fn check_headings(headings: [Text], needed_columns: Int, line: Int) {
+  // A file whose lines end in some other way is all one row.
+  if headings.any(heading => heading.char_list().any(c => is_barred_from_headings(c))) {
+    fail BadLine {
+      line,
+      message: "the headings have a control character or an unusual line ending",
+    }
+  }
+
+  // Two stray quotes make one heading of all that's between them. It has a line break, and at least
+  // the commas of a row that has only the columns that are needed.
   if headings.any(heading => heading.has('\n') and heading.count(",") >= needed_columns - 1) {
     fail quoted_row(line)
   }
+}
+
+fn is_barred_from_headings(c: Char) -> Bool {
+  c is not '\t' | '\r' | '\n' and (unicode.category(c) == :control or is_line_ending(c))
 }
 
 // Stray quotes, such as ditto marks, can make one row of several. It then has the commas of at
