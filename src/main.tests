@@ -1111,3 +1111,30 @@ test "a file whose lines end in an unusual way stops the run, and doesn't lose i
     expect run_command("in.csv --tables t") == bad_input("t/agreements.csv: {message}")
   })
 }
+
+test "spaces beside quoted cells and in blank headings are ignored" with scenarios {
+  with_example(() => {
+    lines = [
+      `ticket, issuer, fare, currency, "legs" , note, , `,
+      `T01, LH, 900, USD, "FRA-LHR LH; LHR-JFK BA", "Meier, Ann`,
+      `Frankfurt" , , `,
+      `T1, BA, 400, GBP,"LHR-JFK BA; JFK-BOS AA" , , , `,
+      `0, LH, 100, EUR, FRA-LHR LH, , , `,
+      `010, AA, 100, EUR, FRA-LHR LH, , , `,
+      `100, AA, 200, EUR, FRA-LHR LH, , , `,
+    ]
+    stdout = """
+      ticket,issuer,carrier,fare_currency,share,currency,rounding,payable,bill_currency,bill_rounding,bill,refused
+      T01,LH,LH,USD,391.42,EUR,-0.004654,361.55,,,,
+      T01,LH,BA,USD,508.58,GBP,+0.001830,400.00,USD,0.000000,508.58,
+      T1,BA,BA,GBP,379.44,GBP,0.000000,379.44,,,,
+      T1,BA,AA,GBP,20.56,USD,-0.001132,26.14,USD,-0.001132,26.14,
+      0,LH,LH,EUR,100.00,EUR,0.000000,100.00,,,,
+      010,AA,LH,EUR,100.00,EUR,0.000000,100.00,USD,-0.000258,108.26,
+      100,AA,LH,EUR,200.00,EUR,0.000000,200.00,USD,-0.000515,216.52,
+
+      """
+    write_file("in.csv", lines.join("\n") + "\n")
+    expect run_command("in.csv --tables t --clear USD --ledger") == CommandResult { stdout }
+  })
+}
