@@ -25,6 +25,52 @@ test "a spreadsheet's export is read" {
   expect stops("airport,name\n").is_empty()
 }
 
+// Writes the rows with spaces or tabs around any cell, and quotes around any or all of them.
+fn with_random_spaces(rows: [List<Text>], edit rng: random.Rng) -> Text {
+  spaces = ["", "", " ", "  ", "\t"]
+  var text = ""
+  for row in rows {
+    for at, cell in row {
+      is_quoted = cell.has(',') or cell.has('"') or cell.has('\n') or rng.below(2) == 0
+      written = if is_quoted { "\"{cell.replace("\"", "\"\"")}\"" } else { copy cell }
+      if at > 0 { text.add(",") }
+      text.add("{spaces[rng.below(spaces.size)]}{written}{spaces[rng.below(spaces.size)]}")
+    }
+
+    text.add(if rng.below(2) == 0 { "\n" } else { "\r\n" })
+  }
+
+  text
+}
+
+test "spaces around any cells change nothing that's read, and no line in a message" {
+  rows: List<List<Text>> = [
+    ["", "airport", "", "name", "a \"long\"\nnote", "", ""],
+    ["", "LHR", "x", "London, \"Heathrow\" , T5", "one\n two", "", ""],
+    ["", "", "", "", "", "", ""],
+    ["x", "JFK", "", "", "", "", "x"],
+  ]
+  bad_row: List<Text> = ["", "XXX", "", "", "", "", ""]
+
+  var rng = random.new(2)
+  start = each("", "\u{feff}", "\n\r\n")
+  for _ in 0..1000 {
+    expect stops(start + with_random_spaces(rows, edit rng))
+      == ["LHR London, \"Heathrow\" , T5", "JFK -"]
+
+    // The first problem is the one that's given, even if the file has a stray quote further on.
+    expect problem("{start}{with_random_spaces(rows + [bad_row], edit rng)}\"")
+      == "{7 + start.count("\n")}: no such airport"
+  }
+}
+
+test "spaces don't excuse a repeated heading, or text beside a quoted cell" {
+  expect problem("\nairport,name, \"name\" , , \n") == "2: two columns have the same name"
+  for cell in [`"A" "B"`, `"A" B`, `A "B"`] {
+    expect stops("airport,name\nLHR, {cell} \n") fails BadLine { line: 2, .. }
+  }
+}
+
 test "every column has to be there, even if there are no rows" {
   expect problem("airport,nmae\nLHR,Heathrow\n") == "1: there's no column named name"
   expect problem("LHR,Heathrow\n") == "1: there's no column named airport"
@@ -60,8 +106,9 @@ test "wherever two quotes are put, every row is read or the file is refused" {
 
 test "whichever notes are ditto marks, every row is read as it's written or the file is refused" {
   ending = each(["\n", "\r\n", "\r"] + samples.unusual_line_endings)
+  ditto = each("\"", " \" ")
   for dittos in 0..1 << 12 {
-    notes = List.filled_by(12, at => if (dittos >> at) & 1 == 1 { "\"" } else { "x" })
+    notes = List.filled_by(12, at => if (dittos >> at) & 1 == 1 { ditto } else { "x" })
     rows = List.filled_by(
       3,
       at => "{notes[4 * at]},A{at},{notes[4 * at + 1..4 * at + 4].join(",")},N{at}",
