@@ -91,7 +91,8 @@
   an amount that's much over 922 trillion, is malformed.
 - Headings may be in any order or case. Other columns, empty lines, rows of blank cells below the
   headings and spaces around cells are ignored. A row with too few or too many cells is malformed, and
-  so is a heading that's repeated, even one that's ignored.
+  so is a heading that's repeated, even one that's ignored, unless it's empty or just spaces.
+- Spaces and tabs before an opening quote and after a closing one are ignored, in headings too.
 - In README.md's limit on a row of several lines, a lone CR, U+000B, U+000C, U+001E, U+0085, U+2028 and
   U+2029 end a line too. In its limit on a heading, only LF does.
 

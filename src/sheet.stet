@@ -53,10 +53,12 @@ fn is_dash(c: Char) -> Bool { unicode.category(c) == :dash_punctuation or c == m
 pub fn each_row<Row: csv.Csv + Owned>(text: Str, handle: fn(Row) fails BadRow) {
   {
     columns = csv.column_names<Row>()
-    (headings, line) = first_row(text)
+    var strict = csv.repair(text, ',', csv.Leniency { trim_around_quotes: true })
+    (headings, line) = first_row(strict)
     check_headings(headings, columns.size, line)
+    strict = with_trimmed_headings(strict, headings, line)
 
-    var reader = csv.named_reader(text, ',')
+    var reader = csv.named_reader(strict, ',')
     reader.rename_columns(name => name.trim().lower_ascii())
     for column in columns {
       if not reader.names.has(column) {
@@ -84,6 +86,20 @@ fn first_row(text: Str) -> (List<Text>, Int) {
   var reader = csv.reader(text, ',')
   _ = reader.next()
   (reader.row, reader.line)
+}
+
+const spaces = ascii_set(" \t")
+
+// A named reader takes two headings that are just spaces for a repeat, before they can be renamed.
+// So this writes the headings again without their spaces, and keeps every row on its line.
+fn with_trimmed_headings(text: Str, headings: [Text], line: Int) -> Text {
+  var writer = csv.Writer.for_programs(',')
+  writer.write_row(headings.map(heading => copy heading.trim_chars(spaces)))
+  top = "\n".repeat(line - 1) + writer.take_text()
+
+  var rows = text
+  for _ in 0..top.count("\n") { rows = rows.cut('\n').1 else "" }
+  top + rows
 }
 
 // Refuses headings that may have taken in the rows below them.
