@@ -102,11 +102,15 @@ several, so there are two limits, and a file that's past either is malformed:
 
 - Below the headings, a row that runs over several lines has to hold fewer commas than two rows would,
   counting those inside its cells. With eight columns, that's at most 13. The message gives its first line.
-- A heading that has a line break has to hold fewer commas than a row of just the columns above would. In
+- A heading that has a line break has to hold fewer commas than a row of just the needed columns would. In
   the itineraries that's at most two, or three with `--clear`.
 
 Quotes that stay within those limits aren't noticed. So a row can still be lost if they join it to the
 headings, or to a line that has too few cells to be a row.
+
+A file that's cut short may go unnoticed, since its last line needs no ending: a fare of 1800 that's cut to
+180 is settled as 180. Other columns, such as `status` or `class`, have no effect on a ticket. One that's
+marked `VOID` is paid, and a class only counts if it's in the legs.
 
 An agreement or a minimum covers the legs that match its `carrier`, `from`, `to` and `class`, where a
 blank matches anything. The most specific is the one that fills in the most of those four. Among as
@@ -200,10 +204,13 @@ are handed to the report's wording. They hold for every ticket and every set of 
 
 - That once the short legs have been raised, no agreement stands that holds another leg at its
   minimum, to within a unit for each leg.
-- Which of several agreements gives way, and who gets an odd unit, against a plain model.
+- Which of several agreements gives way, which group is put back first, and who gets an odd unit, against
+  a plain model.
 - Reading the files: that every row becomes a ticket or stops the run, that each file fills the right
   table, that a term with known airports is accepted, and that a repeated id is noticed if it only
   looks the same or, for a ticket, differs in its dashes, capitals and leading zeros.
+- That stray quotes and unusual line endings lose no row, within the limits above, that spaces around cells
+  are ignored, and that an id which has lost its number is refused.
 - That a ticket is read the same whichever file it's in, and wherever that file is named, so that several
   files give what they would if they were pasted into one. Also that a message names the right file and
   line.
