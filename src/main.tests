@@ -1138,3 +1138,265 @@ test "spaces beside quoted cells and in blank headings are ignored" with scenari
     expect run_command("in.csv --tables t --clear USD --ledger") == CommandResult { stdout }
   })
 }
+
+test "an agreement is topped up by weight or to its minimum, or is set aside if it overdraws"
+    with scenarios {
+  with_example(() => {
+    agreements = """
+      LH-40,LH,,,,40,,
+      BA-40,BA,,,,40,,
+      AA-LOW,AA,,,,,5,USD
+      JL-HIGH,JL,,,,,120,USD
+
+      """
+    tickets = """
+      ALL,100.00,USD,FRA-LHR LH; LHR-JFK BA
+      LOW,100.00,USD,LHR-JFK UA; JFK-BOS AA
+      OVER,100.00,USD,LHR-JFK UA; JFK-HND JL
+
+      """
+    stdout = """
+      Ticket ALL: USD 100.00
+
+        Leg  Term             Stated    USD  Rounding
+        1    agreement LH-40  40%     40.00
+        2    agreement BA-40  40%     40.00
+
+        Leg  Route    Carrier  Class  Weight   Share  Basis
+        1    FRA-LHR  LH                 406   42.11  agreement LH-40, plus 406/3857 of 20.00
+        2    LHR-JFK  BA                3451   57.89  agreement BA-40, plus 3451/3857 of 20.00
+             Total                            100.00
+
+        Carrier  Share    Rate  Currency  Converted   Rounding  Payable
+        LH       42.11  0.9237  EUR       38.897007  +0.002993    38.90
+        BA       57.89  0.7865  GBP       45.530485  -0.000485    45.53
+
+      Ticket LOW: USD 100.00
+
+        Leg  Term              Stated       USD  Rounding
+        2    agreement AA-LOW  USD 5.00    5.00
+        2    minimum AA-MIN    USD 20.00  20.00
+
+        Leg  Route    Carrier  Class  Weight   Share  Basis
+        1    LHR-JFK  UA                3451   80.00  3451/3451 of 80.00
+        2    JFK-BOS  AA                 187   20.00  agreement AA-LOW, raised to its minimum
+             Total                            100.00
+
+        Carrier  Share  Rate  Currency  Converted  Rounding  Payable
+        UA       80.00     1  USD       80.000000  0.000000    80.00
+        AA       20.00     1  USD       20.000000  0.000000    20.00
+
+      Ticket OVER: USD 100.00
+
+        Leg  Term               Stated         USD  Rounding
+        2    agreement JL-HIGH  USD 120.00  120.00
+
+        Agreement JL-HIGH on leg 2 is SET ASIDE:
+          leg 1 (LHR-JFK UA) would get USD -20.00, below its minimum of USD 0.00 (no share is negative).
+
+        Leg  Route    Carrier  Class  Weight   Share  Basis
+        1    LHR-JFK  UA                3451   33.76  3451/10223 of 100.00
+        2    JFK-HND  JL                6772   66.24  6772/10223 of 100.00
+             Total                            100.00
+
+        Carrier  Share    Rate  Currency   Converted  Rounding  Payable
+        UA       33.76       1  USD        33.760000  0.000000    33.76
+        JL       66.24  151.37  JPY       10026.7488   +0.2512    10027
+
+      Settlement of 3 tickets
+
+        Carrier  Tickets  Currency   Converted   Rounding  Payable
+        AA             1  USD        20.000000   0.000000    20.00
+        BA             1  GBP        45.530485  -0.000485    45.53
+        JL             1  JPY       10026.7488    +0.2512    10027
+        LH             1  EUR        38.897007  +0.002993    38.90
+        UA             2  USD       113.760000   0.000000   113.76
+
+      """
+    write_file("t/agreements.csv", samples.term_header + agreements)
+    write_file("t/minimums.csv", samples.term_header + "AA-MIN,AA,,,,,20,USD\n")
+    write_file("t/carriers.csv", "{samples.carriers_csv}UA,USD\n")
+    write_file("in.csv", header + tickets)
+    expect run_command("in.csv --tables t") == CommandResult { stdout }
+  })
+}
+
+test "each leg has its most specific terms and its own direction's weight" with scenarios {
+  with_example(() => {
+    weights = """
+      from,to,weight
+      LHR,JFK,3400
+      JFK,LHR,3500
+      JFK,BOS,200
+      LHR,MAN,200
+      FRA,LHR,200
+
+      """
+    agreements = """
+      BY-CLASS,,,,J,10,,
+      BY-TO,,,JFK,,20,,
+      BY-FROM,,LHR,,,33.3333,,
+      BY-CARRIER,BA,,,,25,,
+      ROUTE,,JFK,LHR,,45,,
+
+      """
+    minimums = "HIGH,,,,,,30,USD\nAA-LOW,AA,,,,,10,USD\n"
+    tickets = """
+      OUT,1000.01,USD,MAN-LHR BA J; LHR-JFK AA J; JFK-BOS AA
+      BACK,1000.00,USD,BOS-JFK AA J; JFK-LHR BA J; LHR-FRA LH J; FRA-LHR LH
+      ODD,100.01,USD,JFK-BOS AA; FRA-LHR LH; MAN-LHR JL
+
+      """
+    stdout = """
+      Ticket OUT: USD 1000.01
+
+        Leg  Term                  Stated        USD  Rounding
+        1    agreement BY-CARRIER  25%        250.00
+        1    minimum HIGH          USD 30.00   30.00
+        2    agreement BY-FROM     33.3333%   333.33
+        2    minimum AA-LOW        USD 10.00   10.00
+        3    minimum AA-LOW        USD 10.00   10.00
+
+        Leg  Route    Carrier  Class  Weight    Share  Basis
+        1    MAN-LHR  BA       J         200   250.00  agreement BY-CARRIER
+        2    LHR-JFK  AA       J        3400   333.33  agreement BY-FROM
+        3    JFK-BOS  AA                 200   416.68  200/200 of 416.68
+             Total                            1000.01
+
+        Carrier   Share    Rate  Currency   Converted   Rounding  Payable
+        BA       250.00  0.7865  GBP       196.625000  +0.005000   196.63
+        AA       750.01       1  USD       750.010000   0.000000   750.01
+
+      Ticket BACK: USD 1000.00
+
+        Leg  Term               Stated        USD  Rounding
+        1    agreement BY-TO    20%        200.00
+        1    minimum AA-LOW     USD 10.00   10.00
+        2    agreement ROUTE    45%        450.00
+        2    minimum HIGH       USD 30.00   30.00
+        3    agreement BY-FROM  33.3333%   333.33
+        3    minimum HIGH       USD 30.00   30.00
+        4    minimum HIGH       USD 30.00   30.00
+
+        Agreement BY-FROM on leg 3 is SET ASIDE:
+          leg 4 (FRA-LHR LH) would get USD 16.67, below its minimum of USD 30.00 (HIGH).
+
+        Leg  Route    Carrier  Class  Weight    Share  Basis
+        1    BOS-JFK  AA       J         200   200.00  agreement BY-TO
+        2    JFK-LHR  BA       J        3500   450.00  agreement ROUTE
+        3    LHR-FRA  LH       J         200   175.00  200/400 of 350.00
+        4    FRA-LHR  LH                 200   175.00  200/400 of 350.00
+             Total                            1000.00
+
+        Carrier   Share    Rate  Currency   Converted   Rounding  Payable
+        AA       200.00       1  USD       200.000000   0.000000   200.00
+        BA       450.00  0.7865  GBP       353.925000  +0.005000   353.93
+        LH       350.00  0.9237  EUR       323.295000  +0.005000   323.30
+
+      Ticket ODD: USD 100.01
+
+        Leg  Term            Stated       USD  Rounding
+        1    minimum AA-LOW  USD 10.00  10.00
+        2    minimum HIGH    USD 30.00  30.00
+        3    minimum HIGH    USD 30.00  30.00
+
+        Leg  Route    Carrier  Class  Weight   Share  Basis
+        1    JFK-BOS  AA                 200   33.34  200/600 of 100.01
+        2    FRA-LHR  LH                 200   33.34  200/600 of 100.01
+        3    MAN-LHR  JL                 200   33.33  200/600 of 100.01
+             Total                            100.01
+
+        Carrier  Share    Rate  Currency  Converted   Rounding  Payable
+        AA       33.34       1  USD       33.340000   0.000000    33.34
+        LH       33.34  0.9237  EUR       30.796158  +0.003842    30.80
+        JL       33.33  151.37  JPY       5045.1621    -0.1621     5045
+
+      Settlement of 3 tickets
+
+        Carrier  Tickets  Currency   Converted   Rounding  Payable
+        AA             3  USD       983.350000   0.000000   983.35
+        BA             2  GBP       550.550000  +0.010000   550.56
+        JL             1  JPY        5045.1621    -0.1621     5045
+        LH             2  EUR       354.091158  +0.008842   354.10
+
+      """
+    write_file("t/weights.csv", weights)
+    write_file("t/agreements.csv", samples.term_header + agreements)
+    write_file("t/minimums.csv", samples.term_header + minimums)
+    write_file("in.csv", header + tickets)
+    expect run_command("in.csv --tables t") == CommandResult { stdout }
+  })
+}
+
+test "of several reasons to refuse a ticket, the ledger has the first" with scenarios {
+  with_example(() => {
+    tickets = """
+      125-241,QF,100.005,CHF,LHR-SYD QF
+      125/241,QF,100.5,JPY,LHR-SYD QF
+      1E+1-2,ZZ,100,USD,LHR-SYD QF
+      1E12,ZZ,1,USD,LHR-SYD BA; LHR-JFK QF
+      T5,ZZ,1,USD,LHR-JFK BA
+      T6,AA,100,USD,LHR-JFK BA
+
+      """
+    stdout = """
+      ticket,issuer,carrier,fare_currency,share,currency,rounding,payable,bill_currency,bill_rounding,bill,refused
+      125-241,QF,,,,,,,,,,CHF isn't in currencies.csv
+      125/241,QF,,,,,,,,,,100.5 has more decimals than JPY does
+      1E+1-2,ZZ,,,,,,,,,,QF isn't in carriers.csv
+      1E12,ZZ,,,,,,,,,,LHR-SYD isn't in weights.csv
+      T5,ZZ,,,,,,,,,,"its legs' minimums add up to USD 15.00, more than the fare of USD 1.00"
+      T6,AA,BA,USD,100.00,GBP,0.000000,78.65,EUR,0.000000,92.37,
+
+      """
+    result = clear(tickets, "--clear EUR --ledger")
+    expect result.exit_code == 1 and result.stdout == stdout
+  })
+}
+
+test "a heading of several lines may have one more comma with --clear" with scenarios {
+  with_example(() => {
+    text = """
+      ticket,issuer,fare,currency,legs,"Name
+      (last, first, middle, title)"
+      T1,LH,900.00,USD,FRA-LHR LH; LHR-JFK BA,Meier
+
+      """
+    stdout = """
+      ticket,issuer,carrier,fare_currency,share,currency,rounding,payable,bill_currency,bill_rounding,bill,refused
+      T1,LH,LH,USD,391.42,EUR,-0.004654,361.55,,,,
+      T1,LH,BA,USD,508.58,GBP,+0.001830,400.00,USD,0.000000,508.58,
+
+      """
+    write_file("in.csv", text)
+    expect run_command("in.csv --tables t --clear USD --ledger") == CommandResult { stdout }
+    expect run_command("in.csv --tables t") == bad_input("in.csv: line 1: {quoted_row}")
+  })
+}
+
+test "a message counts blank lines, and those inside headings and cells" with scenarios {
+  with_example(() => {
+    lines = [
+      "\u{feff}",
+      `"Sold`,
+      `by" , Ticket,fare,currency,legs, , `,
+      `"Meier`,
+      `Frankfurt",0ab-1,900,USD,FRA-LHR LH,,`,
+      ",,,,,,",
+      "",
+      "web,AB\u{2043}1,900,USD,FRA-LHR LH,,",
+    ]
+    write_file("in.csv", lines.join("\r\n") + "\r\n")
+    expect run_command("in.csv --tables t")
+      == bad_input("in.csv: line 8: ticket AB\u{2043}1 is listed twice")
+  })
+}
+
+test "a bad table is reported before the clearing currency and the itineraries" with scenarios {
+  with_example(() => {
+    minimums = "LH-LEG,LH,,,,,25,EUR\nLH-NEW,LH,,,,2,,\n"
+    write_file("t/minimums.csv", samples.term_header + minimums)
+    expect run_command("none.csv --tables t --clear CHF")
+      == bad_input("t/minimums.csv: line 3: LH-NEW covers the same legs as LH-LEG")
+  })
+}
