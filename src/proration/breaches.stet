@@ -1,0 +1,94 @@
+// Decides whether one agreement has to stay set aside, and names the minimum that it would break.
+part of proration
+
+// Finds the minimum that would be broken by putting back the agreement of the leg at `at`.
+fn find_harm(fare: Amount, legs: [Leg], stakes: [Stake], raised: [Stake], at: Size) -> Breach? {
+  require legs.size > 1, at < legs.size
+  proved require are_stakes_of(legs, stakes) and covers_floors(fare, stakes)
+  proved require division.is_raised_where_short(fare, stakes, raised)
+  proved require stakes[at].fixed != promised(legs[at])
+  claim if result is not none { is_breach_real(fare, legs, stakes, raised, at, result) }
+  claim if result is none {
+    restored = stakes.with_item_at(at, legs[at].with_agreement())
+    covers_floors(fare, restored) and every plain: List<Int> {
+      if is_no_leg_crowded_out(fare, plain, stakes) { is_no_leg_crowded_out(fare, plain, restored) }
+    }
+  }
+
+  var trial = copy stakes
+  trial[at] = legs[at].with_agreement()
+  if find_new_shortfall(fare, raised, at, trial[at]) is some(breach) { return breach }
+
+  // Failing that, it may add to the shortfall of a leg that's short anyway.
+  proof cost_is_excess_over_weight(fare, stakes, trial, at)
+  if find_breach(fare, trial, at) is some(breach) and is_to_blame(fare, stakes, trial, at) {
+    return breach
+  }
+
+  prove every plain: List<Int> {
+    if is_no_leg_crowded_out(fare, plain, stakes) { is_no_leg_crowded_out(fare, plain, trial) }
+  } by {
+    restoring_crowds_none_out(fare, plain, stakes, trial, at)
+  }
+
+  none
+}
+
+// A leg may be short whatever becomes of an agreement. So the one at `at` is only blamed if it
+// leaves the others less by weight, or too little to pay their minimums. `trial` is `stakes` with
+// it.
+fn is_to_blame(fare: Amount, stakes: [Stake], trial: [Stake], at: Size) -> Bool {
+  require at < stakes.size, at < trial.size, stakes[at].fixed is none
+  proved require covers_floors(fare, stakes)
+
+  trial.sum(stake => stake.floor()) > fare
+    or division.exceeds_weight(fare, stakes, at, trial[at].floor())
+}
+
+// Finds a leg that weight keeps at or above its minimum in `raised`, where the short legs have been
+// raised, but doesn't if the leg at `at` takes more than it has there, by becoming `honored`.
+fn find_new_shortfall(fare: Amount, raised: [Stake], at: Size, honored: Stake) -> Breach? {
+  require at < raised.size, honored.fixed is not none
+  claim if result is some(breach) { is_new_shortfall(fare, raised, at, honored, breach) }
+  claim if result is none { not leaves_new_leg_short(fare, raised, at, honored) }
+
+  paid = divide(fare, raised)
+  if honored.floor() <= paid[at] { return none }
+  var trial = copy raised
+  trial[at] = honored
+  if is_all_fixed(trial) or trial.sum(stake => stake.floor()) > fare { return none }
+
+  shares = divide(fare, trial)
+  short = try find_short_leg(trial, shares)
+  prove trial[short].fixed is none
+  prove not is_all_fixed(raised) by { prove raised[short].fixed is none }
+  if raised[at].fixed is none {
+    proof division.short_before_rounding(fare, raised, raised[at].weight, paid[at], honored.floor())
+  }
+
+  Breach { leg: short, minimum: trial[short].minimum, would_get: shares[short] }
+}
+
+// Finds the minimum that's broken if the leg at `at` gets its fixed amount.
+fn find_breach(fare: Amount, stakes: [Stake], at: Size) -> Breach? {
+  require stakes.size > 1, at < stakes.size, stakes[at].fixed is not none
+  claim if result is some(breach) { breaks(fare, stakes, at, breach) }
+  claim if result is none {
+    covers_floors(fare, stakes) and is_none_far_short(fare, stakes)
+  }
+
+  if is_all_fixed(stakes) {
+    rest = division.rest_of(fare, stakes)
+    if rest >= 0 { return none }
+
+    // No leg goes by weight, so the overdraft would have to come out of another agreed amount.
+    other = if at == 0 { 1 } else { 0 }
+    minimum = stakes[other].floor()
+    return Breach { leg: other, minimum, would_get: minimum + rest }
+  }
+
+  shares = divide(fare, stakes)
+  short = find_short_leg(stakes, shares) else return none
+
+  Breach { leg: short, minimum: stakes[short].minimum, would_get: shares[short] }
+}
