@@ -118,7 +118,7 @@ pub fn prorate(fare: Amount, legs: [Leg]) -> Proration {
   if legs.sum(leg => leg.minimum) > fare { fail MinimumsExceedFare {} }
 
   var agreed = set_aside_agreements(fare, legs)
-  breaches = restore_agreements(fare, legs, edit agreed)
+  breaches = put_back_agreements(fare, legs, edit agreed)
   raised = division.raise_to_minimums(fare, agreed)
   shares = divide(fare, raised)
   prove every i, breach in breaches {

@@ -37,7 +37,7 @@ test "of two that take the same, the later one is set aside" {
   expect shares_of(900, [agreed, agreed, Leg { weight: 1, minimum: 200 }]) == [400, 250, 250]
 }
 
-test "an agreement that's harmless once another has gone is restored" {
+test "an agreement that's harmless once another has gone is put back" {
   result = prorate(1000, [
     Leg { weight: 1, granted: 200 },
     Leg { weight: 8, granted: 850 },

@@ -5,13 +5,13 @@
 // and the only legs that it can leave short are the group's own.
 part of proration
 
-// Whether `restored` honors more agreements than `stakes`, with no leg short.
-spec fn is_sound_group(fare: Int, legs: [Leg], stakes: [Stake], restored: [Stake]) -> Bool {
-  are_stakes_of(legs, restored)
-    and keeps_agreements(stakes, restored)
-    and (any i, stake in stakes { stake.fixed is none and restored[i].fixed is not none })
-    and covers_floors(fare, restored)
-    and is_none_far_short(fare, restored)
+// Whether `after` honors more agreements than `stakes`, with no leg short.
+spec fn is_sound_group(fare: Int, legs: [Leg], stakes: [Stake], after: [Stake]) -> Bool {
+  are_stakes_of(legs, after)
+    and keeps_agreements(stakes, after)
+    and (any i, stake in stakes { stake.fixed is none and after[i].fixed is not none })
+    and covers_floors(fare, after)
+    and is_none_far_short(fare, after)
 }
 
 spec fn is_findable_group(fare: Int, legs: [Leg], stakes: [Stake], together: [Stake]) -> Bool {

@@ -62,7 +62,7 @@ proof fn none_is_far_short(fare: Int, stakes: [Stake], shares: [Int]) {
   claim is_none_far_short(fare, stakes)
 }
 
-proof fn restoring_crowds_none_out(
+proof fn putting_back_crowds_none_out(
   fare: Int,
   plain_shares: [Int],
   before: [Stake],
@@ -126,6 +126,6 @@ proof fn cheap_is_harmless(
   prove every plain: List<Int> {
     if is_no_leg_crowded_out(fare, plain, before) { is_no_leg_crowded_out(fare, plain, after) }
   } by {
-    restoring_crowds_none_out(fare, plain, before, after, at)
+    putting_back_crowds_none_out(fare, plain, before, after, at)
   }
 }

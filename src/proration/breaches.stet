@@ -1,34 +1,43 @@
 // Decides whether one agreement has to stay set aside, and names the minimum that it would break.
 part of proration
 
-// Finds the minimum that would be broken by putting back the agreement of the leg at `at`.
-fn find_harm(fare: Amount, legs: [Leg], stakes: [Stake], raised: [Stake], at: Size) -> Breach? {
+// Finds the minimum that would be broken by putting back the agreement of the leg at `at`. `raised`
+// is `stakes` once its short legs have been raised. It looks there first, since a leg that's short
+// after raising is one that this agreement makes short.
+fn find_reason_to_keep_aside(
+  fare: Amount,
+  legs: [Leg],
+  stakes: [Stake],
+  raised: [Stake],
+  at: Size,
+) -> Breach? {
   require legs.size > 1, at < legs.size
   proved require are_stakes_of(legs, stakes) and covers_floors(fare, stakes)
   proved require division.is_raised_where_short(fare, stakes, raised)
   proved require stakes[at].fixed != promised(legs[at])
   claim if result is not none { is_breach_real(fare, legs, stakes, raised, at, result) }
   claim if result is none {
-    restored = stakes.with_item_at(at, legs[at].with_agreement())
-    covers_floors(fare, restored) and every plain: List<Int> {
-      if is_no_leg_crowded_out(fare, plain, stakes) { is_no_leg_crowded_out(fare, plain, restored) }
+    after = stakes.with_item_at(at, legs[at].with_agreement())
+    covers_floors(fare, after) and every plain: List<Int> {
+      if is_no_leg_crowded_out(fare, plain, stakes) { is_no_leg_crowded_out(fare, plain, after) }
     }
   }
 
   var trial = copy stakes
   trial[at] = legs[at].with_agreement()
-  if find_new_shortfall(fare, raised, at, trial[at]) is some(breach) { return breach }
+  if find_breach_after_raising(fare, raised, at, trial[at]) is some(breach) { return breach }
 
   // Failing that, it may add to the shortfall of a leg that's short anyway.
   proof cost_is_excess_over_weight(fare, stakes, trial, at)
-  if find_breach(fare, trial, at) is some(breach) and is_to_blame(fare, stakes, trial, at) {
+  if find_breach_before_raising(fare, trial, at) is some(breach)
+      and is_to_blame(fare, stakes, trial, at) {
     return breach
   }
 
   prove every plain: List<Int> {
     if is_no_leg_crowded_out(fare, plain, stakes) { is_no_leg_crowded_out(fare, plain, trial) }
   } by {
-    restoring_crowds_none_out(fare, plain, stakes, trial, at)
+    putting_back_crowds_none_out(fare, plain, stakes, trial, at)
   }
 
   none
@@ -47,9 +56,9 @@ fn is_to_blame(fare: Amount, stakes: [Stake], trial: [Stake], at: Size) -> Bool 
 
 // Finds a leg that weight keeps at or above its minimum in `raised`, where the short legs have been
 // raised, but doesn't if the leg at `at` takes more than it has there, by becoming `honored`.
-fn find_new_shortfall(fare: Amount, raised: [Stake], at: Size, honored: Stake) -> Breach? {
+fn find_breach_after_raising(fare: Amount, raised: [Stake], at: Size, honored: Stake) -> Breach? {
   require at < raised.size, honored.fixed is not none
-  claim if result is some(breach) { is_new_shortfall(fare, raised, at, honored, breach) }
+  claim if result is some(breach) { is_breach_after_raising(fare, raised, at, honored, breach) }
   claim if result is none { not leaves_new_leg_short(fare, raised, at, honored) }
 
   paid = divide(fare, raised)
@@ -70,9 +79,9 @@ fn find_new_shortfall(fare: Amount, raised: [Stake], at: Size, honored: Stake) -
 }
 
 // Finds the minimum that's broken if the leg at `at` gets its fixed amount.
-fn find_breach(fare: Amount, stakes: [Stake], at: Size) -> Breach? {
+fn find_breach_before_raising(fare: Amount, stakes: [Stake], at: Size) -> Breach? {
   require stakes.size > 1, at < stakes.size, stakes[at].fixed is not none
-  claim if result is some(breach) { breaks(fare, stakes, at, breach) }
+  claim if result is some(breach) { is_breach_before_raising(fare, stakes, at, breach) }
   claim if result is none {
     covers_floors(fare, stakes) and is_none_far_short(fare, stakes)
   }

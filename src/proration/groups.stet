@@ -5,7 +5,7 @@ part of proration
 // with the first such group put back, if there is one.
 fn with_first_group(fare: Amount, legs: [Leg], stakes: [Stake]) -> List<Stake>? {
   proved require are_stakes_of(legs, stakes)
-  claim if result is some(restored) { is_sound_group(fare, legs, stakes, restored) }
+  claim if result is some(after) { is_sound_group(fare, legs, stakes, after) }
   claim if result is none { has_no_findable_group(fare, legs, stakes) }
 
   for at, leg in legs {
@@ -16,7 +16,7 @@ fn with_first_group(fare: Amount, legs: [Leg], stakes: [Stake]) -> List<Stake>? 
     }
 
     if stakes[at] == leg.with_agreement() { continue }
-    if with_group(fare, legs, stakes, at) is some(restored) { return restored }
+    if with_group(fare, legs, stakes, at) is some(after) { return after }
   }
 
   none
@@ -28,7 +28,7 @@ fn with_first_group(fare: Amount, legs: [Leg], stakes: [Stake]) -> List<Stake>? 
 fn with_group(fare: Amount, legs: [Leg], stakes: [Stake], at: Size) -> List<Stake>? {
   require at < legs.size
   proved require are_stakes_of(legs, stakes) and stakes[at].fixed != promised(legs[at])
-  claim if result is some(restored) { is_sound_group(fare, legs, stakes, restored) }
+  claim if result is some(after) { is_sound_group(fare, legs, stakes, after) }
   claim if result is none {
     every together: List<Stake> {
       if is_findable_group(fare, legs, stakes, together) { together[at] == stakes[at] }

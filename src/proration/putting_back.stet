@@ -2,7 +2,7 @@
 part of proration
 
 // Puts agreements back, singly and then in groups, and returns what each of the others would break.
-fn restore_agreements(fare: Amount, legs: [Leg], edit stakes: List<Stake>) -> List<Breach?> {
+fn put_back_agreements(fare: Amount, legs: [Leg], edit stakes: List<Stake>) -> List<Breach?> {
   require is_divisible(legs)
   proved require are_stakes_of(legs, stakes) and covers_floors(fare, stakes)
   claim are_stakes_of(legs, stakes) and covers_floors(fare, stakes)
@@ -17,8 +17,8 @@ fn restore_agreements(fare: Amount, legs: [Leg], edit stakes: List<Stake>) -> Li
     decreases stakes.count(stake => stake.fixed is none)
 
     spec before = stakes
-    restore_cheap_agreements(fare, legs, edit stakes)
-    breaches = restore_harmless_agreements(fare, legs, edit stakes)
+    put_back_cheap_agreements(fare, legs, edit stakes)
+    breaches = put_back_harmless_agreements(fare, legs, edit stakes)
     stakes = with_first_group(fare, legs, stakes) else return breaches
     proof fewer_are_open(before, stakes)
   }
@@ -26,7 +26,7 @@ fn restore_agreements(fare: Amount, legs: [Leg], edit stakes: List<Stake>) -> Li
 
 // Puts back each agreement that grants less than its leg would be paid without it. That leaves more
 // for the others, so it has to be done before any leg is taken to be short anyway.
-fn restore_cheap_agreements(fare: Amount, legs: [Leg], edit stakes: List<Stake>) {
+fn put_back_cheap_agreements(fare: Amount, legs: [Leg], edit stakes: List<Stake>) {
   require legs.size > 0
   proved require are_stakes_of(legs, stakes) and covers_floors(fare, stakes)
   claim are_stakes_of(legs, stakes) and covers_floors(fare, stakes)
@@ -68,7 +68,7 @@ fn find_cheap_agreement(legs: [Leg], stakes: [Stake], shares: [Int]) -> Size? {
 
 // An agreement that was set aside early may be harmless once later ones have gone too. This puts
 // those back, earliest first, and returns what each of the others would break.
-fn restore_harmless_agreements(
+fn put_back_harmless_agreements(
   fare: Amount,
   legs: [Leg],
   edit stakes: List<Stake>,
@@ -103,7 +103,7 @@ fn restore_harmless_agreements(
       continue
     }
 
-    if find_harm(fare, legs, stakes, raised, at) is some(breach) {
+    if find_reason_to_keep_aside(fare, legs, stakes, raised, at) is some(breach) {
       prove is_breach_real(fare, legs, stakes, raised, at, breach)
       breaches.push(breach)
     } else {

@@ -93,8 +93,8 @@ spec fn is_breach_real(
   match breach {
     none => stakes[at] == honored
     some(named) => stakes[at] != honored
-      and (is_new_shortfall(fare, raised, at, honored, named)
-        or (breaks(fare, stakes.with_item_at(at, honored), at, named)
+      and (is_breach_after_raising(fare, raised, at, honored, named)
+        or (is_breach_before_raising(fare, stakes.with_item_at(at, honored), at, named)
           and costs_the_others(fare, stakes, stakes.with_item_at(at, honored))
           and not leaves_new_leg_short(fare, raised, at, honored)))
   }
@@ -102,7 +102,7 @@ spec fn is_breach_real(
 
 // Whether the named leg goes by weight in `raised`, and falls below its minimum once the leg at
 // `at` is `honored`, which pays that leg more than it had.
-spec fn is_new_shortfall(
+spec fn is_breach_after_raising(
   fare: Amount,
   raised: [Stake],
   at: Int,
@@ -146,7 +146,7 @@ spec fn costs_the_others(fare: Int, without: [Stake], honored: [Stake]) -> Bool 
     or not covers_floors(fare, honored)
 }
 
-spec fn breaks(fare: Amount, stakes: [Stake], at: Int, breach: Breach) -> Bool {
+spec fn is_breach_before_raising(fare: Amount, stakes: [Stake], at: Int, breach: Breach) -> Bool {
   breach.leg != at
     and breach.leg < stakes.size
     and breach.would_get < breach.minimum
