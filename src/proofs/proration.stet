@@ -62,18 +62,11 @@ proof fn none_is_far_short(fare: Int, stakes: [Stake], shares: [Int]) {
   claim is_none_far_short(fare, stakes)
 }
 
-proof fn putting_back_crowds_none_out(
-  fare: Int,
-  plain_shares: [Int],
-  before: [Stake],
-  after: [Stake],
-  at: Int,
-) {
+proof fn putting_back_crowds_none_out(fare: Int, before: [Stake], after: [Stake], at: Int) {
   require 0 <= at < after.size and division.is_fixed_at(before, after, at, after[at].floor())
-  require is_no_leg_crowded_out(fare, plain_shares, before)
   require is_none_far_short(fare, after)
     or not weight_gives_less(fare, before, before[at].weight, after[at].floor())
-  claim is_no_leg_crowded_out(fare, plain_shares, after)
+  claim crowds_no_leg_out(fare, before, after)
 
   if not is_none_far_short(fare, after) {
     amount = after[at].floor()
@@ -117,15 +110,9 @@ proof fn cheap_is_harmless(
   }
 
   claim covers_floors(fare, after)
-  claim every plain: List<Int> {
-    if is_no_leg_crowded_out(fare, plain, before) { is_no_leg_crowded_out(fare, plain, after) }
-  }
+  claim crowds_no_leg_out(fare, before, after)
 
   floors_are_covered(after, shares)
   prove not weight_gives_less(fare, raised, before[at].weight, after[at].floor())
-  prove every plain: List<Int> {
-    if is_no_leg_crowded_out(fare, plain, before) { is_no_leg_crowded_out(fare, plain, after) }
-  } by {
-    putting_back_crowds_none_out(fare, plain, before, after, at)
-  }
+  putting_back_crowds_none_out(fare, before, after, at)
 }

@@ -16,12 +16,7 @@ fn find_reason_to_keep_aside(
   proved require division.is_raised_where_short(fare, stakes, raised)
   proved require stakes[at].fixed != promised(legs[at])
   claim if result is not none { is_breach_real(fare, legs, stakes, raised, at, result) }
-  claim if result is none {
-    after = stakes.with_item_at(at, legs[at].with_agreement())
-    covers_floors(fare, after) and every plain: List<Int> {
-      if is_no_leg_crowded_out(fare, plain, stakes) { is_no_leg_crowded_out(fare, plain, after) }
-    }
-  }
+  claim if result is none { can_be_put_back(fare, legs, stakes, at) }
 
   var trial = copy stakes
   trial[at] = legs[at].with_agreement()
@@ -34,12 +29,7 @@ fn find_reason_to_keep_aside(
     return breach
   }
 
-  prove every plain: List<Int> {
-    if is_no_leg_crowded_out(fare, plain, stakes) { is_no_leg_crowded_out(fare, plain, trial) }
-  } by {
-    putting_back_crowds_none_out(fare, plain, stakes, trial, at)
-  }
-
+  proof putting_back_crowds_none_out(fare, stakes, trial, at)
   none
 }
 

@@ -9,9 +9,7 @@ fn put_back_agreements(fare: Amount, legs: [Leg], edit stakes: List<Stake>) -> L
   claim are_breaches_real(fare, legs, stakes, division.raise_to_minimums(fare, stakes), result)
   claim has_no_findable_group(fare, legs, stakes)
   claim keeps_agreements(old stakes, stakes)
-  claim every plain: List<Int> {
-    if is_no_leg_crowded_out(fare, plain, old stakes) { is_no_leg_crowded_out(fare, plain, stakes) }
-  }
+  claim crowds_no_leg_out(fare, old stakes, stakes)
 
   loop {
     decreases stakes.count(stake => stake.fixed is none)
@@ -30,10 +28,8 @@ fn put_back_cheap_agreements(fare: Amount, legs: [Leg], edit stakes: List<Stake>
   require legs.size > 0
   proved require are_stakes_of(legs, stakes) and covers_floors(fare, stakes)
   claim are_stakes_of(legs, stakes) and covers_floors(fare, stakes)
-  claim every i, stake in old stakes { stake.fixed is none or stakes[i] == stake }
-  claim every plain: List<Int> {
-    if is_no_leg_crowded_out(fare, plain, old stakes) { is_no_leg_crowded_out(fare, plain, stakes) }
-  }
+  claim keeps_agreements(old stakes, stakes)
+  claim crowds_no_leg_out(fare, old stakes, stakes)
 
   loop {
     // Putting an agreement back never overdraws the fare.
@@ -77,40 +73,51 @@ fn put_back_harmless_agreements(
   proved require are_stakes_of(legs, stakes) and covers_floors(fare, stakes)
   claim are_stakes_of(legs, stakes) and covers_floors(fare, stakes)
   claim are_breaches_real(fare, legs, stakes, division.raise_to_minimums(fare, stakes), result)
-  claim every i, stake in old stakes { stake.fixed is none or stakes[i] == stake }
-  claim every plain: List<Int> {
-    if is_no_leg_crowded_out(fare, plain, old stakes) { is_no_leg_crowded_out(fare, plain, stakes) }
-  }
+  claim keeps_agreements(old stakes, stakes)
+  claim crowds_no_leg_out(fare, old stakes, stakes)
 
-  var breaches = List<Breach?>(), raised = division.raise_to_minimums(fare, stakes)
-  while breaches.size < legs.size {
+  loop {
     invariant are_stakes_of(legs, stakes) and covers_floors(fare, stakes)
-    invariant raised == division.raise_to_minimums(fare, stakes)
-    invariant every i, stake in old stakes { stake.fixed is none or stakes[i] == stake }
-    invariant every plain: List<Int> {
-      if is_no_leg_crowded_out(fare, plain, old stakes) {
-        is_no_leg_crowded_out(fare, plain, stakes)
-      }
-    }
+    invariant keeps_agreements(old stakes, stakes) and crowds_no_leg_out(fare, old stakes, stakes)
+    decreases stakes.count(stake => stake.fixed is none)
 
+    raised = division.raise_to_minimums(fare, stakes)
+    breaches = breaches_until_harmless(fare, legs, stakes, raised)
+    if breaches.size == legs.size { return breaches }
+
+    // Those breaches were found without this agreement, so they have to be found again.
+    harmless = breaches.size
+    stakes[harmless] = legs[harmless].with_agreement()
+  }
+}
+
+// Returns each leg's breach, or none if it has no agreement that's set aside. It stops short of the
+// first leg whose agreement could be put back.
+fn breaches_until_harmless(
+  fare: Amount,
+  legs: [Leg],
+  stakes: [Stake],
+  raised: [Stake],
+) -> List<Breach?> {
+  require is_divisible(legs)
+  proved require are_stakes_of(legs, stakes) and covers_floors(fare, stakes)
+  proved require division.is_raised_where_short(fare, stakes, raised)
+  claim result.size <= legs.size
+  claim every i, breach in result { is_breach_real(fare, legs, stakes, raised, i, breach) }
+  claim if result.size < legs.size { can_be_put_back(fare, legs, stakes, result.size) }
+
+  var breaches = List<Breach?>()
+  for at, leg in legs {
+    invariant breaches.size == at
     invariant every i, breach in breaches { is_breach_real(fare, legs, stakes, raised, i, breach) }
 
-    decreases (stakes.count(stake => stake.fixed is none), legs.size - breaches.size)
-
-    at = breaches.size
-    if stakes[at] == legs[at].with_agreement() {
+    if stakes[at] == leg.with_agreement() {
       breaches.push(none)
       continue
     }
 
-    if find_reason_to_keep_aside(fare, legs, stakes, raised, at) is some(breach) {
-      prove is_breach_real(fare, legs, stakes, raised, at, breach)
-      breaches.push(breach)
-    } else {
-      stakes[at] = legs[at].with_agreement()
-      raised = division.raise_to_minimums(fare, stakes)
-      breaches.clear()  // They were found without this agreement.
-    }
+    breach = find_reason_to_keep_aside(fare, legs, stakes, raised, at) else return breaches
+    breaches.push(breach)
   }
 
   breaches

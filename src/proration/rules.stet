@@ -33,6 +33,22 @@ spec fn is_no_leg_crowded_out(fare: Int, plain_shares: [Int], stakes: [Stake]) -
     })
 }
 
+// Whether no leg is crowded out in `after` if none was in `before`. It's for any plain shares, so
+// that putting an agreement back needn't know them.
+spec fn crowds_no_leg_out(fare: Int, before: [Stake], after: [Stake]) -> Bool {
+  every plain: List<Int> {
+    if is_no_leg_crowded_out(fare, plain, before) { is_no_leg_crowded_out(fare, plain, after) }
+  }
+}
+
+// Whether the leg at `at` has an agreement that's set aside, and honoring it would leave enough for
+// every minimum and crowd no leg out.
+spec fn can_be_put_back(fare: Int, legs: [Leg], stakes: [Stake], at: Int) -> Bool {
+  if not (0 <= at < legs.size and stakes.size == legs.size) { return false }
+  after = stakes.with_item_at(at, legs[at].with_agreement())
+  after[at] != stakes[at] and covers_floors(fare, after) and crowds_no_leg_out(fare, stakes, after)
+}
+
 // It allows for one unit, since a leg may owe its minimum to an odd unit.
 spec fn is_none_far_short(fare: Int, stakes: [Stake]) -> Bool {
   every stake in stakes {

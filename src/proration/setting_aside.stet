@@ -12,8 +12,7 @@ fn divide_plainly(fare: Amount, legs: [Leg]) -> List<Int> {
   divide(fare, division.raise_to_minimums(fare, bare))
 }
 
-// Starts with every agreement. While some leg is short, it sets aside the one that grants the most
-// beyond what its leg would get with no agreements at all, or the latest of several.
+// Starts with every agreement, and sets aside the greediest while some leg is short.
 fn set_aside_agreements(fare: Amount, legs: [Leg]) -> List<Stake> {
   require legs.size > 0
   proved require legs.sum(leg => leg.minimum) <= fare
@@ -42,6 +41,7 @@ fn set_aside_agreements(fare: Amount, legs: [Leg]) -> List<Stake> {
   }
 }
 
+// Finds the agreement that grants the most beyond its leg's plain share, or the latest of several.
 fn find_greediest(stakes: [Stake], plain_shares: [Int]) -> Size? {
   require plain_shares.size == stakes.size
   claim if result is some(at) {
@@ -54,18 +54,20 @@ fn find_greediest(stakes: [Stake], plain_shares: [Int]) -> Size? {
     }
   }
 
-  var greediest: Size? = none, most_excess = 1
+  var greediest: Size? = none, most_excess = 0
   for i, stake in stakes {
     invariant if greediest is none {
-      most_excess == 1 and every j in 0..i {
+      most_excess == 0 and every j in 0..i {
         if stakes[j].fixed is some(fixed) { fixed <= plain_shares[j] }
       }
     }
 
     fixed = stake.fixed else continue
-    if fixed - plain_shares[i] >= most_excess {
+    excess = fixed - plain_shares[i]
+    if excess <= 0 { continue }  // An agreement for no more than the plain share always stands.
+    if excess >= most_excess {
       greediest = i
-      most_excess = fixed - plain_shares[i]
+      most_excess = excess
     }
   }
 
