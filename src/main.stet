@@ -6,10 +6,10 @@ import system
 import ./itineraries { Ticket }
 import ./clearing { Bill }
 import ./ledger
+import ./loading { BadInput, Batch, load_tables, load_tickets }
 import ./money { Currency }
 import ./report
 import ./settlement { Settlement, Total, sums_in, sums_of }
-import ./sheet { BadLine }
 import ./statement { Accounts, Pair }
 import ./tables { Tables }
 import ./working { Working, work_out }
@@ -32,84 +32,6 @@ const exit_refused = 1
 const exit_bad_input = 2
 const exit_output_lost = 3
 
-type BadInput { message: Text }
-
-// `name` is the file's name in messages.
-fn load<T: Owned>(path: Path, name: Str, read: fn(Str) -> T fails BadLine) -> T {
-  text = io.read_text(path) catch e { fail BadInput { message: "{name}: {e.reason}" } }
-  read(text) catch e {
-    fail BadInput { message: "{name}: line {e.line}: {e.message}" }
-  }
-}
-
-fn load_table<T: Owned>(folder: cli.File, file: Str, read: fn(Str) -> T fails BadLine) -> T {
-  load("{folder.path()}/{file}", "{folder.text().trim_suffix("/")}/{file}", read)
-}
-
-fn load_tables(folder: cli.File) -> Tables {
-  claim if succeeds {
-    tables.are_airports_listed(result.agreements, result.weights)
-      and tables.are_airports_listed(result.minimums, result.weights)
-  }
-
-  currencies = load_table(folder, "currencies.csv", text => tables.read_currencies(text))
-  carriers = load_table(folder, "carriers.csv", text => tables.read_carriers(text, currencies))
-  weights = load_table(folder, "weights.csv", text => tables.read_weights(text))
-  agreements = load_table(
-    folder,
-    "agreements.csv",
-    text => tables.read_terms(text, currencies, carriers, weights),
-  )
-  minimums = load_table(
-    folder,
-    "minimums.csv",
-    text => tables.read_terms(text, currencies, carriers, weights),
-  )
-  Tables { currencies, carriers, weights, agreements, minimums }
-}
-
-// An itineraries file. Among the run's tickets, its own follow the previous file's and stop before
-// `end`.
-data Source { name: Text, end: Int }
-
-fn load_tickets(files: [cli.File], with_issuers: Bool) -> (List<Ticket>, List<Source>) {
-  // Each file is read once, in order, and the run has just their tickets.
-  claim before io.read_text(path, _) { identical(path, files[io.read_text.calls.size].path()) }
-  claim before itineraries.Reader.read_tickets(_, text) {
-    last io.read_text returned contents and text == contents
-  }
-
-  claim if succeeds {
-    itineraries.Reader.read_tickets.calls.size == files.size and result.0 == read_so_far()
-  }
-
-  // No ticket is there twice, even from two files.
-  claim if succeeds { itineraries.has_no_repeats(result.0) }
-
-  var reader = itineraries.Reader(with_issuers), tickets = List<Ticket>(), sources = List<Source>()
-  for at, file in files {
-    invariant io.read_text.calls.size == at and itineraries.Reader.read_tickets.calls.size == at
-    invariant tickets == read_so_far()
-    invariant every ticket in tickets { reader.seen.has(itineraries.ticket_key(ticket.id)) }
-
-    tickets.append(load(file.path(), file.text(), text => reader.read_tickets(text)))
-    sources.push(Source { name: file.text(), end: tickets.size })
-  }
-
-  (tickets, sources)
-}
-
-spec fn read_so_far() -> [Ticket] {
-  itineraries.Reader.read_tickets.calls.flat_map(call => call.result else [])
-}
-
-// What comes first in a message about the ticket at this position: its file, if there are several.
-fn file_prefix(sources: [Source], at: Int) -> Text {
-  if sources.size == 1 { return "" }
-  own = sources[sources.partition_point(source => source.end <= at)]
-  "{own.name}: "
-}
-
 fn clearing_currency(options: Options, known: Tables) -> Currency? {
   code = try options.clear
   tables.find_currency(known.currencies, code) catch e { fail BadInput { message: e.message } }
@@ -118,30 +40,31 @@ fn clearing_currency(options: Options, known: Tables) -> Currency? {
 // Prints each ticket and then the totals, or else the ledger. Returns how many tickets were
 // refused.
 fn print_report(
-  tickets: [Ticket],
-  sources: [Source],
+  batch: Batch,
   known: Tables,
   cleared_in: Currency?,
   as_ledger: Bool,
   print: fn([u8]) fails io.Error,
 ) -> Int {
   // Each ticket is worked out once, in order, with the tables and the currency that were given.
-  claim before work_out(ticket, _, _) { tickets.get(work_out.calls.size) == ticket }
+  claim before work_out(ticket, _, _) { batch.tickets.get(work_out.calls.size) == ticket }
   claim before work_out(_, used, to) { identical(used, known) and to == cleared_in }
-  claim if succeeds { work_out.calls.size == tickets.size }
+  claim if succeeds { work_out.calls.size == batch.tickets.size }
 
   // It's then shown once, under its own id: with its working, or else as refused.
   claim before report.ticket(id, shown) { not as_ledger and is_next_settled(id, shown) }
   claim before ledger.ticket(id, shown) { as_ledger and is_next_settled(id, shown) }
-  claim before report.refused_ticket(id, _) { not as_ledger and is_next_refused(id, tickets) }
-  claim before ledger.refused_ticket(id, _, _) { as_ledger and is_next_refused(id, tickets) }
-  claim if succeeds { shown_count() == tickets.size and result == refused_count() }
+  claim before report.refused_ticket(id, _) { not as_ledger and is_next_refused(id, batch.tickets) }
+  claim before ledger.refused_ticket(id, _, _) { as_ledger and is_next_refused(id, batch.tickets) }
+  claim if succeeds {
+    shown_count() == batch.tickets.size and result == refused_count()
+  }
 
   // The totals come last, and add up the settlements of just the tickets that weren't refused.
   claim before report.totals(by_carrier, settled, refused) {
     settled == report.ticket.calls.size
       and refused == report.refused_ticket.calls.size
-      and shown_count() == tickets.size
+      and shown_count() == batch.tickets.size
       and every code: Text { sums_in(by_carrier, code) == sums_of(settled_so_far(), code) }
   }
 
@@ -151,7 +74,7 @@ fn print_report(
 
   // The statement adds up the bills of those same tickets.
   claim before report.clearing_statement(by_pair, to) {
-    cleared_in == to and shown_count() == tickets.size and every pair: Pair {
+    cleared_in == to and shown_count() == batch.tickets.size and every pair: Pair {
       statement.sums_in(by_pair, pair) == statement.sums_of(billed_so_far(pair))
     }
   }
@@ -163,7 +86,7 @@ fn print_report(
   if as_ledger { print(ledger.heading) }
 
   var totals = Map<Text, Total>(), accounts = Accounts(), refused = 0
-  for at, ticket in tickets {
+  for at, ticket in batch.tickets {
     invariant work_out.calls.size == at and shown_count() == at
     invariant refused == refused_count()
     invariant as_ledger or ledger.ticket.calls.size + ledger.refused_ticket.calls.size == 0
@@ -180,7 +103,7 @@ fn print_report(
         print(report.refused_ticket(ticket.id, e.message))
       }
 
-      complain("{file_prefix(sources, at)}ticket {ticket.id} is refused: {e.message}")
+      complain("{batch.file_prefix(at)}ticket {ticket.id} is refused: {e.message}")
       continue
     }
 
@@ -190,7 +113,7 @@ fn print_report(
   }
 
   if as_ledger { return refused }
-  print(report.totals(totals, tickets.size - refused, refused))
+  print(report.totals(totals, batch.tickets.size - refused, refused))
   if cleared_in is some(currency) { print(report.clearing_statement(accounts, currency)) }
   refused
 }
@@ -237,8 +160,8 @@ fn run(options: Options) -> u8 {
   // The report is of just the tickets and tables that were read, and 0 means that it settled them
   // all.
   claim before load_tickets(files, _) { identical(files, options.itineraries) }
-  claim before print_report(tickets: reported) {
-    last load_tickets returned read and reported == read.0
+  claim before print_report(batch: reported) {
+    last load_tickets returned read and reported == read
   }
 
   claim before print_report(known: used) {
@@ -257,11 +180,11 @@ fn run(options: Options) -> u8 {
 
   known = load_tables(options.tables)
   cleared_in = clearing_currency(options, known)
-  (tickets, sources) = load_tickets(options.itineraries, with_issuers: cleared_in is not none)
+  batch = load_tickets(options.itineraries, with_issuers: cleared_in is not none)
 
   var refused = 0
   io.with_stdout(
-    print => refused = print_report(tickets, sources, known, cleared_in, options.ledger, print)
+    print => refused = print_report(batch, known, cleared_in, options.ledger, print)
   ) catch e {
     complain("the report is incomplete: {e.reason}")
     return exit_output_lost

@@ -1,0 +1,89 @@
+// Reads a run's files from the disk, and says which one is wrong.
+
+import cli
+import io
+import ./itineraries { Ticket }
+import ./sheet { BadLine }
+import ./tables { Tables }
+
+// Why the run stops before anything is settled.
+pub data BadInput { message: Text }
+
+// `name` is the file's name in messages.
+fn load<T: Owned>(path: Path, name: Str, read: fn(Str) -> T fails BadLine) -> T {
+  text = io.read_text(path) catch e { fail BadInput { message: "{name}: {e.reason}" } }
+  read(text) catch e {
+    fail BadInput { message: "{name}: line {e.line}: {e.message}" }
+  }
+}
+
+fn load_table<T: Owned>(folder: cli.File, file: Str, read: fn(Str) -> T fails BadLine) -> T {
+  load("{folder.path()}/{file}", "{folder.text().trim_suffix("/")}/{file}", read)
+}
+
+pub fn load_tables(folder: cli.File) -> Tables {
+  claim if succeeds {
+    tables.are_airports_listed(result.agreements, result.weights)
+      and tables.are_airports_listed(result.minimums, result.weights)
+  }
+
+  currencies = load_table(folder, "currencies.csv", text => tables.read_currencies(text))
+  carriers = load_table(folder, "carriers.csv", text => tables.read_carriers(text, currencies))
+  weights = load_table(folder, "weights.csv", text => tables.read_weights(text))
+  agreements = load_table(
+    folder,
+    "agreements.csv",
+    text => tables.read_terms(text, currencies, carriers, weights),
+  )
+  minimums = load_table(
+    folder,
+    "minimums.csv",
+    text => tables.read_terms(text, currencies, carriers, weights),
+  )
+  Tables { currencies, carriers, weights, agreements, minimums }
+}
+
+// All of a run's tickets, in order, and the files that they came from.
+pub type Batch { pub readonly tickets: List<Ticket>, sources: List<Source> }
+
+// An itineraries file. Among the run's tickets, its own follow the previous file's and stop before
+// `end`.
+data Source { name: Text, end: Int }
+
+pub fn load_tickets(files: [cli.File], with_issuers: Bool) -> Batch {
+  // Each file is read once, in order, and the run has just their tickets.
+  claim before io.read_text(path, _) { identical(path, files[io.read_text.calls.size].path()) }
+  claim before itineraries.Reader.read_tickets(_, text) {
+    last io.read_text returned contents and text == contents
+  }
+
+  claim if succeeds {
+    itineraries.Reader.read_tickets.calls.size == files.size and result.tickets == read_so_far()
+  }
+
+  // No ticket is there twice, even from two files.
+  claim if succeeds { itineraries.has_no_repeats(result.tickets) }
+
+  var reader = itineraries.Reader(with_issuers), tickets = List<Ticket>(), sources = List<Source>()
+  for at, file in files {
+    invariant io.read_text.calls.size == at and itineraries.Reader.read_tickets.calls.size == at
+    invariant tickets == read_so_far()
+    invariant every ticket in tickets { reader.seen.has(itineraries.ticket_key(ticket.id)) }
+
+    tickets.append(load(file.path(), file.text(), text => reader.read_tickets(text)))
+    sources.push(Source { name: file.text(), end: tickets.size })
+  }
+
+  Batch { tickets, sources }
+}
+
+spec fn read_so_far() -> [Ticket] {
+  itineraries.Reader.read_tickets.calls.flat_map(call => call.result else [])
+}
+
+// What comes first in a message about the ticket at this position: its file, if there are several.
+pub fn Batch.file_prefix(self, at: Int) -> Text {
+  if @sources.size == 1 { return "" }
+  own = @sources[@sources.partition_point(source => source.end <= at)]
+  "{own.name}: "
+}
