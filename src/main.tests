@@ -2,6 +2,7 @@
 
 import random
 import server/scenarios { CommandResult, run_command, write_file }
+import ./ledger
 import ./samples
 
 const example_itineraries: Str = embed "../example/itineraries.csv"

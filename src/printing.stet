@@ -1,0 +1,216 @@
+// Works out a run's tickets and prints them, with a function for each kind of run. Each returns how
+// many tickets were refused.
+
+import io
+import system
+import ./clearing { Bill }
+import ./itineraries { Ticket }
+import ./ledger
+import ./loading { Batch }
+import ./money { Currency }
+import ./report
+import ./settlement { Settlement, Total, sums_in, sums_of }
+import ./statement { Accounts, Pair }
+import ./tables { Tables }
+import ./working { Working, work_out }
+
+// Prints each ticket's working, and then the carriers' totals.
+pub fn print_report(batch: Batch, known: Tables, print: fn([u8]) fails io.Error) -> Int {
+  // Each ticket is worked out once, in order, with the tables that were given.
+  claim before work_out(ticket, used, to) {
+    batch.tickets.get(work_out.calls.size) == ticket and identical(used, known) and to is none
+  }
+
+  claim if succeeds { work_out.calls.size == batch.tickets.size }
+
+  // It's then shown once, under its own id: with its working, or else as refused.
+  claim before report.ticket(id, shown) { is_next_settled(id, shown) }
+  claim before report.refused_ticket(id, _) { is_next_refused(id, batch.tickets) }
+  claim if succeeds {
+    shown_count() == batch.tickets.size and result == refused_count()
+  }
+
+  claim has_no_ledger_rows() and report.clearing_statement never called
+
+  // The totals come last, and add up the settlements of just the tickets that weren't refused.
+  claim before report.totals(by_carrier, settled, refused) {
+    are_all_shown(batch.tickets.size, settled, refused) and adds_up(by_carrier, settled_so_far())
+  }
+
+  claim if succeeds { report.totals.calls.size == 1 }
+
+  var totals = Map<Text, Total>(), refused = 0
+  for at, ticket in batch.tickets {
+    invariant work_out.calls.size == at and shown_count() == at and refused == refused_count()
+    invariant adds_up(totals, settled_so_far())
+
+    work = work_out(ticket, known) catch e {
+      refused += 1
+      print(report.refused_ticket(ticket.id, e.message))
+      complain_of_refusal(batch, at, e.message)
+      continue
+    }
+
+    settlement.add_to_totals(edit totals, work.settlements)
+    print(report.ticket(ticket.id, work))
+  }
+
+  print(report.totals(totals, batch.tickets.size - refused, refused))
+  refused
+}
+
+// Prints each ticket's working and bills, the carriers' totals, and then who owes whom.
+pub fn print_cleared_report(
+  batch: Batch,
+  known: Tables,
+  cleared_in: Currency,
+  print: fn([u8]) fails io.Error,
+) -> Int {
+  claim before work_out(ticket, used, to) {
+    batch.tickets.get(work_out.calls.size) == ticket and identical(used, known) and to == cleared_in
+  }
+
+  claim if succeeds { work_out.calls.size == batch.tickets.size }
+  claim before report.ticket(id, shown) { is_next_settled(id, shown) }
+  claim before report.refused_ticket(id, _) { is_next_refused(id, batch.tickets) }
+  claim if succeeds {
+    shown_count() == batch.tickets.size and result == refused_count()
+  }
+
+  claim has_no_ledger_rows()
+  claim before report.totals(by_carrier, settled, refused) {
+    are_all_shown(batch.tickets.size, settled, refused) and adds_up(by_carrier, settled_so_far())
+  }
+
+  // The statement adds up the bills of the same tickets as the totals.
+  claim before report.clearing_statement(by_pair, to) {
+    to == cleared_in and shown_count() == batch.tickets.size and adds_up_bills(by_pair)
+  }
+
+  claim if succeeds {
+    report.totals.calls.size == 1 and report.clearing_statement.calls.size == 1
+  }
+
+  var totals = Map<Text, Total>(), accounts = Accounts(), refused = 0
+  for at, ticket in batch.tickets {
+    invariant work_out.calls.size == at and shown_count() == at and refused == refused_count()
+    invariant adds_up(totals, settled_so_far())
+    invariant adds_up_bills(accounts)
+
+    work = work_out(ticket, known, cleared_in) catch e {
+      refused += 1
+      print(report.refused_ticket(ticket.id, e.message))
+      complain_of_refusal(batch, at, e.message)
+      continue
+    }
+
+    settlement.add_to_totals(edit totals, work.settlements)
+    if work.billing is some(billing) { statement.add_bills(edit accounts, billing) }
+    print(report.ticket(ticket.id, work))
+  }
+
+  print(report.totals(totals, batch.tickets.size - refused, refused))
+  print(report.clearing_statement(accounts, cleared_in))
+  refused
+}
+
+// Prints each ticket's rows of CSV. There are no totals.
+pub fn print_ledger(
+  batch: Batch,
+  known: Tables,
+  cleared_in: Currency,
+  print: fn([u8]) fails io.Error,
+) -> Int {
+  claim before work_out(ticket, used, to) {
+    batch.tickets.get(work_out.calls.size) == ticket and identical(used, known) and to == cleared_in
+  }
+
+  claim if succeeds { work_out.calls.size == batch.tickets.size }
+  claim before ledger.ticket(id, shown) { is_next_settled(id, shown) }
+  claim before ledger.refused_ticket(id, _, _) { is_next_refused(id, batch.tickets) }
+  claim if succeeds {
+    shown_count() == batch.tickets.size and result == refused_count()
+  }
+
+  claim report.ticket never called and report.refused_ticket never called
+  claim report.totals never called and report.clearing_statement never called
+
+  print(ledger.heading)
+
+  var refused = 0
+  for at, ticket in batch.tickets {
+    invariant work_out.calls.size == at and shown_count() == at and refused == refused_count()
+
+    work = work_out(ticket, known, cleared_in) catch e {
+      refused += 1
+      print(ledger.refused_ticket(ticket.id, ticket.issuer, e.message))
+      complain_of_refusal(batch, at, e.message)
+      continue
+    }
+
+    print(ledger.ticket(ticket.id, work))
+  }
+
+  refused
+}
+
+fn complain_of_refusal(batch: Batch, at: Size, reason: Str) {
+  complain("{batch.file_prefix(at)}ticket {batch.tickets[at].id} is refused: {reason}")
+}
+
+pub fn complain(message: Str) { Log.line("prorate: {system.unquoted_line(message)}") }
+
+// What follows is for claims.
+
+spec fn refused_count() -> Int {
+  report.refused_ticket.calls.size + ledger.refused_ticket.calls.size
+}
+
+spec fn shown_count() -> Int {
+  report.ticket.calls.size + ledger.ticket.calls.size + refused_count()
+}
+
+spec fn has_no_ledger_rows() -> Bool {
+  ledger.ticket never called and ledger.refused_ticket never called
+}
+
+spec fn are_all_shown(count: Int, settled: Int, refused: Int) -> Bool {
+  shown_count() == count and refused == refused_count() and settled == count - refused
+}
+
+spec fn is_next_settled(id: Str, shown: Working) -> Bool {
+  shown_count() + 1 == work_out.calls.size
+    and last work_out(ticket, _, _) returned work
+    and id == ticket.id
+    and shown == work
+}
+
+spec fn is_next_refused(id: Str, tickets: [Ticket]) -> Bool {
+  shown_count() + 1 == work_out.calls.size
+    and not (last work_out returned _)
+    and tickets.get(shown_count())?.id == id
+}
+
+spec fn adds_up(totals: Map<Text, Total>, settlements: [Settlement]) -> Bool {
+  every code: Text { sums_in(totals, code) == sums_of(settlements, code) }
+}
+
+spec fn settled_so_far() -> [Settlement] {
+  work_out.calls.flat_map(call => if call.result is some(work) { work.settlements } else { [] })
+}
+
+spec fn adds_up_bills(accounts: Accounts) -> Bool {
+  every pair: Pair {
+    statement.sums_in(accounts, pair) == statement.sums_of(billed_so_far(pair))
+  }
+}
+
+spec fn billed_so_far(pair: Pair) -> [Bill] {
+  work_out.calls.flat_map(call => {
+    if call.result is some(work) and work.billing is some(billing) {
+      statement.between(pair, billing.issuer, billing.bills)
+    } else {
+      []
+    }
+  })
+}
