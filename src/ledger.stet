@@ -2,13 +2,13 @@
 
 import csv
 import ./report { signed }
-import ./working { Working }
+import ./working { Cleared }
 
 pub const heading = "ticket,issuer,carrier,fare_currency,share,currency,rounding,payable,bill_currency,bill_rounding,bill,refused\n"
 
 // Returns a row for each carrier that flew.
-pub fn ticket(id: Str, work: Working) -> Text {
-  billing = work.billing else panic("a ledger is only made of tickets that are cleared")
+pub fn ticket(id: Str, cleared: Cleared) -> Text {
+  Cleared { work, billing } = cleared
   to = billing.currency
   var rows = ""
   for each in work.settlements {

@@ -12,13 +12,13 @@ import ./report
 import ./settlement { Settlement, Total, sums_in, sums_of }
 import ./statement { Accounts, Pair }
 import ./tables { Tables }
-import ./working { Working, work_out }
+import ./working { Cleared, Working, clear, work_out }
 
 // Prints each ticket's working, and then the carriers' totals.
 pub fn print_report(batch: Batch, known: Tables, print: fn([u8]) fails io.Error) -> Int {
   // Each ticket is worked out once, in order, with the tables that were given.
-  claim before work_out(ticket, used, to) {
-    batch.tickets.get(work_out.calls.size) == ticket and identical(used, known) and to is none
+  claim before work_out(ticket, used) {
+    batch.tickets.get(work_out.calls.size) == ticket and identical(used, known)
   }
 
   claim if succeeds { work_out.calls.size == batch.tickets.size }
@@ -30,7 +30,8 @@ pub fn print_report(batch: Batch, known: Tables, print: fn([u8]) fails io.Error)
     shown_count() == batch.tickets.size and result == refused_count()
   }
 
-  claim has_no_ledger_rows() and report.clearing_statement never called
+  claim report.cleared_ticket never called and report.clearing_statement never called
+  claim has_no_ledger_rows()
 
   // The totals come last, and add up the settlements of just the tickets that weren't refused.
   claim before report.totals(by_carrier, settled, refused) {
@@ -66,20 +67,20 @@ pub fn print_cleared_report(
   cleared_in: Currency,
   print: fn([u8]) fails io.Error,
 ) -> Int {
-  claim before work_out(ticket, used, to) {
-    batch.tickets.get(work_out.calls.size) == ticket and identical(used, known) and to == cleared_in
+  claim before clear(ticket, used, to) {
+    batch.tickets.get(clear.calls.size) == ticket and identical(used, known) and to == cleared_in
   }
 
-  claim if succeeds { work_out.calls.size == batch.tickets.size }
-  claim before report.ticket(id, shown) { is_next_settled(id, shown) }
-  claim before report.refused_ticket(id, _) { is_next_refused(id, batch.tickets) }
+  claim if succeeds { clear.calls.size == batch.tickets.size }
+  claim before report.cleared_ticket(id, shown) { is_next_cleared(id, shown) }
+  claim before report.refused_ticket(id, _) { is_next_not_cleared(id, batch.tickets) }
   claim if succeeds {
     shown_count() == batch.tickets.size and result == refused_count()
   }
 
-  claim has_no_ledger_rows()
+  claim report.ticket never called and has_no_ledger_rows()
   claim before report.totals(by_carrier, settled, refused) {
-    are_all_shown(batch.tickets.size, settled, refused) and adds_up(by_carrier, settled_so_far())
+    are_all_shown(batch.tickets.size, settled, refused) and adds_up(by_carrier, cleared_so_far())
   }
 
   // The statement adds up the bills of the same tickets as the totals.
@@ -93,20 +94,20 @@ pub fn print_cleared_report(
 
   var totals = Map<Text, Total>(), accounts = Accounts(), refused = 0
   for at, ticket in batch.tickets {
-    invariant work_out.calls.size == at and shown_count() == at and refused == refused_count()
-    invariant adds_up(totals, settled_so_far())
+    invariant clear.calls.size == at and shown_count() == at and refused == refused_count()
+    invariant adds_up(totals, cleared_so_far())
     invariant adds_up_bills(accounts)
 
-    work = work_out(ticket, known, cleared_in) catch e {
+    cleared = clear(ticket, known, cleared_in) catch e {
       refused += 1
       print(report.refused_ticket(ticket.id, e.message))
       complain_of_refusal(batch, at, e.message)
       continue
     }
 
-    settlement.add_to_totals(edit totals, work.settlements)
-    if work.billing is some(billing) { statement.add_bills(edit accounts, billing) }
-    print(report.ticket(ticket.id, work))
+    settlement.add_to_totals(edit totals, cleared.work.settlements)
+    statement.add_bills(edit accounts, cleared.billing)
+    print(report.cleared_ticket(ticket.id, cleared))
   }
 
   print(report.totals(totals, batch.tickets.size - refused, refused))
@@ -121,34 +122,35 @@ pub fn print_ledger(
   cleared_in: Currency,
   print: fn([u8]) fails io.Error,
 ) -> Int {
-  claim before work_out(ticket, used, to) {
-    batch.tickets.get(work_out.calls.size) == ticket and identical(used, known) and to == cleared_in
+  claim before clear(ticket, used, to) {
+    batch.tickets.get(clear.calls.size) == ticket and identical(used, known) and to == cleared_in
   }
 
-  claim if succeeds { work_out.calls.size == batch.tickets.size }
-  claim before ledger.ticket(id, shown) { is_next_settled(id, shown) }
-  claim before ledger.refused_ticket(id, _, _) { is_next_refused(id, batch.tickets) }
+  claim if succeeds { clear.calls.size == batch.tickets.size }
+  claim before ledger.ticket(id, shown) { is_next_cleared(id, shown) }
+  claim before ledger.refused_ticket(id, _, _) { is_next_not_cleared(id, batch.tickets) }
   claim if succeeds {
     shown_count() == batch.tickets.size and result == refused_count()
   }
 
-  claim report.ticket never called and report.refused_ticket never called
+  claim report.ticket never called and report.cleared_ticket never called
+  claim report.refused_ticket never called
   claim report.totals never called and report.clearing_statement never called
 
   print(ledger.heading)
 
   var refused = 0
   for at, ticket in batch.tickets {
-    invariant work_out.calls.size == at and shown_count() == at and refused == refused_count()
+    invariant clear.calls.size == at and shown_count() == at and refused == refused_count()
 
-    work = work_out(ticket, known, cleared_in) catch e {
+    cleared = clear(ticket, known, cleared_in) catch e {
       refused += 1
       print(ledger.refused_ticket(ticket.id, ticket.issuer, e.message))
       complain_of_refusal(batch, at, e.message)
       continue
     }
 
-    print(ledger.ticket(ticket.id, work))
+    print(ledger.ticket(ticket.id, cleared))
   }
 
   refused
@@ -167,7 +169,10 @@ spec fn refused_count() -> Int {
 }
 
 spec fn shown_count() -> Int {
-  report.ticket.calls.size + ledger.ticket.calls.size + refused_count()
+  report.ticket.calls.size
+    + report.cleared_ticket.calls.size
+    + ledger.ticket.calls.size
+    + refused_count()
 }
 
 spec fn has_no_ledger_rows() -> Bool {
@@ -180,7 +185,7 @@ spec fn are_all_shown(count: Int, settled: Int, refused: Int) -> Bool {
 
 spec fn is_next_settled(id: Str, shown: Working) -> Bool {
   shown_count() + 1 == work_out.calls.size
-    and last work_out(ticket, _, _) returned work
+    and last work_out(ticket, _) returned work
     and id == ticket.id
     and shown == work
 }
@@ -188,6 +193,19 @@ spec fn is_next_settled(id: Str, shown: Working) -> Bool {
 spec fn is_next_refused(id: Str, tickets: [Ticket]) -> Bool {
   shown_count() + 1 == work_out.calls.size
     and not (last work_out returned _)
+    and tickets.get(shown_count())?.id == id
+}
+
+spec fn is_next_cleared(id: Str, shown: Cleared) -> Bool {
+  shown_count() + 1 == clear.calls.size
+    and last clear(ticket, _, _) returned cleared
+    and id == ticket.id
+    and shown == cleared
+}
+
+spec fn is_next_not_cleared(id: Str, tickets: [Ticket]) -> Bool {
+  shown_count() + 1 == clear.calls.size
+    and not (last clear returned _)
     and tickets.get(shown_count())?.id == id
 }
 
@@ -199,6 +217,10 @@ spec fn settled_so_far() -> [Settlement] {
   work_out.calls.flat_map(call => if call.result is some(work) { work.settlements } else { [] })
 }
 
+spec fn cleared_so_far() -> [Settlement] {
+  clear.calls.flat_map(call => if call.result is some(done) { done.work.settlements } else { [] })
+}
+
 spec fn adds_up_bills(accounts: Accounts) -> Bool {
   every pair: Pair {
     statement.sums_in(accounts, pair) == statement.sums_of(billed_so_far(pair))
@@ -206,9 +228,9 @@ spec fn adds_up_bills(accounts: Accounts) -> Bool {
 }
 
 spec fn billed_so_far(pair: Pair) -> [Bill] {
-  work_out.calls.flat_map(call => {
-    if call.result is some(work) and work.billing is some(billing) {
-      statement.between(pair, billing.issuer, billing.bills)
+  clear.calls.flat_map(call => {
+    if call.result is some(done) {
+      statement.between(pair, done.billing.issuer, done.billing.bills)
     } else {
       []
     }

@@ -1,25 +1,39 @@
 // Puts a ticket's working, and a run's totals, into words.
 
 import unicode { Align }
+import ./clearing { Billing }
 import ./division
 import ./money { Currency }
 import ./proration { Breach }
 import ./settlement { Total }
 import ./statement { Accounts, Balance }
 import ./terms { Applied }
-import ./working { Working }
+import ./working { Cleared, Working }
 
 pub fn ticket(id: Str, work: Working) -> Text {
-  sections = [
-    terms_table(work),
-    set_aside_lines(work),
-    shares_table(work),
-    settlements_table(work),
-    bills_table(work),
-  ]
-  body = sections.filter(section => not section.is_empty()).map(section => indented(section))
-  issued = if work.billing is some(billing) { ", issued by {billing.issuer}" } else { "" }
-  "Ticket {id}: {work.currency.money(work.fare)}{issued}\n\n{body.join("\n")}\n"
+  "{ticket_heading(id, work)}\n\n{working_sections(work)}"
+}
+
+pub fn cleared_ticket(id: Str, cleared: Cleared) -> Text {
+  Cleared { work, billing } = cleared
+  bills = section(bills_table(billing, work.currency))
+  "{ticket_heading(id, work)}, issued by {billing.issuer}\n\n{working_sections(work)}{bills}"
+}
+
+fn ticket_heading(id: Str, work: Working) -> Text {
+  "Ticket {id}: {work.currency.money(work.fare)}"
+}
+
+fn working_sections(work: Working) -> Text {
+  section(terms_table(work))
+    + section(set_aside_lines(work))
+    + section(shares_table(work))
+    + section(settlements_table(work))
+}
+
+// A part of a ticket is followed by an empty line, unless there's nothing in it.
+fn section(text: Str) -> Text {
+  if text.is_empty() { "" } else { indented(text) + "\n" }
 }
 
 pub fn refused_ticket(id: Str, reason: Str) -> Text { "Ticket {id}: REFUSED: {reason}\n\n" }
@@ -230,8 +244,8 @@ fn settlements_table(work: Working) -> Text {
   unicode.format_table(rows, [:left, :right, :right, :left, :right, :right, :right])
 }
 
-fn bills_table(work: Working) -> Text {
-  billing = work.billing else return ""
+// The bills' shares are in `from`.
+fn bills_table(billing: Billing, from: Currency) -> Text {
   if billing.bills.is_empty() { return "" }
 
   to = billing.currency
@@ -242,8 +256,8 @@ fn bills_table(work: Working) -> Text {
     cells: List<Text> = [
       billing.issuer,
       bill.settlement.carrier.code,
-      work.currency.number(bill.settlement.share),
-      rate(work.currency, to),
+      from.number(bill.settlement.share),
+      rate(from, to),
     ]
     rows.push(cells + rounding_cells(to, bill.billed.rounded, bill.billed.rounding()))
   }

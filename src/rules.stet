@@ -1,4 +1,4 @@
-// The terms in which `work_out` claims that a ticket's working follows from the tables.
+// The terms in which `work_out` and `clear` claim that a ticket's working follows from the tables.
 part of working
 
 spec fn has_fare_of(work: Working, ticket: Ticket, known: Tables) -> Bool {
@@ -127,13 +127,12 @@ spec fn are_carriers_paid(
     }
 }
 
-// Whether the ticket is billed just if it's cleared, and then to its own issuer, which is known.
-spec fn is_billed(work: Working, ticket: Ticket, known: Tables, cleared_in: Currency?) -> Bool {
-  to = cleared_in else return work.billing is none
+// Whether the ticket is billed to its own issuer, which is known.
+spec fn is_billed(cleared: Cleared, ticket: Ticket, known: Tables, to: Currency) -> Bool {
+  work = cleared.work
   ticket.issuer is some(issuer)
     and known.carriers.has(issuer)
-    and work.billing is some(billing)
-    and clearing.is_billing_of(billing, issuer, work.settlements, work.currency, to)
+    and clearing.is_billing_of(cleared.billing, issuer, work.settlements, work.currency, to)
 }
 
 // Whether each carrier that flew, except the issuer, is owed once for its own legs, and no other
@@ -159,8 +158,7 @@ spec fn are_carriers_owed(
 }
 
 // A ticket that clearing mustn't refuse. Its issuer is known, and its fare would fit in one bill.
-spec fn is_billable(ticket: Ticket, known: Tables, cleared_in: Currency?) -> Bool {
-  to = cleared_in else return true
+spec fn is_billable(ticket: Ticket, known: Tables, to: Currency) -> Bool {
   ticket.issuer is some(issuer)
     and known.carriers.has(issuer)
     and known.currencies.get(ticket.currency) is some(currency)

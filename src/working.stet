@@ -28,14 +28,15 @@ pub data Working {
   legs: List<PricedLeg>,
   proration: Proration,
   settlements: List<Settlement>,
-  billing: Billing?,
 }
 
-// Fails with the reason if the ticket has to be refused. It's only billed if `cleared_in` is given.
-pub fn work_out(ticket: Ticket, known: Tables, cleared_in: Currency? = none) -> Working
-    fails BadRow {
+// A ticket's working, and what its issuer owes for it.
+pub data Cleared { work: Working, billing: Billing }
+
+// Fails with the reason if the ticket has to be refused.
+pub fn work_out(ticket: Ticket, known: Tables) -> Working fails BadRow {
   claim terminates
-  claim if is_payable(ticket, known) and is_billable(ticket, known, cleared_in) { succeeds }
+  claim if is_payable(ticket, known) { succeeds }
   claim if succeeds { has_fare_of(result, ticket, known) }
   claim if succeeds {
     are_priced(result.legs, ticket.flights, known, result.fare, result.currency)
@@ -68,23 +69,35 @@ pub fn work_out(ticket: Ticket, known: Tables, cleared_in: Currency? = none) -> 
     are_carriers_paid(result.settlements, result.legs, result.proration.shares, result.currency)
   }
 
-  claim if succeeds { is_billed(result, ticket, known, cleared_in) }
-  claim if succeeds and result.billing is some(billing) {
-    are_carriers_owed(billing, result.legs, result.proration.shares, result.currency)
-  }
-
   currency = tables.find_currency(known.currencies, ticket.currency)
   fare = tables.amount_in(currency, ticket.fare)
   priced = price_legs(ticket.flights, known, fare, currency)
   proof owed_as_listed(priced, ticket.flights, known, fare, currency)
   divided = divide_fare(fare, currency, priced)
   settlements = pay_carriers(currency, priced, divided.shares)
-  billing = bill_issuer(ticket, known, settlements, currency, cleared_in)
-  if billing is some(made) {
-    proof owed_as_paid(made, settlements, priced, divided.shares, currency)
+  Working { fare, currency, legs: priced, proration: divided, settlements }
+}
+
+// Works the ticket out, and bills its issuer in the currency `to`. Fails with the reason if the
+// ticket has to be refused.
+pub fn clear(ticket: Ticket, known: Tables, to: Currency) -> Cleared fails BadRow {
+  claim terminates
+  claim if is_payable(ticket, known) and is_billable(ticket, known, to) { succeeds }
+
+  // Clearing changes nothing in the working, so all that `work_out` claims is true of it.
+  claim if succeeds { result.work == work_out(ticket, known) }
+  claim if succeeds { is_billed(result, ticket, known, to) }
+  claim if succeeds {
+    work = result.work
+    are_carriers_owed(result.billing, work.legs, work.proration.shares, work.currency)
   }
 
-  Working { fare, currency, legs: priced, proration: divided, settlements, billing }
+  work = work_out(ticket, known)
+  issuer = ticket.issuer else panic("a ticket that's cleared is read with its issuer")
+  _ = tables.find_carrier(known.carriers, issuer)
+  billing = bill_issuer(issuer, work.settlements, work.currency, to)
+  proof owed_as_paid(billing, work.settlements, work.legs, work.proration.shares, work.currency)
+  Cleared { work, billing }
 }
 
 fn price_legs(
@@ -233,16 +246,11 @@ fn pay_carriers(currency: Currency, priced: [PricedLeg], shares: [Int]) -> List<
 }
 
 fn bill_issuer(
-  ticket: Ticket,
-  known: Tables,
+  issuer: Text,
   settlements: [Settlement],
   currency: Currency,
-  cleared_in: Currency?,
-) -> Billing? {
-  to = try cleared_in
-  issuer = ticket.issuer else panic("a ticket that's cleared is read with its issuer")
-  _ = tables.find_carrier(known.carriers, issuer)
-
+  to: Currency,
+) -> Billing {
   spec fare = settlements.sum(each => each.share)
   prove every each in settlements {
     if money.is_convertible(fare, currency, to) { money.is_convertible(each.share, currency, to) }

@@ -61,15 +61,16 @@ test "the largest agreements that add up are set aside without an overflow" {
 }
 
 // `row` begins with the issuer.
-fn cleared(row: Str, to: Currency, known: Tables = example_tables()) -> Working {
+fn cleared(row: Str, to: Currency, known: Tables = example_tables()) -> Cleared {
   text = "ticket,issuer,fare,currency,legs\nT,{row}"
-  work_out(samples.read_tickets(text, with_issuers: true)[0], known, to)
+  clear(samples.read_tickets(text, with_issuers: true)[0], known, to)
 }
 
 fn bills(row: Str, to: Currency, known: Tables = example_tables()) -> List<Text> {
-  working = cleared(row, to, known) catch BadRow(e) { return ["refused: {e.message}"] }
-  billing = working.billing else panic("a ticket that's cleared is billed")
-  billing.bills.map(each => "{each.settlement.carrier.code} {to.number(each.billed.rounded)}")
+  result = cleared(row, to, known) catch BadRow(e) { return ["refused: {e.message}"] }
+  result.billing.bills.map(
+    each => "{each.settlement.carrier.code} {to.number(each.billed.rounded)}"
+  )
 }
 
 test "the issuer owes each other carrier once, in the order that they first fly" {
@@ -91,12 +92,12 @@ test "a bill is converted from the share, with a half going up, even if it's for
 
 test "clearing changes nothing else in the working" (fare: u32, to: Currency) {
   trip = "{Int(fare) + 60},USD,FRA-LHR LH; LHR-JFK BA J; JFK-HND JL J"
-  working = cleared("{each("LH", "AA")},{trip}", to) catch BadRow(e) {
+  result = cleared("{each("LH", "AA")},{trip}", to) catch BadRow(e) {
     expect e.message.ends_with("bill is too large to convert")
     return
   }
 
-  expect Working { ..working, billing: none } == work(trip)
+  expect result.work == work(trip)
 }
 
 test "an unknown issuer or a bill that's too large is the last reason for a refusal" {
