@@ -1,80 +1,69 @@
 // Reads the tickets whose fares are to be divided.
 
 import csv
+import format { Flat }
 import unicode
 import ./money { Figure }
 import ./sheet { BadRow, Code, Id, id_key, is_code }
 import ./terms { Flight }
 
-pub data Ticket {
-  id: Text,
-  issuer: Text? = none,  // the carrier that holds the fare, which is only read for clearing
-  fare: Figure,
-  currency: Text,
-  flights: List<Flight>,
-} where flights.size > 0
+pub data Ticket { id: Text, fare: Figure, currency: Text, flights: List<Flight> }
+  where flights.size > 0
 
-data TicketRow { ticket: Id, fare: Figure, currency: Code, legs: Text }
-TicketRow is csv.Csv
+// A ticket as its file lists it. `I` is `Issuer` in a run that clears, and otherwise `NoIssuer`.
+pub data Listing<I> { ticket: Ticket, issuer: I }
 
-data IssuedRow { ticket: Id, issuer: Code, fare: Figure, currency: Code, legs: Text }
-IssuedRow is csv.Csv
+// The carrier that holds the fare.
+pub type Issuer = Code
+
+// A Flat field has its record's columns in place of its own. So this needs none, and a column
+// that's named issuer is ignored like any other.
+pub type NoIssuer = Flat<NoColumns>
+
+pub data NoColumns {}
+NoColumns is csv.Csv
+
+data TicketRow<I> { ticket: Id, issuer: I, fare: Figure, currency: Code, legs: Text }
+TicketRow<I: csv.Csv> is csv.Csv
 
 // Reads a run's files one after another, so that no ticket is accepted from two of them.
-pub type Reader { pub readonly with_issuers: Bool, pub readonly seen: Set<Text> = Set() }
+pub type Reader { pub readonly seen: Set<Text> = Set() }
 
-// Without `with_issuers`, an issuer column is ignored like any other.
-pub fn Reader.new(with_issuers: Bool = false) -> Reader { Reader { with_issuers } }
+pub fn Reader.new() -> Reader { Reader {} }
 
 // Returns the tickets in the next file.
-pub fn Reader.read_tickets(edit self, text: Str) -> List<Ticket> {
+pub fn Reader.read_tickets<I: csv.Csv + Owned + Copy>(edit self, text: Str) -> List<Listing<I>> {
   claim if succeeds { has_no_repeats(result) }
 
   // None of them was seen before, and nothing that was seen is forgotten.
   claim if succeeds {
-    every ticket in result {
-      @seen.has(ticket_key(ticket.id)) and not (old @seen).has(ticket_key(ticket.id))
+    every listing in result {
+      @seen.has(key_of(listing)) and not (old @seen).has(key_of(listing))
     }
   }
 
   claim every key in old @seen { @seen.has(key) }
-  claim if succeeds {
-    every ticket in result { (ticket.issuer is not none) == @with_issuers }
-  }
 
-  var tickets = List<Ticket>()
-  if @with_issuers {
-    sheet.each_row<IssuedRow>(text, row => {
-      invariant every ticket in tickets { @seen.has(ticket_key(ticket.id)) }
+  var listings = List<Listing<I>>()
+  sheet.each_row<TicketRow<I>>(text, row => {
+    invariant every listing in listings { @seen.has(key_of(listing)) }
 
-      rest = TicketRow {
-        ticket: row.ticket,
-        fare: row.fare,
-        currency: row.currency,
-        legs: row.legs,
-      }
+    listings.push(Listing { ticket: read_ticket(row, edit @seen), issuer: row.issuer })
+  })
 
-      tickets.push(read_ticket(rest, row.issuer, edit @seen))
-    })
-  } else {
-    sheet.each_row<TicketRow>(text, row => {
-      invariant every ticket in tickets { @seen.has(ticket_key(ticket.id)) }
-
-      tickets.push(read_ticket(row, none, edit @seen))
-    })
-  }
-
-  tickets
+  listings
 }
 
-pub spec fn has_no_repeats(tickets: [Ticket]) -> Bool {
-  every i, ticket in tickets {
-    every j in 0..i { ticket_key(tickets[j].id) != ticket_key(ticket.id) }
+pub spec fn key_of<I>(listing: Listing<I>) -> Text { ticket_key(listing.ticket.id) }
+
+pub spec fn has_no_repeats<I>(listings: [Listing<I>]) -> Bool {
+  every i, listing in listings {
+    every j in 0..i { key_of(listings[j]) != key_of(listing) }
   }
 }
 
 // `seen` has the keys of the tickets so far.
-fn read_ticket(row: TicketRow, issuer: Text?, edit seen: Set<Text>) -> Ticket {
+fn read_ticket<I>(row: TicketRow<I>, edit seen: Set<Text>) -> Ticket {
   key = ticket_key(row.ticket)
   if key.is_empty() {
     fail BadRow { message: "ticket: must have more than dashes" }
@@ -89,7 +78,7 @@ fn read_ticket(row: TicketRow, issuer: Text?, edit seen: Set<Text>) -> Ticket {
   }
 
   flights = read_flights(row.legs)
-  Ticket { id: row.ticket, issuer, fare: row.fare, currency: row.currency, flights }
+  Ticket { id: row.ticket, fare: row.fare, currency: row.currency, flights }
 }
 
 // A spreadsheet may save 1252412345678 as 1.25241E+12, which could be any of many tickets.

@@ -1,4 +1,4 @@
-import ./samples { read_tickets }
+import ./samples { read_tickets, read_with_issuers }
 
 const header = "ticket,fare,currency,legs\n"
 
@@ -218,15 +218,14 @@ test "a malformed leg is named" {
 const issued_header = "ticket,issuer,fare,currency,legs\n"
 
 fn problem_with_issuers(text: Str) -> Text {
-  _ = read_tickets(text, with_issuers: true) catch e { return "{e.line}: {e.message}" }
+  _ = read_with_issuers(text) catch e { return "{e.line}: {e.message}" }
   "none"
 }
 
 test "an issuer is read only if it's asked for" {
   text = "ticket,fare,currency,legs, Issuer\nT,1,USD,FRA-LHR LH, BA \n"
   [ticket] = read_tickets(text) else panic("there's one row")
-  expect ticket.issuer is none
-  expect read_tickets(text, with_issuers: true) == [Ticket { ..ticket, issuer: "BA" }]
+  expect read_with_issuers(text) == [Listing { ticket, issuer: "BA" }]
 }
 
 test "an issuer that's asked for has to be there, and be a code" {
@@ -237,18 +236,30 @@ test "an issuer that's asked for has to be there, and be a code" {
   expect read_tickets(text).size == 1
 }
 
+test "of a bad issuer and another bad cell, the one in the earlier column is reported" {
+  expect problem_with_issuers("{issued_header}T,ba,-1,USD,FRA-LHR LH")
+    == "2: issuer: must be capital letters and digits"
+  expect problem_with_issuers("ticket,fare,currency,legs,issuer\nT,-1,USD,FRA-LHR LH,ba")
+    == "2: fare: must be at least 0"
+}
+
 test "a ticket is a repeat whoever issued each copy" {
   expect problem_with_issuers("{issued_header}t-1,LH,1,USD,FRA-LHR LH\nT1,BA,1,USD,FRA-LHR LH")
     == "3: ticket T1 is listed twice"
 }
 
-test "a ticket is a repeat if any earlier file had it" {
-  var reader = Reader(with_issuers: each(false, true))
-  expect reader.read_tickets("{issued_header}ab-1,LH,1,USD,FRA-LHR LH").size == 1
-  expect reader.read_tickets("{issued_header}ab-2,LH,1,USD,FRA-LHR LH").size == 1
+fn expect_repeat_from_earlier_file<I: csv.Csv + Owned + Copy>() {
+  var reader = Reader()
+  expect reader.read_tickets<I>("{issued_header}ab-1,LH,1,USD,FRA-LHR LH").size == 1
+  expect reader.read_tickets<I>("{issued_header}ab-2,LH,1,USD,FRA-LHR LH").size == 1
 
   twin = each("ab-1", "AB1", "a\u{2011}b 1")
-  expect reader.read_tickets(
+  expect reader.read_tickets<I>(
     "{issued_header}ab-3,BA,1,USD,FRA-LHR LH\n{twin},BA,2,GBP,LHR-JFK BA"
   ) fails sheet.BadLine { line: 3, .. }
+}
+
+test "a ticket is a repeat if any earlier file had it" {
+  expect_repeat_from_earlier_file<NoIssuer>()
+  expect_repeat_from_earlier_file<Issuer>()
 }

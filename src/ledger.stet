@@ -34,9 +34,8 @@ pub fn ticket(id: Str, cleared: Cleared) -> Text {
   rows
 }
 
-pub fn refused_ticket(id: Str, issuer: Text?, reason: Str) -> Text {
-  code = issuer else panic("a ledger is only made of tickets that are read with their issuers")
-  row([id, code, "", "", "", "", "", "", "", "", "", reason])
+pub fn refused_ticket(id: Str, issuer: Str, reason: Str) -> Text {
+  row([id, issuer, "", "", "", "", "", "", "", "", "", reason])
 }
 
 // Cells aren't altered for a spreadsheet's sake, since ids and figures have to match the report's.

@@ -1,8 +1,9 @@
 // Reads a run's files from the disk, and says which one is wrong.
 
 import cli
+import csv
 import io
-import ./itineraries { Ticket }
+import ./itineraries { Listing, Reader }
 import ./sheet { BadLine }
 import ./tables { Tables }
 
@@ -44,41 +45,41 @@ pub fn load_tables(folder: cli.File) -> Tables {
 }
 
 // All of a run's tickets, in order, and the files that they came from.
-pub type Batch { pub readonly tickets: List<Ticket>, sources: List<Source> }
+pub type Batch<I> { pub readonly listings: List<Listing<I>>, sources: List<Source> }
 
 // An itineraries file. Among the run's tickets, its own follow the previous file's and stop before
 // `end`.
 data Source { name: Text, end: Int }
 
-pub fn load_tickets(files: [cli.File], with_issuers: Bool) -> Batch {
+pub fn load_tickets<I: csv.Csv + Owned + Copy + Equal>(files: [cli.File]) -> Batch<I> {
   // Each file is read once, in order, and the run has just their tickets.
   claim before io.read_text(path, _) { identical(path, files[io.read_text.calls.size].path()) }
-  claim before itineraries.Reader.read_tickets(_, text) {
+  claim before Reader.read_tickets(_, text) {
     last io.read_text returned contents and text == contents
   }
 
   claim if succeeds {
-    itineraries.Reader.read_tickets.calls.size == files.size and result.tickets == read_so_far()
+    Reader.read_tickets.calls.size == files.size and result.listings == read_so_far<I>()
   }
 
   // No ticket is there twice, even from two files.
-  claim if succeeds { itineraries.has_no_repeats(result.tickets) }
+  claim if succeeds { itineraries.has_no_repeats(result.listings) }
 
-  var reader = itineraries.Reader(with_issuers), tickets = List<Ticket>(), sources = List<Source>()
+  var reader = Reader(), listings = List<Listing<I>>(), sources = List<Source>()
   for at, file in files {
-    invariant io.read_text.calls.size == at and itineraries.Reader.read_tickets.calls.size == at
-    invariant tickets == read_so_far()
-    invariant every ticket in tickets { reader.seen.has(itineraries.ticket_key(ticket.id)) }
+    invariant io.read_text.calls.size == at and Reader.read_tickets.calls.size == at
+    invariant listings == read_so_far<I>()
+    invariant every listing in listings { reader.seen.has(itineraries.key_of(listing)) }
 
-    tickets.append(load(file.path(), file.text(), text => reader.read_tickets(text)))
-    sources.push(Source { name: file.text(), end: tickets.size })
+    listings.append(load(file.path(), file.text(), text => reader.read_tickets<I>(text)))
+    sources.push(Source { name: file.text(), end: listings.size })
   }
 
-  Batch { tickets, sources }
+  Batch { listings, sources }
 }
 
-spec fn read_so_far() -> [Ticket] {
-  itineraries.Reader.read_tickets.calls.flat_map(call => call.result else [])
+spec fn read_so_far<I: csv.Csv + Owned + Copy>() -> [Listing<I>] {
+  Reader.read_tickets<I>.calls.flat_map(call => call.result else [])
 }
 
 // What comes first in a message about the ticket at this position: its file, if there are several.

@@ -1,7 +1,9 @@
 // prorate ITINERARIES... --tables DIR [--clear CURRENCY [--ledger]]
 
 import cli
+import csv
 import io
+import ./itineraries { Issuer, NoIssuer }
 import ./loading { BadInput, Batch, load_tables, load_tickets }
 import ./money { Currency }
 import ./printing { complain, print_cleared_report, print_ledger, print_report }
@@ -40,7 +42,7 @@ fn choose_output(options: Options, known: Tables) -> Output {
 // Every file is read before anything is printed, so that a bad one leaves no partial report.
 fn run(options: Options) -> u8 {
   // What's printed is what was asked for, of just the tickets and tables that were read.
-  claim before load_tickets(files, _) { identical(files, options.itineraries) }
+  claim before load_tickets(named) { identical(named, options.itineraries) }
   claim before print_report(batch, known, _) { were_loaded(batch, known) and options.clear is none }
   claim before print_cleared_report(batch, known, to, _) {
     were_loaded(batch, known) and is_cleared_in(to, options, known) and not options.ledger
@@ -60,16 +62,16 @@ fn run(options: Options) -> u8 {
 
   known = load_tables(options.tables)
   output = choose_output(options, known)
-  batch = load_tickets(options.itineraries, with_issuers: output is not :report)
+  files = options.itineraries
 
   var refused = 0
   io.with_stdout(print => {
     refused = match output {
-      :report => print_report(batch, known, print)
-      :cleared_report(to) => print_cleared_report(batch, known, to, print)
-      :ledger(to) => print_ledger(batch, known, to, print)
+      :report => print_report(load_tickets<NoIssuer>(files), known, print)
+      :cleared_report(to) => print_cleared_report(load_tickets<Issuer>(files), known, to, print)
+      :ledger(to) => print_ledger(load_tickets<Issuer>(files), known, to, print)
     }
-  }) catch e {
+  }) catch io.Error(e) {
     complain("the report is incomplete: {e.reason}")
     return exit_output_lost
   }
@@ -77,8 +79,8 @@ fn run(options: Options) -> u8 {
   if refused > 0 { exit_refused } else { 0 }
 }
 
-spec fn were_loaded(batch: Batch, known: Tables) -> Bool {
-  last load_tickets returned tickets_read
+spec fn were_loaded<I: csv.Csv + Owned + Copy + Equal>(batch: Batch<I>, known: Tables) -> Bool {
+  last load_tickets<I> returned tickets_read
     and batch == tickets_read
     and last load_tables returned tables_read
     and identical(known, tables_read)

@@ -127,11 +127,10 @@ spec fn are_carriers_paid(
     }
 }
 
-// Whether the ticket is billed to its own issuer, which is known.
-spec fn is_billed(cleared: Cleared, ticket: Ticket, known: Tables, to: Currency) -> Bool {
+// Whether the ticket is billed to this issuer, which is known.
+spec fn is_billed(cleared: Cleared, issuer: Text, known: Tables, to: Currency) -> Bool {
   work = cleared.work
-  ticket.issuer is some(issuer)
-    and known.carriers.has(issuer)
+  known.carriers.has(issuer)
     and clearing.is_billing_of(cleared.billing, issuer, work.settlements, work.currency, to)
 }
 
@@ -158,9 +157,9 @@ spec fn are_carriers_owed(
 }
 
 // A ticket that clearing mustn't refuse. Its issuer is known, and its fare would fit in one bill.
-spec fn is_billable(ticket: Ticket, known: Tables, to: Currency) -> Bool {
-  ticket.issuer is some(issuer)
-    and known.carriers.has(issuer)
+spec fn is_billable(listing: Listing<Issuer>, known: Tables, to: Currency) -> Bool {
+  ticket = listing.ticket
+  known.carriers.has(listing.issuer)
     and known.currencies.get(ticket.currency) is some(currency)
     and money.is_convertible(money.units_in(currency, ticket.fare), currency, to)
 }

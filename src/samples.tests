@@ -1,7 +1,7 @@
 // Values that several modules' tests share.
 
 import unicode
-import ./itineraries { Ticket }
+import ./itineraries { Issuer, Listing, NoIssuer, Ticket }
 import ./money { Currency }
 import ./tables { Tables }
 import ./terms { Terms }
@@ -39,9 +39,14 @@ pub fn terms_in(rows: Str) -> Terms {
 }
 
 // Reads this as a run's only itineraries file.
-pub fn read_tickets(text: Str, with_issuers: Bool = false) -> List<Ticket> {
-  var reader = itineraries.Reader(with_issuers)
-  reader.read_tickets(text)
+pub fn read_tickets(text: Str) -> List<Ticket> {
+  var reader = itineraries.Reader()
+  reader.read_tickets<NoIssuer>(text).map(listing => listing.ticket)
+}
+
+pub fn read_with_issuers(text: Str) -> List<Listing<Issuer>> {
+  var reader = itineraries.Reader()
+  reader.read_tickets<Issuer>(text)
 }
 
 fn chars_where(is_wanted: fn(Char) -> Bool) -> List<Char> {

@@ -5,7 +5,7 @@ part rules
 
 import ./clearing { Billing }
 import ./division { Weight }
-import ./itineraries { Ticket }
+import ./itineraries { Issuer, Listing, Ticket }
 import ./money { Amount, Currency, Direction }
 import ./proration { Leg, Proration }
 import ./settlement { Carrier, Earning, Settlement }
@@ -80,22 +80,21 @@ pub fn work_out(ticket: Ticket, known: Tables) -> Working fails BadRow {
 
 // Works the ticket out, and bills its issuer in the currency `to`. Fails with the reason if the
 // ticket has to be refused.
-pub fn clear(ticket: Ticket, known: Tables, to: Currency) -> Cleared fails BadRow {
+pub fn clear(listing: Listing<Issuer>, known: Tables, to: Currency) -> Cleared fails BadRow {
   claim terminates
-  claim if is_payable(ticket, known) and is_billable(ticket, known, to) { succeeds }
+  claim if is_payable(listing.ticket, known) and is_billable(listing, known, to) { succeeds }
 
   // Clearing changes nothing in the working, so all that `work_out` claims is true of it.
-  claim if succeeds { result.work == work_out(ticket, known) }
-  claim if succeeds { is_billed(result, ticket, known, to) }
+  claim if succeeds { result.work == work_out(listing.ticket, known) }
+  claim if succeeds { is_billed(result, listing.issuer, known, to) }
   claim if succeeds {
     work = result.work
     are_carriers_owed(result.billing, work.legs, work.proration.shares, work.currency)
   }
 
-  work = work_out(ticket, known)
-  issuer = ticket.issuer else panic("a ticket that's cleared is read with its issuer")
-  _ = tables.find_carrier(known.carriers, issuer)
-  billing = bill_issuer(issuer, work.settlements, work.currency, to)
+  work = work_out(listing.ticket, known)
+  _ = tables.find_carrier(known.carriers, listing.issuer)
+  billing = bill_issuer(listing.issuer, work.settlements, work.currency, to)
   proof owed_as_paid(billing, work.settlements, work.legs, work.proration.shares, work.currency)
   Cleared { work, billing }
 }

@@ -63,7 +63,7 @@ test "the largest agreements that add up are set aside without an overflow" {
 // `row` begins with the issuer.
 fn cleared(row: Str, to: Currency, known: Tables = example_tables()) -> Cleared {
   text = "ticket,issuer,fare,currency,legs\nT,{row}"
-  clear(samples.read_tickets(text, with_issuers: true)[0], known, to)
+  clear(samples.read_with_issuers(text)[0], known, to)
 }
 
 fn bills(row: Str, to: Currency, known: Tables = example_tables()) -> List<Text> {
