@@ -10,30 +10,29 @@ import ./statement { Accounts, Balance }
 import ./terms { Applied }
 import ./working { Cleared, Working }
 
-pub fn ticket(id: Str, work: Working) -> Text {
-  "{ticket_heading(id, work)}\n\n{working_sections(work)}"
-}
+pub fn ticket(id: Str, work: Working) -> Text { ticket_text(id, "", work) }
 
 pub fn cleared_ticket(id: Str, cleared: Cleared) -> Text {
   Cleared { work, billing } = cleared
-  bills = section(bills_table(billing, work.currency))
-  "{ticket_heading(id, work)}, issued by {billing.issuer}\n\n{working_sections(work)}{bills}"
+  var text = ticket_text(id, ", issued by {billing.issuer}", work)
+  add_section(edit text, bills_table(billing, work.currency))
+  text
 }
 
-fn ticket_heading(id: Str, work: Working) -> Text {
-  "Ticket {id}: {work.currency.money(work.fare)}"
+fn ticket_text(id: Str, issued_by: Str, work: Working) -> Text {
+  var text = "Ticket {id}: {work.currency.money(work.fare)}{issued_by}\n\n"
+  add_section(edit text, terms_table(work))
+  add_section(edit text, set_aside_lines(work))
+  add_section(edit text, shares_table(work))
+  add_section(edit text, settlements_table(work))
+  text
 }
 
-fn working_sections(work: Working) -> Text {
-  section(terms_table(work))
-    + section(set_aside_lines(work))
-    + section(shares_table(work))
-    + section(settlements_table(work))
-}
-
-// A part of a ticket is followed by an empty line, unless there's nothing in it.
-fn section(text: Str) -> Text {
-  if text.is_empty() { "" } else { indented(text) + "\n" }
+// A section is followed by an empty line, unless there's nothing in it.
+fn add_section(edit text: Text, section: Str) {
+  if section.is_empty() { return }
+  text.add(indented(section))
+  text.add("\n")
 }
 
 pub fn refused_ticket(id: Str, reason: Str) -> Text { "Ticket {id}: REFUSED: {reason}\n\n" }
