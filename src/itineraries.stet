@@ -2,9 +2,9 @@
 
 import csv
 import format { Flat }
-import unicode
+import ./ids { Id, has_lost_its_number, ticket_key }
 import ./money { Figure }
-import ./sheet { BadRow, Code, Id, id_key, is_code }
+import ./sheet { BadRow, Code, is_code, listed_twice }
 import ./terms { Flight }
 
 pub data Ticket { id: Text, fare: Figure, currency: Text, flights: List<Flight> }
@@ -73,38 +73,10 @@ fn read_ticket<I>(row: TicketRow<I>, edit seen: Set<Text>) -> Ticket {
     fail BadRow { message: "ticket {row.ticket} has lost its number" }
   }
 
-  if not seen.add(key) {
-    fail BadRow { message: "ticket {row.ticket} is listed twice" }
-  }
+  if not seen.add(key) { fail listed_twice("ticket {row.ticket}") }
 
   flights = read_flights(row.legs)
   Ticket { id: row.ticket, fare: row.fare, currency: row.currency, flights }
-}
-
-// A spreadsheet may save 1252412345678 as 1.25241E+12, which could be any of many tickets.
-fn has_lost_its_number(id: Str) -> Bool {
-  visible = id_key(id)
-  (before, some(exponent)) = visible.cut_last('+') else return false
-  (before.ends_with("E") or before.ends_with("e"))
-    and not exponent.is_empty()
-    and exponent.bytes.all(byte => byte.is_digit())
-}
-
-// `id_key` turns other dashes into '-', but not the swung dash, the hyphen bullet, or the modifier
-// and heavy minus signs.
-const dashes: [Char; 5] = ['-', '\u{2053}', '\u{2043}', '\u{2d7}', '\u{2796}']
-
-// Two tickets are the same if their keys are. Unlike a term's id, a ticket's number may be typed
-// with or without its dashes and leading zeros, and with A to Z in either case.
-pub fn ticket_key(id: Str) -> Text {
-  var key = ""
-  for c in id_key(id).chars {
-    if dashes.has(c) { continue }
-    if key == "0" { key.clear() }  // A leading zero is only kept if nothing follows it.
-    key.push_char(c.upper_ascii())
-  }
-
-  unicode.nfkd(key)  // Accents that a dash kept apart have to be put in order.
 }
 
 // Reads legs such as "FRA-LHR LH; LHR-JFK BA J".

@@ -9,44 +9,15 @@ pub data BadLine { line: Int, message: Text }
 // What's wrong with the row that's being handled.
 pub data BadRow { message: Text }
 
+pub fn listed_twice(name: Str) -> BadRow { BadRow { message: "{name} is listed twice" } }
+
 // The code of a carrier, an airport, a class or a currency. Codes are compared exactly, so one in
 // lower case is refused, where it would otherwise quietly match nothing.
 pub type Code = Text where is_code(it), "must be capital letters and digits"
 
-// The name of a ticket, an agreement or a minimum, which is printed as it is.
-pub type Id = Text where is_id(it), "must be printable text, and not blank"
-
 pub fn is_code(text: Str) -> Bool {
   not text.is_empty() and text.bytes.all(byte => byte is 'A'..='Z' | '0'..='9')
 }
-
-fn is_id(text: Str) -> Bool {
-  not id_key(text).is_empty() and not text.char_list().any(c => c.is_unsafe_to_print())
-}
-
-// Ids with the same key read alike. One that's pasted into a spreadsheet can bring a space
-// that can't be seen, another kind of dash, or another form of a letter or a digit.
-pub fn id_key(id: Str) -> Text {
-  var key = ""
-  for c in unicode.nfkd(id).chars {
-    if is_blank(c) { continue }
-    key.push_char(if is_dash(c) { '-' } else { c })
-  }
-
-  key
-}
-
-const braille_blank: Char = '\u{2800}'
-const minus_sign: Char = '\u{2212}'
-
-fn is_blank(c: Char) -> Bool {
-  c.is_space()
-    or unicode.is_default_ignorable(c)
-    or unicode.category(c) == :format
-    or c == braille_blank
-}
-
-fn is_dash(c: Char) -> Bool { unicode.category(c) == :dash_punctuation or c == minus_sign }
 
 // Passes each row that isn't blank to `handle`. Every one of Row's columns has to be there, so that
 // a misspelled heading can't turn a condition off. Other columns are ignored.

@@ -1,4 +1,5 @@
 import random
+import ./ids { Id }
 import ./samples
 
 data Stop { airport: Code, name: Id? }
@@ -88,10 +89,6 @@ test "a name can't put a line or an escape code in the report" {
   for name in ["\"a\nb\"", "\"a\rb\"", "a\u{1b}[2J"] {
     expect problem("airport,name\nLHR,{name}\n") == "2: name: must be printable text, and not blank"
   }
-}
-
-test "no name looks blank" {
-  for c in samples.blank_chars() { expect not is_id("{c}{c}") }
 }
 
 test "wherever two quotes are put, every row is read or the file is refused" {

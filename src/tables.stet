@@ -2,9 +2,10 @@
 
 import csv
 import ./division { Weight }
+import ./ids { Id, reading_key }
 import ./money { Amount, Currency, Decimals, Figure, Rate }
 import ./settlement { Carrier }
-import ./sheet { BadRow, Code, Id, each_row, id_key }
+import ./sheet { BadRow, Code, each_row, listed_twice }
 import ./terms { Percent, Scope, Term, Terms, Value }
 
 pub type Currencies = Map<Text, Currency>
@@ -90,9 +91,9 @@ pub fn read_terms(
   claim if succeeds { are_airports_listed(result, weights) }
 
   airports = airports_in(weights)
-  var found = Terms(), ids = Set<Text>()
+  var found = Terms(), keys = Set<Text>()
   each_row<TermRow>(text, row => {
-    if not ids.add(id_key(row.id)) { fail listed_twice(row.id) }
+    if not keys.add(reading_key(row.id)) { fail listed_twice(row.id) }
     if row.carrier is some(code) { _ = find_carrier(carriers, code) }
     if row.from is some(code) { check_airport(airports, code) }
     if row.to is some(code) { check_airport(airports, code) }
@@ -149,8 +150,6 @@ pub fn amount_in(currency: Currency, figure: Figure) -> Amount {
     message: "{figure.text().without_trailing_zeros()} has more decimals than {currency.code} does",
   }
 }
-
-pub fn listed_twice(name: Str) -> BadRow { BadRow { message: "{name} is listed twice" } }
 
 // Whether every airport that the terms name is at one end of some route.
 pub spec fn are_airports_listed(listed: Terms, weights: Weights) -> Bool {
