@@ -32,10 +32,8 @@ type Output = report | cleared_report(Currency) | ledger(Currency)
 
 fn choose_output(options: Options, known: Tables) -> Output {
   code = options.clear else return :report
-  currency = tables.find_currency(known.currencies, code) catch e {
-    fail BadInput { message: e.message }
-  }
-
+  currency = known.currencies.get(code)
+    else fail BadInput { message: tables.unknown_currency(code) }
   if options.ledger { :ledger(currency) } else { :cleared_report(currency) }
 }
 

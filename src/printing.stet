@@ -47,8 +47,8 @@ pub fn print_report(batch: Batch<NoIssuer>, known: Tables, print: fn([u8]) fails
 
     work = work_out(listing.ticket, known) catch e {
       refused += 1
-      print(report.refused_ticket(listing.ticket.id, e.message))
-      complain_of_refusal(batch, at, e.message)
+      print(report.refused_ticket(listing.ticket.id, e.reason))
+      complain_of_refusal(batch, at, e.reason)
       continue
     }
 
@@ -100,8 +100,8 @@ pub fn print_cleared_report(
 
     cleared = clear(listing, known, cleared_in) catch e {
       refused += 1
-      print(report.refused_ticket(listing.ticket.id, e.message))
-      complain_of_refusal(batch, at, e.message)
+      print(report.refused_ticket(listing.ticket.id, e.reason))
+      complain_of_refusal(batch, at, e.reason)
       continue
     }
 
@@ -145,8 +145,8 @@ pub fn print_ledger(
 
     cleared = clear(listing, known, cleared_in) catch e {
       refused += 1
-      print(ledger.refused_ticket(listing.ticket.id, listing.issuer, e.message))
-      complain_of_refusal(batch, at, e.message)
+      print(ledger.refused_ticket(listing.ticket.id, listing.issuer, e.reason))
+      complain_of_refusal(batch, at, e.reason)
       continue
     }
 

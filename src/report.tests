@@ -2,7 +2,6 @@ import ./clearing
 import ./itineraries { Ticket }
 import ./samples { example_tables, terms_in }
 import ./settlement
-import ./sheet { BadRow }
 import ./tables { Tables }
 import ./terms { Flight, Scope, Term, Value }
 import ./money { Figure, Rate }
@@ -135,7 +134,7 @@ test "the most extreme tickets are reported or refused, and never stop the run" 
               work = working.work_out(
                 Ticket { id: "T", fare, currency: "XTS", flights },
                 known,
-              ) catch BadRow(_) {
+              ) catch working.Refusal(_) {
                 continue
               }
 

@@ -6,7 +6,7 @@ import unicode
 // What's wrong with a file, and where.
 pub data BadLine { line: Int, message: Text }
 
-// What's wrong with the row that's being handled.
+// What's wrong with the row that's being handled. It makes the whole file malformed.
 pub data BadRow { message: Text }
 
 pub fn listed_twice(name: Str) -> BadRow { BadRow { message: "{name} is listed twice" } }

@@ -3,7 +3,7 @@
 import csv
 import ./division { Weight }
 import ./ids { Id, reading_key }
-import ./money { Amount, Currency, Decimals, Figure, Rate }
+import ./money { Currency, Decimals, Figure, Rate }
 import ./settlement { Carrier }
 import ./sheet { BadRow, Code, each_row, listed_twice }
 import ./terms { Percent, Scope, Term, Terms, Value }
@@ -49,7 +49,8 @@ pub fn read_carriers(text: Str, currencies: Currencies) -> Carriers {
   var carriers = Carriers()
   each_row<CarrierRow>(text, row => {
     if carriers.has(row.carrier) { fail listed_twice(row.carrier) }
-    carriers[row.carrier] = find_currency(currencies, row.currency)
+    carriers[row.carrier] = currencies.get(row.currency)
+      else fail BadRow { message: unknown_currency(row.currency) }
   })
 
   carriers
@@ -94,7 +95,10 @@ pub fn read_terms(
   var found = Terms(), keys = Set<Text>()
   each_row<TermRow>(text, row => {
     if not keys.add(reading_key(row.id)) { fail listed_twice(row.id) }
-    if row.carrier is some(code) { _ = find_carrier(carriers, code) }
+    if row.carrier is some(code) and not carriers.has(code) {
+      fail BadRow { message: unknown_carrier(code) }
+    }
+
     if row.from is some(code) { check_airport(airports, code) }
     if row.to is some(code) { check_airport(airports, code) }
 
@@ -129,26 +133,27 @@ fn TermRow.value(self, currencies: Currencies) -> Value {
   match (@percent, @amount, @currency) {
     (some(percent), none, none) => :percent(percent)
     (none, some(figure), some(code)) => {
-      currency = find_currency(currencies, code)
-      :fixed(amount_in(currency, figure), currency)
+      currency = currencies.get(code) else fail BadRow { message: unknown_currency(code) }
+      amount = currency.amount_of(figure)
+        else fail BadRow { message: too_many_decimals(figure, currency) }
+      :fixed(amount, currency)
     }
     else => fail BadRow { message: "give either a percent, or an amount and its currency" }
   }
 }
 
-pub fn find_currency(currencies: Currencies, code: Str) -> Currency {
-  currencies.get(code) else fail BadRow { message: "{code} isn't in currencies.csv" }
+pub fn find_carrier(carriers: Carriers, code: Str) -> Carrier? {
+  Carrier { code, currency: try carriers.get(code) }
 }
 
-pub fn find_carrier(carriers: Carriers, code: Str) -> Carrier {
-  currency = carriers.get(code) else fail BadRow { message: "{code} isn't in carriers.csv" }
-  Carrier { code, currency }
-}
+// These problems are worded the same way wherever they're found, whether they stop the run or only
+// refuse a ticket.
 
-pub fn amount_in(currency: Currency, figure: Figure) -> Amount {
-  currency.amount_of(figure) else fail BadRow {
-    message: "{figure.text().without_trailing_zeros()} has more decimals than {currency.code} does",
-  }
+pub fn unknown_currency(code: Str) -> Text { "{code} isn't in currencies.csv" }
+pub fn unknown_carrier(code: Str) -> Text { "{code} isn't in carriers.csv" }
+
+pub fn too_many_decimals(figure: Figure, currency: Currency) -> Text {
+  "{figure.text().without_trailing_zeros()} has more decimals than {currency.code} does"
 }
 
 // Whether every airport that the terms name is at one end of some route.

@@ -9,7 +9,6 @@ import ./itineraries { Issuer, Listing, Ticket }
 import ./money { Amount, Currency, Direction }
 import ./proration { Leg, Proration }
 import ./settlement { Carrier, Earning, Settlement }
-import ./sheet { BadRow }
 import ./tables { Tables }
 import ./terms { Applied, Flight, Term, Terms }
 
@@ -33,8 +32,10 @@ pub data Working {
 // A ticket's working, and what its issuer owes for it.
 pub data Cleared { work: Working, billing: Billing }
 
-// Fails with the reason if the ticket has to be refused.
-pub fn work_out(ticket: Ticket, known: Tables) -> Working fails BadRow {
+// Why a ticket can't be settled. The run goes on without it.
+pub data Refusal { reason: Text }
+
+pub fn work_out(ticket: Ticket, known: Tables) -> Working fails Refusal {
   claim terminates
   claim if is_payable(ticket, known) { succeeds }
   claim if succeeds { has_fare_of(result, ticket, known) }
@@ -69,8 +70,10 @@ pub fn work_out(ticket: Ticket, known: Tables) -> Working fails BadRow {
     are_carriers_paid(result.settlements, result.legs, result.proration.shares, result.currency)
   }
 
-  currency = tables.find_currency(known.currencies, ticket.currency)
-  fare = tables.amount_in(currency, ticket.fare)
+  currency = known.currencies.get(ticket.currency)
+    else fail Refusal { reason: tables.unknown_currency(ticket.currency) }
+  fare = currency.amount_of(ticket.fare)
+    else fail Refusal { reason: tables.too_many_decimals(ticket.fare, currency) }
   priced = price_legs(ticket.flights, known, fare, currency)
   proof owed_as_listed(priced, ticket.flights, known, fare, currency)
   divided = divide_fare(fare, currency, priced)
@@ -78,9 +81,8 @@ pub fn work_out(ticket: Ticket, known: Tables) -> Working fails BadRow {
   Working { fare, currency, legs: priced, proration: divided, settlements }
 }
 
-// Works the ticket out, and bills its issuer in the currency `to`. Fails with the reason if the
-// ticket has to be refused.
-pub fn clear(listing: Listing<Issuer>, known: Tables, to: Currency) -> Cleared fails BadRow {
+// Works the ticket out, and bills its issuer in the currency `to`.
+pub fn clear(listing: Listing<Issuer>, known: Tables, to: Currency) -> Cleared fails Refusal {
   claim terminates
   claim if is_payable(listing.ticket, known) and is_billable(listing, known, to) { succeeds }
 
@@ -93,7 +95,10 @@ pub fn clear(listing: Listing<Issuer>, known: Tables, to: Currency) -> Cleared f
   }
 
   work = work_out(listing.ticket, known)
-  _ = tables.find_carrier(known.carriers, listing.issuer)
+  if not known.carriers.has(listing.issuer) {
+    fail Refusal { reason: tables.unknown_carrier(listing.issuer) }
+  }
+
   billing = bill_issuer(listing.issuer, work.settlements, work.currency, to)
   proof owed_as_paid(billing, work.settlements, work.legs, work.proration.shares, work.currency)
   Cleared { work, billing }
@@ -121,8 +126,9 @@ fn price_legs(
     }
 
     carrier = tables.find_carrier(known.carriers, flight.carrier)
+      else fail Refusal { reason: tables.unknown_carrier(flight.carrier) }
     weight = known.weight(flight.from, flight.to)
-      else fail BadRow { message: "{flight.route()} isn't in weights.csv" }
+      else fail Refusal { reason: "{flight.route()} isn't in weights.csv" }
 
     // A minimum that's rounded down would be worth less than it states.
     minimum = best_term(known.minimums, flight, fare, currency, :up)
@@ -154,7 +160,7 @@ fn best_term(
   scope = try terms.most_specific(listed, flight)
   term = listed.get(scope) else panic("the most specific scope is one of those listed")
   applied = term.apply(fare, currency, direction)
-    else fail BadRow { message: "{term.id} is too large to convert to {currency.code}" }
+    else fail Refusal { reason: "{term.id} is too large to convert to {currency.code}" }
   applied
 }
 
@@ -181,13 +187,13 @@ fn divide_fare(fare: Amount, currency: Currency, priced: [PricedLeg]) -> Prorati
     invariant most_owed == priced[..at].sum(each => most_for(each))
 
     most_owed = most_owed.checked_add(leg.with_agreement().floor())
-      else fail BadRow { message: "its agreements and minimums are too large to add up" }
+      else fail Refusal { reason: "its agreements and minimums are too large to add up" }
   }
 
   proration.prorate(fare, legs) catch _ {
     minimums = currency.money(legs.sum(leg => leg.minimum))
-    fail BadRow {
-      message: "its legs' minimums add up to {minimums}, more than the fare of {currency.money(fare)}",
+    fail Refusal {
+      reason: "its legs' minimums add up to {minimums}, more than the fare of {currency.money(fare)}",
     }
   }
 }
@@ -240,7 +246,7 @@ fn pay_carriers(currency: Currency, priced: [PricedLeg], shares: [Int]) -> List<
   }
 
   settlement.settle(currency, earnings) catch e {
-    fail BadRow { message: "{e.carrier}'s share is too large to convert" }
+    fail Refusal { reason: "{e.carrier}'s share is too large to convert" }
   }
 }
 
@@ -258,6 +264,6 @@ fn bill_issuer(
   }
 
   clearing.bill(issuer, settlements, currency, to) catch e {
-    fail BadRow { message: "{e.carrier}'s bill is too large to convert" }
+    fail Refusal { reason: "{e.carrier}'s bill is too large to convert" }
   }
 }

@@ -5,7 +5,7 @@ fn work(row: Str, known: Tables = example_tables()) -> Working {
 }
 
 fn refusal(row: Str, known: Tables = example_tables()) -> Text {
-  _ = work(row, known) catch BadRow(e) { return e.message }
+  _ = work(row, known) catch Refusal(e) { return e.reason }
   "none"
 }
 
@@ -67,7 +67,7 @@ fn cleared(row: Str, to: Currency, known: Tables = example_tables()) -> Cleared 
 }
 
 fn bills(row: Str, to: Currency, known: Tables = example_tables()) -> List<Text> {
-  result = cleared(row, to, known) catch BadRow(e) { return ["refused: {e.message}"] }
+  result = cleared(row, to, known) catch Refusal(e) { return ["refused: {e.reason}"] }
   result.billing.bills.map(
     each => "{each.settlement.carrier.code} {to.number(each.billed.rounded)}"
   )
@@ -92,8 +92,8 @@ test "a bill is converted from the share, with a half going up, even if it's for
 
 test "clearing changes nothing else in the working" (fare: u32, to: Currency) {
   trip = "{Int(fare) + 60},USD,FRA-LHR LH; LHR-JFK BA J; JFK-HND JL J"
-  result = cleared("{each("LH", "AA")},{trip}", to) catch BadRow(e) {
-    expect e.message.ends_with("bill is too large to convert")
+  result = cleared("{each("LH", "AA")},{trip}", to) catch Refusal(e) {
+    expect e.reason.ends_with("bill is too large to convert")
     return
   }
 
