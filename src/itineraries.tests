@@ -1,14 +1,7 @@
-import ./samples { read_tickets, read_with_issuers }
-
-const header = "ticket,fare,currency,legs\n"
-
-fn problem(rows: Str) -> Text {
-  _ = read_tickets(header + rows) catch e { return "{e.line}: {e.message}" }
-  "none"
-}
+import ./samples { issued_header, read_tickets, read_with_issuers, ticket_header, ticket_problem }
 
 test "a ticket's legs are read in order, with or without a class" {
-  expect read_tickets(header + "T 1,12.5,USD,FRA-LHR LH;  LGW-JFK BA J\n") == [
+  expect read_tickets(ticket_header + "T 1,12.5,USD,FRA-LHR LH;  LGW-JFK BA J\n") == [
     Ticket {
       id: "T 1",
       fare: 12.5,
@@ -22,36 +15,36 @@ test "a ticket's legs are read in order, with or without a class" {
 }
 
 test "a ticket can't be listed twice" {
-  expect problem("T,1,USD,FRA-LHR LH\nT,2,USD,LHR-JFK BA") == "3: ticket T is listed twice"
+  expect ticket_problem("T,1,USD,FRA-LHR LH\nT,2,USD,LHR-JFK BA") == "3: ticket T is listed twice"
 }
 
 test "a character that can't be seen doesn't make a ticket a new one" {
   for twin in ["T 1\u{a0}", "\u{feff}T 1", "T\u{a0}1", "T \u{200b}1", "T\u{ad} 1", "T  1", "T1"] {
-    expect problem("T 1,1,USD,FRA-LHR LH\n{twin},1,USD,FRA-LHR LH")
+    expect ticket_problem("T 1,1,USD,FRA-LHR LH\n{twin},1,USD,FRA-LHR LH")
       == "3: ticket {twin} is listed twice"
   }
 
-  expect problem("T1,1,USD,FRA-LHR LH\nTe1,1,USD,FRA-LHR LH\nTé1,1,USD,FRA-LHR LH") == "none"
+  expect ticket_problem("T1,1,USD,FRA-LHR LH\nTe1,1,USD,FRA-LHR LH\nTé1,1,USD,FRA-LHR LH") == "none"
 }
 
 test "a pasted hyphen or accent doesn't make a ticket a new one" {
   for (id, twin) in [("220-1001", "220\u{2011}1001"), ("T\u{e9}1", "Te\u{301}1")] {
-    expect problem("{id},1,USD,FRA-LHR LH\n{twin},1,USD,FRA-LHR LH")
+    expect ticket_problem("{id},1,USD,FRA-LHR LH\n{twin},1,USD,FRA-LHR LH")
       == "3: ticket {twin} is listed twice"
   }
 }
 
 test "no ticket is paid twice under ids that look the same" {
   for (id, twin) in samples.twin_ids() {
-    expect problem("{id},1,USD,FRA-LHR LH\n{twin},1,USD,FRA-LHR LH")
+    expect ticket_problem("{id},1,USD,FRA-LHR LH\n{twin},1,USD,FRA-LHR LH")
       == "3: ticket {twin} is listed twice"
   }
 }
 
 test "a ticket number that's written two ways is a repeat" {
-  expect problem("125-2412345678,1,USD,FRA-LHR LH\n1252412345678,1,USD,FRA-LHR LH")
+  expect ticket_problem("125-2412345678,1,USD,FRA-LHR LH\n1252412345678,1,USD,FRA-LHR LH")
     == "3: ticket 1252412345678 is listed twice"
-  expect problem("ab-1,1,USD,FRA-LHR LH\nT2,1,USD,FRA-LHR LH\nAB1,1,USD,FRA-LHR LH")
+  expect ticket_problem("ab-1,1,USD,FRA-LHR LH\nT2,1,USD,FRA-LHR LH\nAB1,1,USD,FRA-LHR LH")
     == "4: ticket AB1 is listed twice"
 }
 
@@ -93,7 +86,7 @@ test "a ticket is a repeat just if its number is, however that's typed" (
     first_that_counts = keys.find_where(key => key.symbol != :zero) else keys.size
     number = keys[first_that_counts..].map(key => key.symbol)
     if numbers.has(number) {
-      expect problem(rows) == "{numbers.size + 2}: ticket {id} is listed twice"
+      expect ticket_problem(rows) == "{numbers.size + 2}: ticket {id} is listed twice"
       return
     }
 
@@ -101,7 +94,7 @@ test "a ticket is a repeat just if its number is, however that's typed" (
     ids.push(id)
   }
 
-  expect read_tickets(header + rows).map(ticket => ticket.id) == ids
+  expect read_tickets(ticket_header + rows).map(ticket => ticket.id) == ids
 }
 
 // The ways that a spreadsheet may save a whole number: as it is, padded, or rounded to some digits.
@@ -121,7 +114,7 @@ test "no ticket is paid twice, however a spreadsheet saves its number" (airline:
   written = "{Int(airline).zero_pad(3)}-{Int(serial).zero_pad(10)}"
   for saved in saved_forms(Int(airline) * 10_000_000_000 + serial) {
     for (first, second) in [(written, saved), (saved, written)] {
-      expect problem("{first},1,USD,FRA-LHR LH\n{second},1,USD,FRA-LHR LH") != "none"
+      expect ticket_problem("{first},1,USD,FRA-LHR LH\n{second},1,USD,FRA-LHR LH") != "none"
     }
   }
 }
@@ -129,19 +122,19 @@ test "no ticket is paid twice, however a spreadsheet saves its number" (airline:
 test "only zeros at the start of a ticket's id are ignored, and other marks count" {
   ids: List<Text> = ["00", "T01", "T1", "010", "100", "1", "125-241", "125/241", "0/1", "1.0"]
   rows = ids.map(id => "{id},1,USD,FRA-LHR LH\n").join("")
-  expect read_tickets(header + rows).map(ticket => ticket.id) == ids
+  expect read_tickets(ticket_header + rows).map(ticket => ticket.id) == ids
 
   twin = each("0", "0-0", "-0 01", "0t1", "10")
-  expect problem("{rows}{twin},1,USD,FRA-LHR LH") == "12: ticket {twin} is listed twice"
+  expect ticket_problem("{rows}{twin},1,USD,FRA-LHR LH") == "12: ticket {twin} is listed twice"
 }
 
 test "an id has lost its number just if it ends in E+ and digits" {
   for id in ["1.25241E+12", "1e+5", "E+0", "A+1E+12", "1E+12\u{200b}", "1\u{ff25}+\u{ff11}"] {
-    expect problem("{id},1,USD,FRA-LHR LH") == "2: ticket {id} has lost its number"
+    expect ticket_problem("{id},1,USD,FRA-LHR LH") == "2: ticket {id} has lost its number"
   }
 
   for id in ["1E12", "1E-12", "1E+", "1E+12A", "1E+1.2", "1E+1-2", "1F+12", "+12", "1E++2", "É+1"] {
-    expect problem("{id},1,USD,FRA-LHR LH") == "none"
+    expect ticket_problem("{id},1,USD,FRA-LHR LH") == "none"
   }
 }
 
@@ -149,10 +142,10 @@ test "no dash makes a ticket a new one, wherever it's put" {
   // The two accents are out of Unicode's order, and a dash between them keeps them so.
   id = "Te\u{301}\u{323}1"
   for dash in samples.dash_chars() {
-    expect problem("{dash},1,USD,FRA-LHR LH") == "2: ticket: must have more than dashes"
+    expect ticket_problem("{dash},1,USD,FRA-LHR LH") == "2: ticket: must have more than dashes"
     for at in [0, 1, 2, 4, 6, 7] {
       twin = "{id[..at]}{dash}{id[at..]}"
-      expect problem("{id},1,USD,FRA-LHR LH\n{twin},1,USD,FRA-LHR LH")
+      expect ticket_problem("{id},1,USD,FRA-LHR LH\n{twin},1,USD,FRA-LHR LH")
         == "3: ticket {twin} is listed twice"
     }
   }
@@ -161,18 +154,18 @@ test "no dash makes a ticket a new one, wherever it's put" {
 test "the case of a letter is ignored from A to Z, and no further" {
   for byte in "abcdefghijklmnopqrstuvwxyz".bytes {
     capital = Char(byte - 32)
-    expect problem("{Char(byte)},1,USD,FRA-LHR LH\n{capital},1,USD,FRA-LHR LH")
+    expect ticket_problem("{Char(byte)},1,USD,FRA-LHR LH\n{capital},1,USD,FRA-LHR LH")
       == "3: ticket {capital} is listed twice"
   }
 
   for (small, capital) in [("ø", "Ø"), ("ж", "Ж"), ("ß", "SS")] {
-    expect problem("{small},1,USD,FRA-LHR LH\n{capital},1,USD,FRA-LHR LH") == "none"
+    expect ticket_problem("{small},1,USD,FRA-LHR LH\n{capital},1,USD,FRA-LHR LH") == "none"
   }
 }
 
 test "a ticket's id can't be just dashes" {
   id = each("-", "--", "- \u{2014}\u{200b}")
-  expect problem("{id},1,USD,FRA-LHR LH") == "2: ticket: must have more than dashes"
+  expect ticket_problem("{id},1,USD,FRA-LHR LH") == "2: ticket: must have more than dashes"
 }
 
 test "a ticket is never dropped because of a stray quote or line ending" {
@@ -190,7 +183,7 @@ test "a ticket is never dropped because of two ditto marks" {
 }
 
 test "every row that isn't blank is a ticket, in order" (rows: List<u16?>) {
-  var text = copy header, expected = List<Text>()
+  var text = copy ticket_header, expected = List<Text>()
   for i, row in rows {
     if row is some(fare) {
       text.add("#{i},{fare},USD,FRA-LHR LH\n")
@@ -204,22 +197,19 @@ test "every row that isn't blank is a ticket, in order" (rows: List<u16?>) {
 }
 
 test "a negative fare is refused" {
-  expect problem("T,-1,USD,FRA-LHR LH") == "2: fare: must be at least 0"
+  expect ticket_problem("T,-1,USD,FRA-LHR LH") == "2: fare: must be at least 0"
 }
 
 test "a malformed leg is named" {
   message = "must look like LHR-JFK BA, or with a class LHR-JFK BA J"
-  expect problem("T,1,USD,") == "2: leg 1 {message}"
+  expect ticket_problem("T,1,USD,") == "2: leg 1 {message}"
   for leg in ["", "LHR-JFK", "LHR JFK BA", "LHR- BA", "LHR-JFK-HND BA", "LHR-JFK ba", "A-B C D E"] {
-    expect problem("T,1,USD,FRA-LHR LH;{leg}") == "2: leg 2 {message}"
+    expect ticket_problem("T,1,USD,FRA-LHR LH;{leg}") == "2: leg 2 {message}"
   }
 }
 
-const issued_header = "ticket,issuer,fare,currency,legs\n"
-
-fn problem_with_issuers(text: Str) -> Text {
-  _ = read_with_issuers(text) catch e { return "{e.line}: {e.message}" }
-  "none"
+fn issuer_problem(text: Str) -> Text {
+  samples.problem(() => { _ = read_with_issuers(text) })
 }
 
 test "an issuer is read only if it's asked for" {
@@ -229,22 +219,22 @@ test "an issuer is read only if it's asked for" {
 }
 
 test "an issuer that's asked for has to be there, and be a code" {
-  expect problem_with_issuers(header) == "1: there's no column named issuer"
+  expect issuer_problem(ticket_header) == "1: there's no column named issuer"
 
   text = "{issued_header}T,{each("", " ", "ba", "not known")},1,USD,FRA-LHR LH\n"
-  expect problem_with_issuers(text) == "2: issuer: must be capital letters and digits"
+  expect issuer_problem(text) == "2: issuer: must be capital letters and digits"
   expect read_tickets(text).size == 1
 }
 
 test "of a bad issuer and another bad cell, the one in the earlier column is reported" {
-  expect problem_with_issuers("{issued_header}T,ba,-1,USD,FRA-LHR LH")
+  expect issuer_problem("{issued_header}T,ba,-1,USD,FRA-LHR LH")
     == "2: issuer: must be capital letters and digits"
-  expect problem_with_issuers("ticket,fare,currency,legs,issuer\nT,-1,USD,FRA-LHR LH,ba")
+  expect issuer_problem("ticket,fare,currency,legs,issuer\nT,-1,USD,FRA-LHR LH,ba")
     == "2: fare: must be at least 0"
 }
 
 test "a ticket is a repeat whoever issued each copy" {
-  expect problem_with_issuers("{issued_header}t-1,LH,1,USD,FRA-LHR LH\nT1,BA,1,USD,FRA-LHR LH")
+  expect issuer_problem("{issued_header}t-1,LH,1,USD,FRA-LHR LH\nT1,BA,1,USD,FRA-LHR LH")
     == "3: ticket T1 is listed twice"
 }
 

@@ -3,13 +3,12 @@
 import random
 import server/scenarios { CommandResult, run_command, write_file }
 import ./ledger
-import ./samples
+import ./samples { issued_header, ticket_header }
 
 const example_itineraries: Str = embed "../example/itineraries.csv"
 const example_report: Str = embed "../example/report.txt"
 const example_issued: Str = embed "../example/issued.csv"
 const example_cleared: Str = embed "../example/cleared.txt"
-const header = "ticket,fare,currency,legs\n"
 
 fn with_example(scene: fn()) {
   files: [(Str, [u8])] = [
@@ -36,7 +35,7 @@ test "the example prints its report" with scenarios {
 
 test "a refused ticket is reported, and the others are settled without it" with scenarios {
   with_example(() => {
-    write_file("in.csv", "{header}A,100,USD,LHR-JFK AA; JFK-SYD AA\nB,5000,JPY,JFK-HND JL\n")
+    write_file("in.csv", "{ticket_header}A,100,USD,LHR-JFK AA; JFK-SYD AA\nB,5000,JPY,JFK-HND JL\n")
     result = run_command("in.csv --tables t")
     expect result.exit_code == 1
     expect result.stderr == "prorate: ticket A is refused: JFK-SYD isn't in weights.csv\n"
@@ -53,7 +52,7 @@ test "a refused ticket is reported, and the others are settled without it" with 
 
 test "a file with no tickets settles nothing" with scenarios {
   with_example(() => {
-    write_file("in.csv", header)
+    write_file("in.csv", ticket_header)
     expect run_command("in.csv --tables t") == CommandResult { stdout: "Settlement of 0 tickets\n" }
   })
 }
@@ -88,7 +87,7 @@ fn settle(tickets: Str, agreements: Str = "", minimums: Str = "") -> CommandResu
   )
   write_file("t/agreements.csv", samples.term_header + agreements)
   write_file("t/minimums.csv", samples.term_header + minimums)
-  write_file("in.csv", header + tickets)
+  write_file("in.csv", ticket_header + tickets)
   run_command("in.csv --tables t")
 }
 
@@ -249,8 +248,6 @@ test "minimums are rounded up unless they're exact, and agreements to the neares
     expect result.exit_code == 1 and result.stdout == stdout
   })
 }
-
-const issued_header = "ticket,issuer,fare,currency,legs\n"
 
 // Runs these tickets with these options. Call it inside `with_example`.
 fn clear(tickets: Str, options: Str) -> CommandResult {
@@ -807,7 +804,7 @@ test "of several bad files, the one that's named first is reported, by its own l
 
 test "each file needs its headings, and with --clear its issuer column" with scenarios {
   with_airlines(() => {
-    write_file("lh.csv", "{header}220-1,200.00,EUR,FRA-LHR LH; LHR-JFK BA\n")
+    write_file("lh.csv", "{ticket_header}220-1,200.00,EUR,FRA-LHR LH; LHR-JFK BA\n")
     expect run_command("ba.csv lh.csv --tables t").exit_code == 0
     expect run_command("ba.csv lh.csv --tables t --clear USD")
       == bad_input("lh.csv: line 1: there's no column named issuer")
@@ -866,7 +863,7 @@ test "a file with only its headings adds nothing, but counts as a second file" w
     expect run_command("quiet.csv quiet.csv --tables t")
       == CommandResult { stdout: "Settlement of 0 tickets\n" }
 
-    write_file("sent/qf.csv", "{header}081-1,1,USD,LHR-JFK QF\n")
+    write_file("sent/qf.csv", "{ticket_header}081-1,1,USD,LHR-JFK QF\n")
     alone = run_command("sent/qf.csv --tables t")
     expect alone.stderr == "prorate: ticket 081-1 is refused: QF isn't in carriers.csv\n"
 
@@ -941,7 +938,7 @@ test "ditto marks in three columns stop the run, and don't lose a ticket" with s
 
 test "ditto marks in three columns don't lose an agreement" with scenarios {
   with_example(() => {
-    write_file("in.csv", "{header}T1,900,USD,FRA-LHR LH; LHR-JFK BA\n")
+    write_file("in.csv", "{ticket_header}T1,900,USD,FRA-LHR LH; LHR-JFK BA\n")
     write_file(
       "t/agreements.csv",
       """
@@ -1071,7 +1068,7 @@ test "agreements that can only be paid together stand, unless another leg would 
       """
     write_file("t/agreements.csv", samples.term_header + agreements)
     write_file("t/minimums.csv", samples.term_header + minimums)
-    write_file("in.csv", header + tickets)
+    write_file("in.csv", ticket_header + tickets)
     expect run_command("in.csv --tables t") == CommandResult { stdout }
   })
 }
@@ -1101,7 +1098,7 @@ test "a file whose lines end in an unusual way stops the run, and doesn't lose i
     with scenarios {
   with_example(() => {
     message = "line 1: the headings have a control character or an unusual line ending"
-    write_file("in.csv", "{header}T0,900,USD,FRA-LHR LH; LHR-JFK BA\n")
+    write_file("in.csv", "{ticket_header}T0,900,USD,FRA-LHR LH; LHR-JFK BA\n")
     write_file("nel.csv", "ticket,fare,currency,legs,agent\u{85}T1,900,USD,FRA-LHR LH,Meier\u{85}")
     expect run_command("in.csv nel.csv --tables t") == bad_input("nel.csv: {message}")
 
@@ -1217,7 +1214,7 @@ test "an agreement is topped up by weight or to its minimum, or is set aside if 
     write_file("t/agreements.csv", samples.term_header + agreements)
     write_file("t/minimums.csv", samples.term_header + "AA-MIN,AA,,,,,20,USD\n")
     write_file("t/carriers.csv", "{samples.carriers_csv}UA,USD\n")
-    write_file("in.csv", header + tickets)
+    write_file("in.csv", ticket_header + tickets)
     expect run_command("in.csv --tables t") == CommandResult { stdout }
   })
 }
@@ -1324,7 +1321,7 @@ test "each leg has its most specific terms and its own direction's weight" with 
     write_file("t/weights.csv", weights)
     write_file("t/agreements.csv", samples.term_header + agreements)
     write_file("t/minimums.csv", samples.term_header + minimums)
-    write_file("in.csv", header + tickets)
+    write_file("in.csv", ticket_header + tickets)
     expect run_command("in.csv --tables t") == CommandResult { stdout }
   })
 }

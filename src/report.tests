@@ -13,7 +13,7 @@ fn report_with(row: Str, agreements: Str, minimums: Str) -> Text {
     minimums: terms_in(minimums),
   }
 
-  tickets = samples.read_tickets("ticket,fare,currency,legs\nT,{row}")
+  tickets = samples.read_tickets("{samples.ticket_header}T,{row}")
   ticket("T", working.work_out(tickets[0], known))
 }
 

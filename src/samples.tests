@@ -1,8 +1,9 @@
-// Values that several modules' tests share.
+// Values and helpers that several modules' tests share.
 
 import unicode
 import ./itineraries { Issuer, Listing, NoIssuer, Ticket }
 import ./money { Currency }
+import ./sheet { BadLine }
 import ./tables { Tables }
 import ./terms { Terms }
 
@@ -17,6 +18,8 @@ pub const weights_csv: Str = embed "../example/tables/weights.csv"
 pub const agreements_csv: Str = embed "../example/tables/agreements.csv"
 pub const minimums_csv: Str = embed "../example/tables/minimums.csv"
 
+pub const ticket_header = "ticket,fare,currency,legs\n"
+pub const issued_header = "ticket,issuer,fare,currency,legs\n"
 pub const term_header = "id,carrier,from,to,class,percent,amount,currency\n"
 
 pub fn example_tables() -> Tables {
@@ -47,6 +50,20 @@ pub fn read_tickets(text: Str) -> List<Ticket> {
 pub fn read_with_issuers(text: Str) -> List<Listing<Issuer>> {
   var reader = itineraries.Reader()
   reader.read_tickets<Issuer>(text)
+}
+
+// Returns the line and the message that `read` fails with, or "none".
+pub fn problem(read: fn() fails BadLine) -> Text {
+  read() catch e { return "{e.line}: {e.message}" }
+  "none"
+}
+
+pub fn ticket_problem(rows: Str) -> Text {
+  problem(() => { _ = read_tickets(ticket_header + rows) })
+}
+
+pub fn term_problem(rows: Str) -> Text {
+  problem(() => { _ = terms_in(rows) })
 }
 
 fn chars_where(is_wanted: fn(Char) -> Bool) -> List<Char> {

@@ -15,9 +15,8 @@ fn stops(text: Str) -> List<Text> {
   found
 }
 
-fn problem(text: Str) -> Text {
-  _ = stops(text) catch e { return "{e.line}: {e.message}" }
-  "none"
+fn stop_problem(text: Str) -> Text {
+  samples.problem(() => { _ = stops(text) })
 }
 
 test "a spreadsheet's export is read" {
@@ -60,34 +59,35 @@ test "spaces around any cells change nothing that's read, and no line in a messa
       == ["LHR London, \"Heathrow\" , T5", "JFK -"]
 
     // The first problem is the one that's given, even if the file has a stray quote further on.
-    expect problem("{start}{with_random_spaces(rows + [bad_row], edit rng)}\"")
+    expect stop_problem("{start}{with_random_spaces(rows + [bad_row], edit rng)}\"")
       == "{7 + start.count("\n")}: no such airport"
   }
 }
 
 test "spaces don't excuse a repeated heading, or text beside a quoted cell" {
-  expect problem("\nairport,name, \"name\" , , \n") == "2: two columns have the same name"
+  expect stop_problem("\nairport,name, \"name\" , , \n") == "2: two columns have the same name"
   for cell in [`"A" "B"`, `"A" B`, `A "B"`] {
     expect stops("airport,name\nLHR, {cell} \n") fails BadLine { line: 2, .. }
   }
 }
 
 test "every column has to be there, even if there are no rows" {
-  expect problem("airport,nmae\nLHR,Heathrow\n") == "1: there's no column named name"
-  expect problem("LHR,Heathrow\n") == "1: there's no column named airport"
-  expect problem("") == "1: there's no column named airport"
+  expect stop_problem("airport,nmae\nLHR,Heathrow\n") == "1: there's no column named name"
+  expect stop_problem("LHR,Heathrow\n") == "1: there's no column named airport"
+  expect stop_problem("") == "1: there's no column named airport"
 }
 
 test "a problem gives its line" {
-  expect problem("airport,name\nLHR,\n\nXXX,\n") == "4: no such airport"
-  expect problem("airport,name\nlhr,\n") == "2: airport: must be capital letters and digits"
-  expect problem("airport,name\nLHR\n")
+  expect stop_problem("airport,name\nLHR,\n\nXXX,\n") == "4: no such airport"
+  expect stop_problem("airport,name\nlhr,\n") == "2: airport: must be capital letters and digits"
+  expect stop_problem("airport,name\nLHR\n")
     == "2: a row has a different number of cells than the header"
 }
 
 test "a name can't put a line or an escape code in the report" {
   for name in ["\"a\nb\"", "\"a\rb\"", "a\u{1b}[2J"] {
-    expect problem("airport,name\nLHR,{name}\n") == "2: name: must be printable text, and not blank"
+    expect stop_problem("airport,name\nLHR,{name}\n")
+      == "2: name: must be printable text, and not blank"
   }
 }
 
@@ -135,7 +135,7 @@ test "a row of several lines is malformed just if it has the commas of two rows"
   second = each(0..4)
   ending = each("", "\n", "\r\n")
   row = "LHR,\"{",".repeat(first)}\",\"{ending}{",".repeat(second)}\",A"
-  expect problem("airport,a,b,name\nJFK,,,\n{row}\n")
+  expect stop_problem("airport,a,b,name\nJFK,,,\n{row}\n")
     == if ending != "" and first + second >= 3 {
       "3: a quoted cell seems to take in the next row"
     } else {
@@ -144,8 +144,9 @@ test "a row of several lines is malformed just if it has the commas of two rows"
 }
 
 test "a heading is malformed if it has a line break and the commas of the columns that are needed" {
-  expect problem("airport,name,a,b,\"c,\nd\"\n") == "1: a quoted cell seems to take in the next row"
-  expect problem("airport,name,\"a,b,c,d,e\",\"f\ng\"\n") == "none"
+  expect stop_problem("airport,name,a,b,\"c,\nd\"\n")
+    == "1: a quoted cell seems to take in the next row"
+  expect stop_problem("airport,name,\"a,b,c,d,e\",\"f\ng\"\n") == "none"
 }
 
 test "however a file's lines end, every row is read or the file is refused" {
@@ -170,14 +171,14 @@ test "a heading may have any character but a control character or a line separat
       "none"
     }
 
-    expect problem("\n\nairport,name,\"{c}\"\n") == expected
-    expect problem("airport,name,note\nLHR,A,\"{c}\"\n") == "none"
+    expect stop_problem("\n\nairport,name,\"{c}\"\n") == expected
+    expect stop_problem("airport,name,note\nLHR,A,\"{c}\"\n") == "none"
   }
 }
 
 test "a long file with unusual line endings isn't blamed for repeating a heading" {
   ending = each(samples.unusual_line_endings)
-  expect problem("airport,name,note{ending}LHR,A,x{ending}JFK,A,x{ending}")
+  expect stop_problem("airport,name,note{ending}LHR,A,x{ending}JFK,A,x{ending}")
     == "1: the headings have a control character or an unusual line ending"
 }
 

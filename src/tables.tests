@@ -1,10 +1,4 @@
-import ./samples { example_tables, gbp, terms_in }
-import ./sheet { BadLine }
-
-fn problem(read: fn() fails BadLine) -> Text {
-  read() catch e { return "{e.line}: {e.message}" }
-  "none"
-}
+import ./samples { example_tables, gbp, problem, term_problem, terms_in }
 
 test "the example's tables are read" {
   example = example_tables()
@@ -50,10 +44,6 @@ fn weight_problem(rows: Str) -> Text {
 test "a bad weight is refused" {
   expect weight_problem("LHR,JFK,1\nLHR,JFK,2") == "3: LHR-JFK is listed twice"
   expect weight_problem("LHR,JFK,0") == "2: weight: must be at least 1"
-}
-
-fn term_problem(rows: Str) -> Text {
-  problem(() => { _ = terms_in(rows) })
 }
 
 test "a bad agreement or minimum is refused" {

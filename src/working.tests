@@ -1,7 +1,7 @@
 import ./samples { example_tables, terms_in }
 
 fn work(row: Str, known: Tables = example_tables()) -> Working {
-  work_out(samples.read_tickets("ticket,fare,currency,legs\nT,{row}")[0], known)
+  work_out(samples.read_tickets("{samples.ticket_header}T,{row}")[0], known)
 }
 
 fn refusal(row: Str, known: Tables = example_tables()) -> Text {
@@ -62,7 +62,7 @@ test "the largest agreements that add up are set aside without an overflow" {
 
 // `row` begins with the issuer.
 fn cleared(row: Str, to: Currency, known: Tables = example_tables()) -> Cleared {
-  text = "ticket,issuer,fare,currency,legs\nT,{row}"
+  text = "{samples.issued_header}T,{row}"
   clear(samples.read_with_issuers(text)[0], known, to)
 }
 
