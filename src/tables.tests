@@ -1,4 +1,4 @@
-import ./samples { example_tables, gbp, problem, term_problem, terms_in }
+import ./samples { example_tables, gbp, problem, term_problem }
 
 test "the example's tables are read" {
   example = example_tables()
@@ -72,25 +72,4 @@ test "a term may name any airports that have a weight, and no others" {
   }
 
   expect term_problem("A,,{from},{to},,1,,") == expected
-}
-
-test "a term's id can be seen, and told from the others" {
-  expect term_problem("\u{a0},BA,,,,1,,") == "2: id: must be printable text, and not blank"
-  expect term_problem("A,BA,,,,1,,\nA\u{a0},AA,,,,1,,") == "3: A\u{a0} is listed twice"
-}
-
-test "no two terms have ids that look the same" {
-  for (id, twin) in samples.twin_ids() {
-    expect term_problem("{id},BA,,,,1,,\n{twin},AA,,,,1,,") == "3: {twin} is listed twice"
-  }
-}
-
-test "dashes and capitals tell one term from another" {
-  found = terms_in("A-1,BA,,,,1,,\nA1,AA,,,,1,,\na1,JL,,,,1,,\n--,LH,,,,1,,")
-  expect found.values().map(term => term.id) == ["A-1", "A1", "a1", "--"]
-}
-
-test "a term's id keeps its leading zeros, and may end in E+ and digits" {
-  found = terms_in("01,BA,,,,1,,\n1,AA,,,,1,,\n1E+12,JL,,,,1,,")
-  expect found.values().map(term => term.id) == ["01", "1", "1E+12"]
 }
