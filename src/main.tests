@@ -10,6 +10,10 @@ const example_report: Str = embed "../example/report.txt"
 const example_issued: Str = embed "../example/issued.csv"
 const example_cleared: Str = embed "../example/cleared.txt"
 
+// The end of a ticket's row.
+const to_boston = "900.00,USD,LHR-JFK BA Y; JFK-BOS AA Y\n"
+
+// Runs the scene beside the example's tables, in t/, and its itineraries, in in.csv.
 fn with_example(scene: fn()) {
   files: [(Str, [u8])] = [
     ("in.csv", example_itineraries),
@@ -21,6 +25,18 @@ fn with_example(scene: fn()) {
   ]
 
   scenarios.run(main, autostart: false, files: files, scene)
+}
+
+// Replaces both tables of terms with just these rows.
+fn write_terms(agreements: Str = "", minimums: Str = "") {
+  write_file("t/agreements.csv", samples.term_header + agreements)
+  write_file("t/minimums.csv", samples.term_header + minimums)
+}
+
+// Runs the program on this one itineraries file.
+fn run_on(itineraries: Str, options: Str = "") -> CommandResult {
+  write_file("in.csv", itineraries)
+  run_command("in.csv --tables t {options}")
 }
 
 fn bad_input(message: Str) -> CommandResult {
@@ -35,8 +51,7 @@ test "the example prints its report" with scenarios {
 
 test "a refused ticket is reported, and the others are settled without it" with scenarios {
   with_example(() => {
-    write_file("in.csv", "{ticket_header}A,100,USD,LHR-JFK AA; JFK-SYD AA\nB,5000,JPY,JFK-HND JL\n")
-    result = run_command("in.csv --tables t")
+    result = run_on("{ticket_header}A,100,USD,LHR-JFK AA; JFK-SYD AA\nB,5000,JPY,JFK-HND JL\n")
     expect result.exit_code == 1
     expect result.stderr == "prorate: ticket A is refused: JFK-SYD isn't in weights.csv\n"
     expect result.stdout.starts_with("Ticket A: REFUSED: JFK-SYD isn't in weights.csv\n\nTicket B:")
@@ -52,15 +67,13 @@ test "a refused ticket is reported, and the others are settled without it" with 
 
 test "a file with no tickets settles nothing" with scenarios {
   with_example(() => {
-    write_file("in.csv", ticket_header)
-    expect run_command("in.csv --tables t") == CommandResult { stdout: "Settlement of 0 tickets\n" }
+    expect run_on(ticket_header) == CommandResult { stdout: "Settlement of 0 tickets\n" }
   })
 }
 
 test "a bad file is named, and nothing is settled" with scenarios {
   with_example(() => {
-    write_file("in.csv", "{example_itineraries}220-1001,1,USD,LHR-JFK BA\n")
-    expect run_command("in.csv --tables t")
+    expect run_on("{example_itineraries}220-1001,1,USD,LHR-JFK BA\n")
       == bad_input("in.csv: line 5: ticket 220-1001 is listed twice")
     expect run_command("none.csv --tables t") == bad_input("none.csv: no such file or folder")
     expect run_command("in.csv --tables u") == bad_input("u/currencies.csv: no such file or folder")
@@ -79,25 +92,14 @@ test "the command line needs both the itineraries and the tables" with scenarios
   })
 }
 
-// Settles the tickets under just these terms, on a small network. Call it inside `with_example`.
-fn settle(tickets: Str, agreements: Str = "", minimums: Str = "") -> CommandResult {
-  write_file(
-    "t/weights.csv",
-    "from,to,weight\nLHR,JFK,3451\nJFK,BOS,187\nJFK,HND,6772\nHND,ITM,251\n",
-  )
-  write_file("t/agreements.csv", samples.term_header + agreements)
-  write_file("t/minimums.csv", samples.term_header + minimums)
-  write_file("in.csv", ticket_header + tickets)
-  run_command("in.csv --tables t")
-}
-
-const to_boston = "900.00,USD,LHR-JFK BA Y; JFK-BOS AA Y\n"
-
 test "a mistyped airport stops the run, even if no ticket would use its term" with scenarios {
   with_example(() => {
-    expect settle("T1,{to_boston}", "BA-ALL,BA,,,,30,,\nBA-ATLANTIC,BA,LHR,JKF,,,400,GBP\n")
+    write_terms("BA-ALL,BA,,,,30,,\nBA-ATLANTIC,BA,LHR,JKF,,,400,GBP\n")
+    expect run_on("{ticket_header}T1,{to_boston}")
       == bad_input("t/agreements.csv: line 3: JKF isn't in weights.csv")
-    expect settle("T1,{to_boston}", minimums: "FROM-OSAKA,,IMT,,,,20,USD\n")
+
+    write_terms(minimums: "FROM-OSAKA,,IMT,,,,20,USD\n")
+    expect run_on("{ticket_header}T1,{to_boston}")
       == bad_input("t/minimums.csv: line 2: IMT isn't in weights.csv")
   })
 }
@@ -142,10 +144,12 @@ test "ids that really differ are accepted, and printed as they're written" with 
         BA             2  GBP       1071.464680  +0.005320  1071.47
 
       """
-    expect settle(tickets, agreements, "TO-LONDON,,,LHR,,,20,USD\n") == CommandResult { stdout }
+    write_terms(agreements, "TO-LONDON,,,LHR,,,20,USD\n")
+    expect run_on(ticket_header + tickets) == CommandResult { stdout }
   })
 }
 
+const weights_to_osaka = "{samples.weights_csv}HND,ITM,251\n"
 const yen_minimum = "JL-LEG,JL,,,,,2200,JPY\n"
 
 test "a carrier that's raised to a minimum in its own currency is paid at least that"
@@ -173,7 +177,9 @@ test "a carrier that's raised to a minimum in its own currency is paid at least 
         JL             1  JPY        2200.9198   +0.0802     2201
 
       """
-    expect settle("T1,300.00,USD,JFK-HND AA Y; HND-ITM JL Y\n", minimums: yen_minimum)
+    write_file("t/weights.csv", weights_to_osaka)
+    write_terms(minimums: yen_minimum)
+    expect run_on("{ticket_header}T1,300.00,USD,JFK-HND AA Y; HND-ITM JL Y\n")
       == CommandResult { stdout }
   })
 }
@@ -243,41 +249,32 @@ test "minimums are rounded up unless they're exact, and agreements to the neares
         JL             1  JPY        2200.9198    +0.0802     2201
 
       """
-    result =
-      settle(tickets, "BA-ATLANTIC,BA,LHR,JFK,,,400,GBP\n", "{yen_minimum}AA-LEG,AA,,,,,200,USD\n")
+    write_file("t/weights.csv", weights_to_osaka)
+    write_terms("BA-ATLANTIC,BA,LHR,JFK,,,400,GBP\n", "{yen_minimum}AA-LEG,AA,,,,,200,USD\n")
+    result = run_on(ticket_header + tickets)
     expect result.exit_code == 1 and result.stdout == stdout
   })
 }
 
-// Runs these tickets with these options. Call it inside `with_example`.
-fn clear(tickets: Str, options: Str) -> CommandResult {
-  write_file("in.csv", issued_header + tickets)
-  run_command("in.csv --tables t {options}")
-}
-
-fn remove_terms() {
-  write_file("t/agreements.csv", samples.term_header)
-  write_file("t/minimums.csv", samples.term_header)
-}
-
 test "a cleared ticket names its issuer, and ends with its bills" with scenarios {
   with_example(() => {
-    remove_terms()
-    expect clear("T3,LH,10.09,USD,JFK-HND JL\n", "--clear GBP").stdout.starts_with("""
-      Ticket T3: USD 10.09, issued by LH
+    write_terms()
+    expect run_on("{issued_header}T3,LH,10.09,USD,JFK-HND JL\n", "--clear GBP").stdout
+      .starts_with("""
+        Ticket T3: USD 10.09, issued by LH
 
-        Leg  Route    Carrier  Class  Weight  Share  Basis
-        1    JFK-HND  JL                6772  10.09  6772/6772 of 10.09
-             Total                            10.09
+          Leg  Route    Carrier  Class  Weight  Share  Basis
+          1    JFK-HND  JL                6772  10.09  6772/6772 of 10.09
+               Total                            10.09
 
-        Carrier  Share    Rate  Currency  Converted  Rounding  Payable
-        JL       10.09  151.37  JPY       1527.3233   -0.3233     1527
+          Carrier  Share    Rate  Currency  Converted  Rounding  Payable
+          JL       10.09  151.37  JPY       1527.3233   -0.3233     1527
 
-        Issuer  Owes  Share    Rate  Converted   Rounding   GBP
-        LH      JL    10.09  0.7865   7.935785  +0.004215  7.94
+          Issuer  Owes  Share    Rate  Converted   Rounding   GBP
+          LH      JL    10.09  0.7865   7.935785  +0.004215  7.94
 
-      Settlement of 1 ticket
-      """)
+        Settlement of 1 ticket
+        """)
   })
 }
 
@@ -285,18 +282,21 @@ test "a bad issuer or clearing currency stops the run" with scenarios {
   with_example(() => {
     expect run_command("in.csv --tables t --clear USD")
       == bad_input("in.csv: line 1: there's no column named issuer")
-    expect clear("T1,BA,{to_boston}T2,,{to_boston}", "--clear USD")
+    expect run_on("{issued_header}T1,BA,{to_boston}T2,,{to_boston}", "--clear USD")
       == bad_input("in.csv: line 3: issuer: must be capital letters and digits")
-    expect clear("T1,BA,{to_boston}", "--clear CHF") == bad_input("CHF isn't in currencies.csv")
-    expect clear("", "--clear usd") == bad_input("usd isn't in currencies.csv")
+    expect run_on("{issued_header}T1,BA,{to_boston}", "--clear CHF")
+      == bad_input("CHF isn't in currencies.csv")
+    expect run_on(issued_header, "--clear usd") == bad_input("usd isn't in currencies.csv")
   })
 }
 
 test "without --clear, an issuer column is ignored" with scenarios {
   with_example(() => {
     (first, second) = ("200.00,USD,LHR-JFK BA\n", "157.30,GBP,JFK-LHR AA\n")
-    plain = settle("T1,{first}T2,{second}")
-    expect plain.exit_code == 0 and clear("T1,,{first}T2,not known,{second}", "") == plain
+    write_terms()
+    plain = run_on("{ticket_header}T1,{first}T2,{second}")
+    expect plain.exit_code == 0
+      and run_on("{issued_header}T1,,{first}T2,not known,{second}") == plain
   })
 }
 
@@ -338,22 +338,22 @@ test "an unknown issuer's ticket counts in no total, and an issuer never owes it
       prorate: ticket T3 is refused: LHR-HND isn't in weights.csv
 
       """
-    expect clear(tickets, "--clear EUR") == CommandResult { exit_code: 1, stdout, stderr }
-    expect clear("", "--clear EUR")
+    expect run_on(issued_header + tickets, "--clear EUR")
+      == CommandResult { exit_code: 1, stdout, stderr }
+    expect run_on(issued_header, "--clear EUR")
       == CommandResult { stdout: "Settlement of 0 tickets\n\nNo bills\n" }
   })
 }
 
 test "the example with issuers prints its bills and its statement" with scenarios {
   with_example(() => {
-    write_file("in.csv", example_issued)
-    expect run_command("in.csv --tables t --clear USD") == CommandResult { stdout: example_cleared }
+    expect run_on(example_issued, "--clear USD") == CommandResult { stdout: example_cleared }
   })
 }
 
 test "the statement adds up bills that were each rounded, and rounds nothing again" with scenarios {
   with_example(() => {
-    remove_terms()
+    write_terms()
     tickets = """
       T1,LH,10.00,USD,JFK-BOS AA
       T2,LH,10.00,USD,BOS-JFK AA
@@ -423,13 +423,13 @@ test "the statement adds up bills that were each rounded, and rounds nothing aga
         Total      23.68  23.68    0.00
 
       """
-    expect clear(tickets, "--clear GBP") == CommandResult { stdout }
+    expect run_on(issued_header + tickets, "--clear GBP") == CommandResult { stdout }
   })
 }
 
 test "a pair that's even makes no transfer, and a bill for zero is still listed" with scenarios {
   with_example(() => {
-    remove_terms()
+    write_terms()
     tickets = """
       T1,AA,200.00,USD,LHR-JFK BA
       T2,BA,157.30,GBP,JFK-LHR AA
@@ -496,7 +496,7 @@ test "a pair that's even makes no transfer, and a bill for zero is still listed"
         Total      60548  60548    0
 
       """
-    expect clear(tickets, "--clear JPY") == CommandResult { stdout }
+    expect run_on(issued_header + tickets, "--clear JPY") == CommandResult { stdout }
   })
 }
 
@@ -520,27 +520,28 @@ test "the ledger has a row for each carrier that flew, and one for a refused tic
       081-4001,QF,,,,,,,,,,QF isn't in carriers.csv
 
       """
-    stderr = clear(tickets, "--clear USD").stderr
+    stderr = run_on(issued_header + tickets, "--clear USD").stderr
     expect stderr.lines().size == 2
-    expect clear(tickets, "--clear USD --ledger") == CommandResult { exit_code: 1, stdout, stderr }
+    expect run_on(issued_header + tickets, "--clear USD --ledger")
+      == CommandResult { exit_code: 1, stdout, stderr }
   })
 }
 
 test "the ledger always has its heading, and an id as it's written" with scenarios {
   with_example(() => {
-    expect clear("", "--clear USD --ledger") == CommandResult { stdout: ledger.heading }
+    expect run_on(issued_header, "--clear USD --ledger") == CommandResult { stdout: ledger.heading }
     id = each("007", "-1", "é 1", `"say ""when"""`)
-    expect clear("{id},BA,100,USD,JFK-BOS AA", "--clear JPY --ledger").stdout
+    expect run_on("{issued_header}{id},BA,100,USD,JFK-BOS AA", "--clear JPY --ledger").stdout
       == "{ledger.heading}{id},BA,AA,USD,100.00,USD,0.000000,100.00,JPY,0.0000,15137,\n"
   })
 }
 
 test "a ledger isn't begun without --clear, or if a file is wrong" with scenarios {
   with_example(() => {
-    result = clear("T1,BA,{to_boston}", "--ledger")
+    result = run_on("{issued_header}T1,BA,{to_boston}", "--ledger")
     expect result.exit_code == 2 and result.stdout.is_empty()
     expect result.stderr.contains("--ledger needs --clear")
-    expect clear("T1,BA,{to_boston}T2,,{to_boston}", "--clear USD --ledger")
+    expect run_on("{issued_header}T1,BA,{to_boston}T2,,{to_boston}", "--clear USD --ledger")
       == bad_input("in.csv: line 3: issuer: must be capital letters and digits")
   })
 }
@@ -912,7 +913,7 @@ test "files give what they would if they were pasted together, and a refusal nam
 
     for options in ["", "--clear USD", "--clear JPY --ledger"] {
       expect run_command("{names}--tables t {options}")
-        == CommandResult { ..clear(pasted, options), stderr }
+        == CommandResult { ..run_on(issued_header + pasted, options), stderr }
     }
   })
 }
@@ -921,18 +922,14 @@ const quoted_row = "a quoted cell seems to take in the next row"
 
 test "ditto marks in three columns stop the run, and don't lose a ticket" with scenarios {
   with_example(() => {
-    write_file(
-      "in.csv",
-      """
-        ticket,agent,office,sold,issuer,fare,currency,legs
-        220-1,Meier,FRA,5 Jan,LH,900.00,USD,FRA-LHR LH; LHR-JFK BA
-        220-2,",",",LH,1800.00,USD,LHR-JFK BA; JFK-HND JL
-        220-3,",",",LH,700.00,USD,FRA-LHR LH; LHR-JFK AA
+    text = """
+      ticket,agent,office,sold,issuer,fare,currency,legs
+      220-1,Meier,FRA,5 Jan,LH,900.00,USD,FRA-LHR LH; LHR-JFK BA
+      220-2,",",",LH,1800.00,USD,LHR-JFK BA; JFK-HND JL
+      220-3,",",",LH,700.00,USD,FRA-LHR LH; LHR-JFK AA
 
-        """,
-    )
-    expect run_command("in.csv --tables t --clear USD --ledger")
-      == bad_input("in.csv: line 3: {quoted_row}")
+      """
+    expect run_on(text, "--clear USD --ledger") == bad_input("in.csv: line 3: {quoted_row}")
   })
 }
 
@@ -1066,10 +1063,8 @@ test "agreements that can only be paid together stand, unless another leg would 
         LH             3  EUR        341.769000  +0.001000   341.77
 
       """
-    write_file("t/agreements.csv", samples.term_header + agreements)
-    write_file("t/minimums.csv", samples.term_header + minimums)
-    write_file("in.csv", ticket_header + tickets)
-    expect run_command("in.csv --tables t") == CommandResult { stdout }
+    write_terms(agreements, minimums)
+    expect run_on(ticket_header + tickets) == CommandResult { stdout }
   })
 }
 
@@ -1089,7 +1084,7 @@ test "a ticket that's lost its leading zeros isn't paid again" with scenarios {
 test "a ticket whose number a spreadsheet has rounded isn't paid again" with scenarios {
   with_example(() => {
     rest = "BA,900,USD,FRA-LHR LH; LHR-JFK BA\n"
-    expect clear("1252412345678,{rest}1.25241E+12,{rest}", "")
+    expect run_on("{issued_header}1252412345678,{rest}1.25241E+12,{rest}")
       == bad_input("in.csv: line 3: ticket 1.25241E+12 has lost its number")
   })
 }
@@ -1132,8 +1127,7 @@ test "spaces beside quoted cells and in blank headings are ignored" with scenari
       100,AA,LH,EUR,200.00,EUR,0.000000,200.00,USD,-0.000515,216.52,
 
       """
-    write_file("in.csv", lines.join("\n") + "\n")
-    expect run_command("in.csv --tables t --clear USD --ledger") == CommandResult { stdout }
+    expect run_on(lines.join("\n") + "\n", "--clear USD --ledger") == CommandResult { stdout }
   })
 }
 
@@ -1211,11 +1205,9 @@ test "an agreement is topped up by weight or to its minimum, or is set aside if 
         UA             2  USD       113.760000   0.000000   113.76
 
       """
-    write_file("t/agreements.csv", samples.term_header + agreements)
-    write_file("t/minimums.csv", samples.term_header + "AA-MIN,AA,,,,,20,USD\n")
+    write_terms(agreements, "AA-MIN,AA,,,,,20,USD\n")
     write_file("t/carriers.csv", "{samples.carriers_csv}UA,USD\n")
-    write_file("in.csv", ticket_header + tickets)
-    expect run_command("in.csv --tables t") == CommandResult { stdout }
+    expect run_on(ticket_header + tickets) == CommandResult { stdout }
   })
 }
 
@@ -1319,10 +1311,8 @@ test "each leg has its most specific terms and its own direction's weight" with 
 
       """
     write_file("t/weights.csv", weights)
-    write_file("t/agreements.csv", samples.term_header + agreements)
-    write_file("t/minimums.csv", samples.term_header + minimums)
-    write_file("in.csv", ticket_header + tickets)
-    expect run_command("in.csv --tables t") == CommandResult { stdout }
+    write_terms(agreements, minimums)
+    expect run_on(ticket_header + tickets) == CommandResult { stdout }
   })
 }
 
@@ -1347,7 +1337,7 @@ test "of several reasons to refuse a ticket, the ledger has the first" with scen
       T6,AA,BA,USD,100.00,GBP,0.000000,78.65,EUR,0.000000,92.37,
 
       """
-    result = clear(tickets, "--clear EUR --ledger")
+    result = run_on(issued_header + tickets, "--clear EUR --ledger")
     expect result.exit_code == 1 and result.stdout == stdout
   })
 }
@@ -1366,9 +1356,8 @@ test "a heading of several lines may have one more comma with --clear" with scen
       T1,LH,BA,USD,508.58,GBP,+0.001830,400.00,USD,0.000000,508.58,
 
       """
-    write_file("in.csv", text)
-    expect run_command("in.csv --tables t --clear USD --ledger") == CommandResult { stdout }
-    expect run_command("in.csv --tables t") == bad_input("in.csv: line 1: {quoted_row}")
+    expect run_on(text, "--clear USD --ledger") == CommandResult { stdout }
+    expect run_on(text) == bad_input("in.csv: line 1: {quoted_row}")
   })
 }
 
@@ -1384,8 +1373,7 @@ test "a message counts blank lines, and those inside headings and cells" with sc
       "",
       "web,AB\u{2043}1,900,USD,FRA-LHR LH,,",
     ]
-    write_file("in.csv", lines.join("\r\n") + "\r\n")
-    expect run_command("in.csv --tables t")
+    expect run_on(lines.join("\r\n") + "\r\n")
       == bad_input("in.csv: line 8: ticket AB\u{2043}1 is listed twice")
   })
 }
