@@ -1,20 +1,18 @@
-// These tests run the real main on a simulated machine that holds the example.
+// Runs the real main on a simulated machine that holds the example. The tests here are of the
+// command as a whole. Those of one subject are beside its module, and import these helpers.
 
 import random
 import server/scenarios { CommandResult, run_command, write_file }
-import ./ledger
 import ./samples { issued_header, ticket_header }
 
 const example_itineraries: Str = embed "../example/itineraries.csv"
 const example_report: Str = embed "../example/report.txt"
-const example_issued: Str = embed "../example/issued.csv"
-const example_cleared: Str = embed "../example/cleared.txt"
 
 // The end of a ticket's row.
-const to_boston = "900.00,USD,LHR-JFK BA Y; JFK-BOS AA Y\n"
+pub const to_boston = "900.00,USD,LHR-JFK BA Y; JFK-BOS AA Y\n"
 
 // Runs the scene beside the example's tables, in t/, and its itineraries, in in.csv.
-fn with_example(scene: fn()) {
+pub fn with_example(scene: fn()) {
   files: [(Str, [u8])] = [
     ("in.csv", example_itineraries),
     ("t/currencies.csv", samples.currencies_csv),
@@ -28,18 +26,18 @@ fn with_example(scene: fn()) {
 }
 
 // Replaces both tables of terms with just these rows.
-fn write_terms(agreements: Str = "", minimums: Str = "") {
+pub fn write_terms(agreements: Str = "", minimums: Str = "") {
   write_file("t/agreements.csv", samples.term_header + agreements)
   write_file("t/minimums.csv", samples.term_header + minimums)
 }
 
 // Runs the program on this one itineraries file.
-fn run_on(itineraries: Str, options: Str = "") -> CommandResult {
+pub fn run_on(itineraries: Str, options: Str = "") -> CommandResult {
   write_file("in.csv", itineraries)
   run_command("in.csv --tables t {options}")
 }
 
-fn bad_input(message: Str) -> CommandResult {
+pub fn bad_input(message: Str) -> CommandResult {
   CommandResult { exit_code: 2, stderr: "prorate: {message}\n" }
 }
 
@@ -253,296 +251,6 @@ test "minimums are rounded up unless they're exact, and agreements to the neares
     write_terms("BA-ATLANTIC,BA,LHR,JFK,,,400,GBP\n", "{yen_minimum}AA-LEG,AA,,,,,200,USD\n")
     result = run_on(ticket_header + tickets)
     expect result.exit_code == 1 and result.stdout == stdout
-  })
-}
-
-test "a cleared ticket names its issuer, and ends with its bills" with scenarios {
-  with_example(() => {
-    write_terms()
-    expect run_on("{issued_header}T3,LH,10.09,USD,JFK-HND JL\n", "--clear GBP").stdout
-      .starts_with("""
-        Ticket T3: USD 10.09, issued by LH
-
-          Leg  Route    Carrier  Class  Weight  Share  Basis
-          1    JFK-HND  JL                6772  10.09  6772/6772 of 10.09
-               Total                            10.09
-
-          Carrier  Share    Rate  Currency  Converted  Rounding  Payable
-          JL       10.09  151.37  JPY       1527.3233   -0.3233     1527
-
-          Issuer  Owes  Share    Rate  Converted   Rounding   GBP
-          LH      JL    10.09  0.7865   7.935785  +0.004215  7.94
-
-        Settlement of 1 ticket
-        """)
-  })
-}
-
-test "a bad issuer or clearing currency stops the run" with scenarios {
-  with_example(() => {
-    expect run_command("in.csv --tables t --clear USD")
-      == bad_input("in.csv: line 1: there's no column named issuer")
-    expect run_on("{issued_header}T1,BA,{to_boston}T2,,{to_boston}", "--clear USD")
-      == bad_input("in.csv: line 3: issuer: must be capital letters and digits")
-    expect run_on("{issued_header}T1,BA,{to_boston}", "--clear CHF")
-      == bad_input("CHF isn't in currencies.csv")
-    expect run_on(issued_header, "--clear usd") == bad_input("usd isn't in currencies.csv")
-  })
-}
-
-test "without --clear, an issuer column is ignored" with scenarios {
-  with_example(() => {
-    (first, second) = ("200.00,USD,LHR-JFK BA\n", "157.30,GBP,JFK-LHR AA\n")
-    write_terms()
-    plain = run_on("{ticket_header}T1,{first}T2,{second}")
-    expect plain.exit_code == 0
-      and run_on("{issued_header}T1,,{first}T2,not known,{second}") == plain
-  })
-}
-
-test "an unknown issuer's ticket counts in no total, and an issuer never owes itself"
-    with scenarios {
-  with_example(() => {
-    tickets = """
-      T1,QF,900.00,USD,LHR-JFK BA Y; JFK-BOS AA Y
-      T2,BA,500.00,GBP,LHR-JFK BA Y
-      T3,QF,900.00,USD,LHR-HND JL Y
-      """
-    stdout = """
-      Ticket T1: REFUSED: QF isn't in carriers.csv
-
-      Ticket T2: GBP 500.00, issued by BA
-
-        Leg  Term             Stated       GBP   Rounding
-        1    minimum ANY-LEG  USD 15.00  11.80  +0.002500
-
-        Leg  Route    Carrier  Class  Weight   Share  Basis
-        1    LHR-JFK  BA       Y        3451  500.00  3451/3451 of 500.00
-             Total                            500.00
-
-        Carrier   Share  Rate  Currency   Converted  Rounding  Payable
-        BA       500.00     1  GBP       500.000000  0.000000   500.00
-
-      Ticket T3: REFUSED: LHR-HND isn't in weights.csv
-
-      Settlement of 1 ticket, leaving out 2 REFUSED
-
-        Carrier  Tickets  Currency   Converted  Rounding  Payable
-        BA             1  GBP       500.000000  0.000000   500.00
-
-      No bills
-
-      """
-    stderr = """
-      prorate: ticket T1 is refused: QF isn't in carriers.csv
-      prorate: ticket T3 is refused: LHR-HND isn't in weights.csv
-
-      """
-    expect run_on(issued_header + tickets, "--clear EUR")
-      == CommandResult { exit_code: 1, stdout, stderr }
-    expect run_on(issued_header, "--clear EUR")
-      == CommandResult { stdout: "Settlement of 0 tickets\n\nNo bills\n" }
-  })
-}
-
-test "the example with issuers prints its bills and its statement" with scenarios {
-  with_example(() => {
-    expect run_on(example_issued, "--clear USD") == CommandResult { stdout: example_cleared }
-  })
-}
-
-test "the statement adds up bills that were each rounded, and rounds nothing again" with scenarios {
-  with_example(() => {
-    write_terms()
-    tickets = """
-      T1,LH,10.00,USD,JFK-BOS AA
-      T2,LH,10.00,USD,BOS-JFK AA
-      T3,LH,10.09,USD,JFK-HND JL
-      """
-    stdout = """
-      Ticket T1: USD 10.00, issued by LH
-
-        Leg  Route    Carrier  Class  Weight  Share  Basis
-        1    JFK-BOS  AA                 187  10.00  187/187 of 10.00
-             Total                            10.00
-
-        Carrier  Share  Rate  Currency  Converted  Rounding  Payable
-        AA       10.00     1  USD       10.000000  0.000000    10.00
-
-        Issuer  Owes  Share    Rate  Converted   Rounding   GBP
-        LH      AA    10.00  0.7865   7.865000  +0.005000  7.87
-
-      Ticket T2: USD 10.00, issued by LH
-
-        Leg  Route    Carrier  Class  Weight  Share  Basis
-        1    BOS-JFK  AA                 187  10.00  187/187 of 10.00
-             Total                            10.00
-
-        Carrier  Share  Rate  Currency  Converted  Rounding  Payable
-        AA       10.00     1  USD       10.000000  0.000000    10.00
-
-        Issuer  Owes  Share    Rate  Converted   Rounding   GBP
-        LH      AA    10.00  0.7865   7.865000  +0.005000  7.87
-
-      Ticket T3: USD 10.09, issued by LH
-
-        Leg  Route    Carrier  Class  Weight  Share  Basis
-        1    JFK-HND  JL                6772  10.09  6772/6772 of 10.09
-             Total                            10.09
-
-        Carrier  Share    Rate  Currency  Converted  Rounding  Payable
-        JL       10.09  151.37  JPY       1527.3233   -0.3233     1527
-
-        Issuer  Owes  Share    Rate  Converted   Rounding   GBP
-        LH      JL    10.09  0.7865   7.935785  +0.004215  7.94
-
-      Settlement of 3 tickets
-
-        Carrier  Tickets  Currency  Converted  Rounding  Payable
-        AA             2  USD       20.000000  0.000000    20.00
-        JL             1  JPY       1527.3233   -0.3233     1527
-
-      Bills in GBP
-
-        Issuer  Owes  Tickets  Currency  Payable  Converted   Rounding    GBP
-        LH      AA          2  USD         20.00  15.730000  +0.010000  15.74
-        LH      JL          1  JPY          1527   7.935785  +0.004215   7.94
-
-      Transfers in GBP
-
-        From  To    GBP
-        LH    AA  15.74
-        LH    JL   7.94
-
-      Balances in GBP
-
-        Carrier  Is owed   Owes     Net
-        AA         15.74   0.00  +15.74
-        JL          7.94   0.00   +7.94
-        LH          0.00  23.68  -23.68
-        Total      23.68  23.68    0.00
-
-      """
-    expect run_on(issued_header + tickets, "--clear GBP") == CommandResult { stdout }
-  })
-}
-
-test "a pair that's even makes no transfer, and a bill for zero is still listed" with scenarios {
-  with_example(() => {
-    write_terms()
-    tickets = """
-      T1,AA,200.00,USD,LHR-JFK BA
-      T2,BA,157.30,GBP,JFK-LHR AA
-      T3,JL,0,JPY,JFK-BOS AA
-      """
-    stdout = """
-      Ticket T1: USD 200.00, issued by AA
-
-        Leg  Route    Carrier  Class  Weight   Share  Basis
-        1    LHR-JFK  BA                3451  200.00  3451/3451 of 200.00
-             Total                            200.00
-
-        Carrier   Share    Rate  Currency   Converted  Rounding  Payable
-        BA       200.00  0.7865  GBP       157.300000  0.000000   157.30
-
-        Issuer  Owes   Share    Rate   Converted  Rounding    JPY
-        AA      BA    200.00  151.37  30274.0000    0.0000  30274
-
-      Ticket T2: GBP 157.30, issued by BA
-
-        Leg  Route    Carrier  Class  Weight   Share  Basis
-        1    JFK-LHR  AA                3451  157.30  3451/3451 of 157.30
-             Total                            157.30
-
-        Carrier   Share      Rate  Currency   Converted  Rounding  Payable
-        AA       157.30  1/0.7865  USD       200.000000  0.000000   200.00
-
-        Issuer  Owes   Share           Rate   Converted  Rounding    JPY
-        BA      AA    157.30  151.37/0.7865  30274.0000    0.0000  30274
-
-      Ticket T3: JPY 0, issued by JL
-
-        Leg  Route    Carrier  Class  Weight  Share  Basis
-        1    JFK-BOS  AA                 187      0  187/187 of 0
-             Total                                0
-
-        Carrier  Share      Rate  Currency  Converted  Rounding  Payable
-        AA           0  1/151.37  USD        0.000000  0.000000     0.00
-
-        Issuer  Owes  Share  Rate  Converted  Rounding  JPY
-        JL      AA        0     1     0.0000    0.0000    0
-
-      Settlement of 3 tickets
-
-        Carrier  Tickets  Currency   Converted  Rounding  Payable
-        AA             2  USD       200.000000  0.000000   200.00
-        BA             1  GBP       157.300000  0.000000   157.30
-
-      Bills in JPY
-
-        Issuer  Owes  Tickets  Currency  Payable   Converted  Rounding    JPY
-        AA      BA          1  GBP        157.30  30274.0000    0.0000  30274
-        BA      AA          1  USD        200.00  30274.0000    0.0000  30274
-        JL      AA          1  USD          0.00      0.0000    0.0000      0
-
-      No transfers
-
-      Balances in JPY
-
-        Carrier  Is owed   Owes  Net
-        AA         30274  30274    0
-        BA         30274  30274    0
-        JL             0      0    0
-        Total      60548  60548    0
-
-      """
-    expect run_on(issued_header + tickets, "--clear JPY") == CommandResult { stdout }
-  })
-}
-
-test "the ledger has a row for each carrier that flew, and one for a refused ticket"
-    with scenarios {
-  with_example(() => {
-    tickets = """
-      220-1001,LH,1800.00,USD,FRA-LHR LH Y; LHR-JFK BA Y; JFK-HND JL Y
-      "001-3001,2",AA,700.00,USD,BOS-JFK AA Y; JFK-LHR BA Y; LHR-MAN BA Y
-      125-2002,BA,20.00,USD,LHR-JFK BA Y; JFK-BOS AA Y
-      081-4001,QF,300.00,USD,LHR-JFK BA Y
-      """
-    stdout = """
-      ticket,issuer,carrier,fare_currency,share,currency,rounding,payable,bill_currency,bill_rounding,bill,refused
-      220-1001,LH,LH,USD,73.04,EUR,+0.002952,67.47,,,,
-      220-1001,LH,BA,USD,508.58,GBP,+0.001830,400.00,USD,0.000000,508.58,
-      220-1001,LH,JL,USD,1218.38,JPY,-0.1806,184426,USD,0.000000,1218.38,
-      "001-3001,2",AA,AA,USD,280.00,USD,0.000000,280.00,,,,
-      "001-3001,2",AA,BA,USD,420.00,GBP,0.000000,330.33,USD,0.000000,420.00,
-      125-2002,BA,,,,,,,,,,"its legs' minimums add up to USD 30.00, more than the fare of USD 20.00"
-      081-4001,QF,,,,,,,,,,QF isn't in carriers.csv
-
-      """
-    stderr = run_on(issued_header + tickets, "--clear USD").stderr
-    expect stderr.lines().size == 2
-    expect run_on(issued_header + tickets, "--clear USD --ledger")
-      == CommandResult { exit_code: 1, stdout, stderr }
-  })
-}
-
-test "the ledger always has its heading, and an id as it's written" with scenarios {
-  with_example(() => {
-    expect run_on(issued_header, "--clear USD --ledger") == CommandResult { stdout: ledger.heading }
-    id = each("007", "-1", "é 1", `"say ""when"""`)
-    expect run_on("{issued_header}{id},BA,100,USD,JFK-BOS AA", "--clear JPY --ledger").stdout
-      == "{ledger.heading}{id},BA,AA,USD,100.00,USD,0.000000,100.00,JPY,0.0000,15137,\n"
-  })
-}
-
-test "a ledger isn't begun without --clear, or if a file is wrong" with scenarios {
-  with_example(() => {
-    result = run_on("{issued_header}T1,BA,{to_boston}", "--ledger")
-    expect result.exit_code == 2 and result.stdout.is_empty()
-    expect result.stderr.contains("--ledger needs --clear")
-    expect run_on("{issued_header}T1,BA,{to_boston}T2,,{to_boston}", "--clear USD --ledger")
-      == bad_input("in.csv: line 3: issuer: must be capital letters and digits")
   })
 }
 
@@ -1313,32 +1021,6 @@ test "each leg has its most specific terms and its own direction's weight" with 
     write_file("t/weights.csv", weights)
     write_terms(agreements, minimums)
     expect run_on(ticket_header + tickets) == CommandResult { stdout }
-  })
-}
-
-test "of several reasons to refuse a ticket, the ledger has the first" with scenarios {
-  with_example(() => {
-    tickets = """
-      125-241,QF,100.005,CHF,LHR-SYD QF
-      125/241,QF,100.5,JPY,LHR-SYD QF
-      1E+1-2,ZZ,100,USD,LHR-SYD QF
-      1E12,ZZ,1,USD,LHR-SYD BA; LHR-JFK QF
-      T5,ZZ,1,USD,LHR-JFK BA
-      T6,AA,100,USD,LHR-JFK BA
-
-      """
-    stdout = """
-      ticket,issuer,carrier,fare_currency,share,currency,rounding,payable,bill_currency,bill_rounding,bill,refused
-      125-241,QF,,,,,,,,,,CHF isn't in currencies.csv
-      125/241,QF,,,,,,,,,,100.5 has more decimals than JPY does
-      1E+1-2,ZZ,,,,,,,,,,QF isn't in carriers.csv
-      1E12,ZZ,,,,,,,,,,LHR-SYD isn't in weights.csv
-      T5,ZZ,,,,,,,,,,"its legs' minimums add up to USD 15.00, more than the fare of USD 1.00"
-      T6,AA,BA,USD,100.00,GBP,0.000000,78.65,EUR,0.000000,92.37,
-
-      """
-    result = run_on(issued_header + tickets, "--clear EUR --ledger")
-    expect result.exit_code == 1 and result.stdout == stdout
   })
 }
 
