@@ -1,4 +1,7 @@
 import random
+import server/scenarios { CommandResult, write_file }
+import ./main { run_on, with_example, write_terms }
+import ./samples { ticket_header }
 
 fn shares_of(fare: Amount, legs: [Leg]) -> List<Int> { prorate(fare, legs).shares }
 
@@ -452,4 +455,204 @@ test "no agreements stay set aside that could stand together" {
   }
 
   expect tried > 10_000
+}
+
+// These run the whole program.
+
+test "an agreement is topped up by weight or to its minimum, or is set aside if it overdraws"
+    with scenarios {
+  with_example(() => {
+    agreements = """
+      LH-40,LH,,,,40,,
+      BA-40,BA,,,,40,,
+      AA-LOW,AA,,,,,5,USD
+      JL-HIGH,JL,,,,,120,USD
+
+      """
+    tickets = """
+      ALL,100.00,USD,FRA-LHR LH; LHR-JFK BA
+      LOW,100.00,USD,LHR-JFK UA; JFK-BOS AA
+      OVER,100.00,USD,LHR-JFK UA; JFK-HND JL
+
+      """
+    stdout = """
+      Ticket ALL: USD 100.00
+
+        Leg  Term             Stated    USD  Rounding
+        1    agreement LH-40  40%     40.00
+        2    agreement BA-40  40%     40.00
+
+        Leg  Route    Carrier  Class  Weight   Share  Basis
+        1    FRA-LHR  LH                 406   42.11  agreement LH-40, plus 406/3857 of 20.00
+        2    LHR-JFK  BA                3451   57.89  agreement BA-40, plus 3451/3857 of 20.00
+             Total                            100.00
+
+        Carrier  Share    Rate  Currency  Converted   Rounding  Payable
+        LH       42.11  0.9237  EUR       38.897007  +0.002993    38.90
+        BA       57.89  0.7865  GBP       45.530485  -0.000485    45.53
+
+      Ticket LOW: USD 100.00
+
+        Leg  Term              Stated       USD  Rounding
+        2    agreement AA-LOW  USD 5.00    5.00
+        2    minimum AA-MIN    USD 20.00  20.00
+
+        Leg  Route    Carrier  Class  Weight   Share  Basis
+        1    LHR-JFK  UA                3451   80.00  3451/3451 of 80.00
+        2    JFK-BOS  AA                 187   20.00  agreement AA-LOW, raised to its minimum
+             Total                            100.00
+
+        Carrier  Share  Rate  Currency  Converted  Rounding  Payable
+        UA       80.00     1  USD       80.000000  0.000000    80.00
+        AA       20.00     1  USD       20.000000  0.000000    20.00
+
+      Ticket OVER: USD 100.00
+
+        Leg  Term               Stated         USD  Rounding
+        2    agreement JL-HIGH  USD 120.00  120.00
+
+        Agreement JL-HIGH on leg 2 is SET ASIDE:
+          leg 1 (LHR-JFK UA) would get USD -20.00, below its minimum of USD 0.00 (no share is negative).
+
+        Leg  Route    Carrier  Class  Weight   Share  Basis
+        1    LHR-JFK  UA                3451   33.76  3451/10223 of 100.00
+        2    JFK-HND  JL                6772   66.24  6772/10223 of 100.00
+             Total                            100.00
+
+        Carrier  Share    Rate  Currency   Converted  Rounding  Payable
+        UA       33.76       1  USD        33.760000  0.000000    33.76
+        JL       66.24  151.37  JPY       10026.7488   +0.2512    10027
+
+      Settlement of 3 tickets
+
+        Carrier  Tickets  Currency   Converted   Rounding  Payable
+        AA             1  USD        20.000000   0.000000    20.00
+        BA             1  GBP        45.530485  -0.000485    45.53
+        JL             1  JPY       10026.7488    +0.2512    10027
+        LH             1  EUR        38.897007  +0.002993    38.90
+        UA             2  USD       113.760000   0.000000   113.76
+
+      """
+    write_terms(agreements, "AA-MIN,AA,,,,,20,USD\n")
+    write_file("t/carriers.csv", "{samples.carriers_csv}UA,USD\n")
+    expect run_on(ticket_header + tickets) == CommandResult { stdout }
+  })
+}
+
+test "agreements that can only be paid together stand, unless another leg would be short"
+    with scenarios {
+  with_example(() => {
+    agreements = """
+      LH-A,LH,,,,,130,USD
+      AA-A,AA,,,,,80,USD
+      BA-A,BA,,,,85,,
+      BA-J,BA,,,J,81,,
+      JL-J,JL,,,J,,60,USD
+
+      """
+    minimums = """
+      LH-MIN,LH,,,,,110,USD
+      AA-MIN,AA,,,,,50,USD
+      JL-MIN,JL,,,,,35,USD
+
+      """
+    tickets = """
+      PAIR,1000,USD,FRA-LHR LH; LHR-JFK BA; JFK-BOS AA
+      THREE,1000,USD,FRA-LHR LH; LHR-JFK BA J; JFK-BOS AA; LHR-MAN JL J
+      STILL-SHORT,1000,USD,FRA-LHR LH; LHR-JFK BA; JFK-BOS AA; LHR-MAN JL Y
+
+      """
+    stdout = """
+      Ticket PAIR: USD 1000.00
+
+        Leg  Term            Stated         USD  Rounding
+        1    agreement LH-A  USD 130.00  130.00
+        1    minimum LH-MIN  USD 110.00  110.00
+        2    agreement BA-A  85%         850.00
+        3    agreement AA-A  USD 80.00    80.00
+        3    minimum AA-MIN  USD 50.00    50.00
+
+        Agreement BA-A on leg 2 is SET ASIDE:
+          leg 1 (FRA-LHR LH) would get USD 70.00, below its minimum of USD 130.00 (agreement LH-A).
+
+        Leg  Route    Carrier  Class  Weight    Share  Basis
+        1    FRA-LHR  LH                 406   130.00  agreement LH-A
+        2    LHR-JFK  BA                3451   790.00  3451/3451 of 790.00
+        3    JFK-BOS  AA                 187    80.00  agreement AA-A
+             Total                            1000.00
+
+        Carrier   Share    Rate  Currency   Converted   Rounding  Payable
+        LH       130.00  0.9237  EUR       120.081000  -0.001000   120.08
+        BA       790.00  0.7865  GBP       621.335000  +0.005000   621.34
+        AA        80.00       1  USD        80.000000   0.000000    80.00
+
+      Ticket THREE: USD 1000.00
+
+        Leg  Term            Stated         USD  Rounding
+        1    agreement LH-A  USD 130.00  130.00
+        1    minimum LH-MIN  USD 110.00  110.00
+        2    agreement BA-J  81%         810.00
+        3    agreement AA-A  USD 80.00    80.00
+        3    minimum AA-MIN  USD 50.00    50.00
+        4    agreement JL-J  USD 60.00    60.00
+        4    minimum JL-MIN  USD 35.00    35.00
+
+        Agreement BA-J on leg 2 is SET ASIDE:
+          leg 1 (FRA-LHR LH) would get USD 50.00, below its minimum of USD 130.00 (agreement LH-A).
+
+        Leg  Route    Carrier  Class  Weight    Share  Basis
+        1    FRA-LHR  LH                 406   130.00  agreement LH-A
+        2    LHR-JFK  BA       J        3451   730.00  3451/3451 of 730.00
+        3    JFK-BOS  AA                 187    80.00  agreement AA-A
+        4    LHR-MAN  JL       J         151    60.00  agreement JL-J
+             Total                            1000.00
+
+        Carrier   Share    Rate  Currency   Converted   Rounding  Payable
+        LH       130.00  0.9237  EUR       120.081000  -0.001000   120.08
+        BA       730.00  0.7865  GBP       574.145000  +0.005000   574.15
+        AA        80.00       1  USD        80.000000   0.000000    80.00
+        JL        60.00  151.37  JPY        9082.2000    -0.2000     9082
+
+      Ticket STILL-SHORT: USD 1000.00
+
+        Leg  Term            Stated         USD  Rounding
+        1    agreement LH-A  USD 130.00  130.00
+        1    minimum LH-MIN  USD 110.00  110.00
+        2    agreement BA-A  85%         850.00
+        3    agreement AA-A  USD 80.00    80.00
+        3    minimum AA-MIN  USD 50.00    50.00
+        4    minimum JL-MIN  USD 35.00    35.00
+
+        Agreement LH-A on leg 1 is SET ASIDE:
+          leg 4 (LHR-MAN JL) would get USD 34.38, below its minimum of USD 35.00 (JL-MIN).
+        Agreement BA-A on leg 2 is SET ASIDE:
+          leg 1 (FRA-LHR LH) would get USD 81.86, below its minimum of USD 110.00 (LH-MIN).
+        Agreement AA-A on leg 3 is SET ASIDE:
+          leg 4 (LHR-MAN JL) would get USD 33.96, below its minimum of USD 35.00 (JL-MIN).
+
+        Leg  Route    Carrier  Class  Weight    Share  Basis
+        1    FRA-LHR  LH                 406   110.00  raised to its minimum
+        2    LHR-JFK  BA                3451   804.79  3451/3602 of 840.00
+        3    JFK-BOS  AA                 187    50.00  raised to its minimum
+        4    LHR-MAN  JL       Y         151    35.21  151/3602 of 840.00
+             Total                            1000.00
+
+        Carrier   Share    Rate  Currency   Converted   Rounding  Payable
+        LH       110.00  0.9237  EUR       101.607000  +0.003000   101.61
+        BA       804.79  0.7865  GBP       632.967335  +0.002665   632.97
+        AA        50.00       1  USD        50.000000   0.000000    50.00
+        JL        35.21  151.37  JPY        5329.7377    +0.2623     5330
+
+      Settlement of 3 tickets
+
+        Carrier  Tickets  Currency    Converted   Rounding  Payable
+        AA             3  USD        210.000000   0.000000   210.00
+        BA             3  GBP       1828.447335  +0.012665  1828.46
+        JL             2  JPY        14411.9377    +0.0623    14412
+        LH             3  EUR        341.769000  +0.001000   341.77
+
+      """
+    write_terms(agreements, minimums)
+    expect run_on(ticket_header + tickets) == CommandResult { stdout }
+  })
 }
