@@ -1,4 +1,8 @@
-import ./samples { read_tickets, term_problem, terms_in, ticket_header, ticket_problem }
+import server/scenarios { CommandResult, run_command, write_file }
+import ./main { bad_input, run_on, to_boston, with_example, write_terms }
+import ./samples {
+  issued_header, read_tickets, term_problem, terms_in, ticket_header, ticket_problem,
+}
 
 // A row for each id, which is all that differs between them.
 fn rows_of(ids: [Text]) -> Text { ids.map(id => "{id},1,USD,FRA-LHR LH\n").join("") }
@@ -184,4 +188,72 @@ test "a term's id keeps its leading zeros, and may end in E+ and digits" {
 test "four dashes are dropped from a ticket's id, but aren't a hyphen in a term's" {
   id = "A{each("\u{2053}", "\u{2043}", "\u{2d7}", "\u{2796}")}1"
   expect ticket_key(id) == ticket_key("A1") and reading_key(id) != reading_key("A-1")
+}
+
+// These run the whole program.
+
+test "ids that really differ are accepted, and printed as they're written" with scenarios {
+  with_example(() => {
+    tickets = "ab-1,{to_boston}ab-01,900.00,USD,BOS-JFK AA Y; JFK-LHR BA Y\n"
+    agreements = "A-1,BA,LHR,JFK,,,400,GBP\nA1,BA,BOS,LHR,,40,,\na1,AA,,,Q,10,,\n"
+    stdout = """
+      Ticket ab-1: USD 900.00
+
+        Leg  Term           Stated         USD   Rounding
+        1    agreement A-1  GBP 400.00  508.58  -0.002327
+
+        Leg  Route    Carrier  Class  Weight   Share  Basis
+        1    LHR-JFK  BA       Y        3451  508.58  agreement A-1
+        2    JFK-BOS  AA       Y         187  391.42  187/187 of 391.42
+             Total                            900.00
+
+        Carrier   Share    Rate  Currency   Converted   Rounding  Payable
+        BA       508.58  0.7865  GBP       399.998170  +0.001830   400.00
+        AA       391.42       1  USD       391.420000   0.000000   391.42
+
+      Ticket ab-01: USD 900.00
+
+        Leg  Term               Stated       USD  Rounding
+        2    minimum TO-LONDON  USD 20.00  20.00
+
+        Leg  Route    Carrier  Class  Weight   Share  Basis
+        1    BOS-JFK  AA       Y         187   46.26  187/3638 of 900.00
+        2    JFK-LHR  BA       Y        3451  853.74  3451/3638 of 900.00
+             Total                            900.00
+
+        Carrier   Share    Rate  Currency   Converted   Rounding  Payable
+        AA        46.26       1  USD        46.260000   0.000000    46.26
+        BA       853.74  0.7865  GBP       671.466510  +0.003490   671.47
+
+      Settlement of 2 tickets
+
+        Carrier  Tickets  Currency    Converted   Rounding  Payable
+        AA             2  USD        437.680000   0.000000   437.68
+        BA             2  GBP       1071.464680  +0.005320  1071.47
+
+      """
+    write_terms(agreements, "TO-LONDON,,,LHR,,,20,USD\n")
+    expect run_on(ticket_header + tickets) == CommandResult { stdout }
+  })
+}
+
+test "a ticket that's lost its leading zeros isn't paid again" with scenarios {
+  with_example(() => {
+    to_boston_by_aa = "AA,900,USD,LHR-JFK BA; JFK-BOS AA\n"
+    write_file("aa.csv", "{issued_header}001-2412345678,{to_boston_by_aa}")
+    write_file(
+      "ba.csv",
+      "{issued_header}125-1,BA,900,USD,FRA-LHR LH; LHR-JFK BA\n12412345678,{to_boston_by_aa}",
+    )
+    expect run_command("aa.csv ba.csv --tables t --clear USD")
+      == bad_input("ba.csv: line 3: ticket 12412345678 is listed twice")
+  })
+}
+
+test "a ticket whose number a spreadsheet has rounded isn't paid again" with scenarios {
+  with_example(() => {
+    rest = "BA,900,USD,FRA-LHR LH; LHR-JFK BA\n"
+    expect run_on("{issued_header}1252412345678,{rest}1.25241E+12,{rest}")
+      == bad_input("in.csv: line 3: ticket 1.25241E+12 has lost its number")
+  })
 }

@@ -18,20 +18,6 @@ test "a ticket can't be listed twice" {
   expect ticket_problem("T,1,USD,FRA-LHR LH\nT,2,USD,LHR-JFK BA") == "3: ticket T is listed twice"
 }
 
-test "a ticket is never dropped because of a stray quote or line ending" {
-  notes = "ticket,fare,currency,legs,note\n"
-  for note in ["\"open\n", "5\" wide\n", "cut\r"] {
-    expect read_tickets(
-      "{notes}A,1,USD,FRA-LHR LH,{note}B,1,USD,FRA-LHR LH,\n"
-    ) fails sheet.BadLine { line: 2, .. }
-  }
-}
-
-test "a ticket is never dropped because of two ditto marks" {
-  rows = "A,1,USD,FRA-LHR LH,group\nB,1,USD,FRA-LHR LH,\"\nC,1,USD,FRA-LHR LH,\"\n"
-  expect read_tickets("ticket,fare,currency,legs,note\n{rows}") fails sheet.BadLine { line: 3, .. }
-}
-
 test "every row that isn't blank is a ticket, in order" (rows: List<u16?>) {
   var text = copy ticket_header, expected = List<Text>()
   for i, row in rows {

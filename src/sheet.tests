@@ -1,6 +1,10 @@
 import random
+import server/scenarios { CommandResult, run_command, write_file }
 import ./ids { Id }
-import ./samples
+import ./main { bad_input, run_on, with_example }
+import ./samples { ticket_header }
+
+const quoted_row = "a quoted cell seems to take in the next row"
 
 data Stop { airport: Code, name: Id? }
 Stop is csv.Csv
@@ -91,6 +95,23 @@ test "a name can't put a line or an escape code in the report" {
   }
 }
 
+test "a ticket is never dropped because of a stray quote or line ending" {
+  notes = "ticket,fare,currency,legs,note\n"
+  for note in ["\"open\n", "5\" wide\n", "cut\r"] {
+    expect samples.read_tickets(
+      "{notes}A,1,USD,FRA-LHR LH,{note}B,1,USD,FRA-LHR LH,\n"
+    ) fails BadLine { line: 2, .. }
+  }
+}
+
+test "a ticket is never dropped because of two ditto marks" {
+  rows = "A,1,USD,FRA-LHR LH,group\nB,1,USD,FRA-LHR LH,\"\nC,1,USD,FRA-LHR LH,\"\n"
+  expect samples.read_tickets("ticket,fare,currency,legs,note\n{rows}") fails BadLine {
+    line: 3,
+    ..,
+  }
+}
+
 test "wherever two quotes are put, every row is read or the file is refused" {
   text = "before,airport,name,after\n,LHR,A,\nx,JFK,,x\n,HND,C,\n"
   for second in 0..=text.size {
@@ -136,16 +157,11 @@ test "a row of several lines is malformed just if it has the commas of two rows"
   ending = each("", "\n", "\r\n")
   row = "LHR,\"{",".repeat(first)}\",\"{ending}{",".repeat(second)}\",A"
   expect stop_problem("airport,a,b,name\nJFK,,,\n{row}\n")
-    == if ending != "" and first + second >= 3 {
-      "3: a quoted cell seems to take in the next row"
-    } else {
-      "none"
-    }
+    == if ending != "" and first + second >= 3 { "3: {quoted_row}" } else { "none" }
 }
 
 test "a heading is malformed if it has a line break and the commas of the columns that are needed" {
-  expect stop_problem("airport,name,a,b,\"c,\nd\"\n")
-    == "1: a quoted cell seems to take in the next row"
+  expect stop_problem("airport,name,a,b,\"c,\nd\"\n") == "1: {quoted_row}"
   expect stop_problem("airport,name,\"a,b,c,d,e\",\"f\ng\"\n") == "none"
 }
 
@@ -185,4 +201,114 @@ test "a long file with unusual line endings isn't blamed for repeating a heading
 test "a note may have several lines, or many commas" {
   text = "airport,name,\"long\nnote\"\nLHR,A,\"one, two\nthree\"\nJFK,B,\"a, b, c, d\"\n"
   expect stops(text) == ["LHR A", "JFK B"]
+}
+
+// These run the whole program.
+
+test "ditto marks in three columns stop the run, and don't lose a ticket" with scenarios {
+  with_example(() => {
+    text = """
+      ticket,agent,office,sold,issuer,fare,currency,legs
+      220-1,Meier,FRA,5 Jan,LH,900.00,USD,FRA-LHR LH; LHR-JFK BA
+      220-2,",",",LH,1800.00,USD,LHR-JFK BA; JFK-HND JL
+      220-3,",",",LH,700.00,USD,FRA-LHR LH; LHR-JFK AA
+
+      """
+    expect run_on(text, "--clear USD --ledger") == bad_input("in.csv: line 3: {quoted_row}")
+  })
+}
+
+test "ditto marks in three columns don't lose an agreement" with scenarios {
+  with_example(() => {
+    write_file("in.csv", "{ticket_header}T1,900,USD,FRA-LHR LH; LHR-JFK BA\n")
+    write_file(
+      "t/agreements.csv",
+      """
+        id,carrier,from,to,class,percent,amount,currency,by,on,ref
+        JL-BUSINESS,JL,,,J,60,,,Ann,5 Jan,x
+        BA-ALL,BA,,,,30,,,",","
+        BA-ATLANTIC,BA,LHR,JFK,,,400,GBP,",","
+
+        """,
+    )
+    expect run_command("in.csv --tables t") == bad_input("t/agreements.csv: line 3: {quoted_row}")
+  })
+}
+
+test "a heading of several lines may have one more comma with --clear" with scenarios {
+  with_example(() => {
+    text = """
+      ticket,issuer,fare,currency,legs,"Name
+      (last, first, middle, title)"
+      T1,LH,900.00,USD,FRA-LHR LH; LHR-JFK BA,Meier
+
+      """
+    stdout = """
+      ticket,issuer,carrier,fare_currency,share,currency,rounding,payable,bill_currency,bill_rounding,bill,refused
+      T1,LH,LH,USD,391.42,EUR,-0.004654,361.55,,,,
+      T1,LH,BA,USD,508.58,GBP,+0.001830,400.00,USD,0.000000,508.58,
+
+      """
+    expect run_on(text, "--clear USD --ledger") == CommandResult { stdout }
+    expect run_on(text) == bad_input("in.csv: line 1: {quoted_row}")
+  })
+}
+
+test "a file whose lines end in an unusual way stops the run, and doesn't lose its rows"
+    with scenarios {
+  with_example(() => {
+    message = "line 1: the headings have a control character or an unusual line ending"
+    write_file("in.csv", "{ticket_header}T0,900,USD,FRA-LHR LH; LHR-JFK BA\n")
+    write_file("nel.csv", "ticket,fare,currency,legs,agent\u{85}T1,900,USD,FRA-LHR LH,Meier\u{85}")
+    expect run_command("in.csv nel.csv --tables t") == bad_input("nel.csv: {message}")
+
+    write_file(
+      "t/agreements.csv",
+      "{samples.term_header.trim()},note\u{2028}BA-ATLANTIC,BA,LHR,JFK,,,400,GBP,x\u{2028}",
+    )
+    expect run_command("in.csv --tables t") == bad_input("t/agreements.csv: {message}")
+  })
+}
+
+test "spaces beside quoted cells and in blank headings are ignored" with scenarios {
+  with_example(() => {
+    lines = [
+      `ticket, issuer, fare, currency, "legs" , note, , `,
+      `T01, LH, 900, USD, "FRA-LHR LH; LHR-JFK BA", "Meier, Ann`,
+      `Frankfurt" , , `,
+      `T1, BA, 400, GBP,"LHR-JFK BA; JFK-BOS AA" , , , `,
+      `0, LH, 100, EUR, FRA-LHR LH, , , `,
+      `010, AA, 100, EUR, FRA-LHR LH, , , `,
+      `100, AA, 200, EUR, FRA-LHR LH, , , `,
+    ]
+    stdout = """
+      ticket,issuer,carrier,fare_currency,share,currency,rounding,payable,bill_currency,bill_rounding,bill,refused
+      T01,LH,LH,USD,391.42,EUR,-0.004654,361.55,,,,
+      T01,LH,BA,USD,508.58,GBP,+0.001830,400.00,USD,0.000000,508.58,
+      T1,BA,BA,GBP,379.44,GBP,0.000000,379.44,,,,
+      T1,BA,AA,GBP,20.56,USD,-0.001132,26.14,USD,-0.001132,26.14,
+      0,LH,LH,EUR,100.00,EUR,0.000000,100.00,,,,
+      010,AA,LH,EUR,100.00,EUR,0.000000,100.00,USD,-0.000258,108.26,
+      100,AA,LH,EUR,200.00,EUR,0.000000,200.00,USD,-0.000515,216.52,
+
+      """
+    expect run_on(lines.join("\n") + "\n", "--clear USD --ledger") == CommandResult { stdout }
+  })
+}
+
+test "a message counts blank lines, and those inside headings and cells" with scenarios {
+  with_example(() => {
+    lines = [
+      "\u{feff}",
+      `"Sold`,
+      `by" , Ticket,fare,currency,legs, , `,
+      `"Meier`,
+      `Frankfurt",0ab-1,900,USD,FRA-LHR LH,,`,
+      ",,,,,,",
+      "",
+      "web,AB\u{2043}1,900,USD,FRA-LHR LH,,",
+    ]
+    expect run_on(lines.join("\r\n") + "\r\n")
+      == bad_input("in.csv: line 8: ticket AB\u{2043}1 is listed twice")
+  })
 }

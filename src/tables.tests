@@ -1,4 +1,6 @@
-import ./samples { example_tables, gbp, problem, term_problem }
+import server/scenarios
+import ./main { bad_input, run_on, to_boston, with_example, write_terms }
+import ./samples { example_tables, gbp, problem, term_problem, ticket_header }
 
 test "the example's tables are read" {
   example = example_tables()
@@ -72,4 +74,18 @@ test "a term may name any airports that have a weight, and no others" {
   }
 
   expect term_problem("A,,{from},{to},,1,,") == expected
+}
+
+// These run the whole program.
+
+test "a mistyped airport stops the run, even if no ticket would use its term" with scenarios {
+  with_example(() => {
+    write_terms("BA-ALL,BA,,,,30,,\nBA-ATLANTIC,BA,LHR,JKF,,,400,GBP\n")
+    expect run_on("{ticket_header}T1,{to_boston}")
+      == bad_input("t/agreements.csv: line 3: JKF isn't in weights.csv")
+
+    write_terms(minimums: "FROM-OSAKA,,IMT,,,,20,USD\n")
+    expect run_on("{ticket_header}T1,{to_boston}")
+      == bad_input("t/minimums.csv: line 2: IMT isn't in weights.csv")
+  })
 }
