@@ -9,6 +9,7 @@ import re
 import subprocess
 from collections import Counter
 from fractions import Fraction
+from typing import NamedTuple
 
 TICKETS = 10_000
 LONGEST_TICKET = 500
@@ -17,8 +18,6 @@ CURRENCIES = {"USD": (2, "1"), "GBP": (2, "0.7865"), "JPY": (0, "151.37"), "KWD"
 CARRIERS = {"AA": "USD", "UA": "USD", "BA": "GBP", "JL": "JPY", "KU": "KWD"}
 AIRPORTS = ["BOS", "HND", "JFK", "KWI", "LHR", "MAN"]
 CLASSES = ["Y", "J"]
-
-rng = random.Random(1)
 
 
 def unit(currency):
@@ -33,22 +32,51 @@ def nearest(amount, currency):
     return math.floor(amount / unit(currency) + Fraction(1, 2)) * unit(currency)
 
 
-def random_money(most_dollars):
-    currency = rng.choice(list(CURRENCIES))
-    amount = exchange(rng.random() * most_dollars, "USD", currency)
-    return f"{amount:.{CURRENCIES[currency][0]}f}", currency
+def rounded_up(amount, currency):
+    return math.ceil(amount / unit(currency)) * unit(currency)
 
 
-def random_terms(prefix, count, most_percent, most_dollars):
-    """Maps each scope to its id, percent, amount and currency."""
-    terms = {}
-    for n in range(count):
-        choices = (list(CARRIERS), AIRPORTS, AIRPORTS, CLASSES)
-        scope = tuple(rng.choice(codes) if rng.random() < 0.6 else "" for codes in choices)
-        percent = f"{rng.random() * most_percent:.2f}"
-        value = (percent, "", "") if n % 2 else ("", *random_money(most_dollars))
-        terms[scope] = (f"{prefix}{n}", *value)
-    return terms
+# What goes in.
+
+
+class Flight(NamedTuple):
+    carrier: str
+    source: str
+    target: str
+    booking_class: str
+
+    @property
+    def route(self):
+        return f"{self.source}-{self.target}"
+
+
+class Ticket(NamedTuple):
+    number: int
+    issuer: str
+    written_fare: str
+    currency: str
+    flights: list
+
+    @property
+    def fare(self):
+        return Fraction(self.written_fare)
+
+
+class Tables(NamedTuple):
+    weights: dict
+    agreements: dict
+    minimums: dict
+
+    def weight(self, flight):
+        return self.weights.get((flight.source, flight.target)) or self.weights[flight.target, flight.source]
+
+    def agreement(self, flight, ticket):
+        if len(ticket.flights) == 1:
+            return None, 0
+        return best_term(self.agreements, flight, ticket, nearest)
+
+    def minimum(self, flight, ticket):
+        return best_term(self.minimums, flight, ticket, rounded_up)
 
 
 def most_specific(terms, flight):
@@ -57,22 +85,96 @@ def most_specific(terms, flight):
     return terms.get(best, (None, "", "", ""))
 
 
-def best_term(terms, flight, fare, currency):
+def best_term(terms, flight, ticket, rounded):
     """Returns the id and the worth of the most specific term, or None and 0."""
     name, percent, amount, own = most_specific(terms, flight)
+    currency = ticket.currency
     if not name:
         return None, 0
     if percent:
-        return name, math.floor(fare * Fraction(percent) / 100 / unit(currency)) * unit(currency)
-    exact = exchange(Fraction(amount), own, currency)
-    if terms is minimums:
-        return name, math.ceil(exact / unit(currency)) * unit(currency)
-    return name, nearest(exact, currency)
+        return name, math.floor(ticket.fare * Fraction(percent) / 100 / unit(currency)) * unit(currency)
+    return name, rounded(exchange(Fraction(amount), own, currency), currency)
+
+
+def random_money(rng, most_dollars):
+    currency = rng.choice(list(CURRENCIES))
+    amount = exchange(rng.random() * most_dollars, "USD", currency)
+    return f"{amount:.{CURRENCIES[currency][0]}f}", currency
+
+
+def random_terms(rng, prefix, count, most_percent, most_dollars):
+    """Maps each scope to its id, percent, amount and currency."""
+    terms = {}
+    for n in range(count):
+        choices = (list(CARRIERS), AIRPORTS, AIRPORTS, CLASSES)
+        scope = tuple(rng.choice(codes) if rng.random() < 0.6 else "" for codes in choices)
+        percent = f"{rng.random() * most_percent:.2f}"
+        value = (percent, "", "") if n % 2 else ("", *random_money(rng, most_dollars))
+        terms[scope] = (f"{prefix}{n}", *value)
+    return terms
+
+
+def random_tables(rng):
+    weights = {}
+    for a, b in itertools.combinations(AIRPORTS, 2):
+        for route in rng.choice([[(a, b)], [(b, a)], [(a, b), (b, a)]]):
+            weights[route] = rng.randint(100, 7000)
+
+    agreements = random_terms(rng, "A", 25, most_percent=70, most_dollars=600)
+    minimums = random_terms(rng, "M", 12, most_percent=0.2, most_dollars=90)
+    return Tables(weights, agreements, minimums)
+
+
+def random_flights(rng, count):
+    return [
+        Flight(rng.choice(list(CARRIERS)), *rng.sample(AIRPORTS, 2), rng.choice([*CLASSES, ""]))
+        for _ in range(count)
+    ]
+
+
+def random_tickets(rng):
+    """The last is the longest. QF isn't in carriers.csv."""
+    trips = [(*random_money(rng, 2000), random_flights(rng, rng.randint(1, 6))) for _ in range(TICKETS)]
+    trips.append(("60000", "USD", random_flights(rng, LONGEST_TICKET)))
+    issuers = [*rng.choices([*CARRIERS, "QF"], k=TICKETS), "BA"]
+    return [Ticket(n, issuers[n], *trip) for n, trip in enumerate(trips)]
 
 
 def write(name, header, rows):
     with open(name, "w") as file:
         file.writelines(f"{line}\n" for line in [header, *(",".join(map(str, r)) for r in rows)])
+
+
+def write_inputs(tables, tickets):
+    write("currencies.csv", "currency,decimals,rate", [(c, *rest) for c, rest in CURRENCIES.items()])
+    write("carriers.csv", "carrier,currency", CARRIERS.items())
+    write("weights.csv", "from,to,weight", [(*route, miles) for route, miles in tables.weights.items()])
+    for name, terms in [("agreements.csv", tables.agreements), ("minimums.csv", tables.minimums)]:
+        header = "carrier,from,to,class,id,percent,amount,currency"
+        write(name, header, [scope + term for scope, term in terms.items()])
+
+    write("in.csv", "ticket,issuer,fare,currency,legs", [
+        (*cells, "; ".join(f"{f.route} {f.carrier} {f.booking_class}" for f in flights))
+        for *cells, flights in tickets
+    ])
+
+
+# What comes out.
+
+
+def prorate(files, *options):
+    command = [os.environ["PROGRAM"], *files, "--tables", ".", *options]
+    return subprocess.run(command, capture_output=True, text=True)
+
+
+def split_report(run):
+    """Returns each ticket's text, and the text from the Settlement on."""
+    *texts, ending = re.split(r"^(?=Ticket|Settlement)", run.stdout, flags=re.M)[1:]
+    return texts, ending
+
+
+def refusal_in(text):
+    return text.split("REFUSED: ")[1].strip()
 
 
 def table(text, last_heading):
@@ -81,18 +183,78 @@ def table(text, last_heading):
     return [re.split(r"  +", row.strip()) for row in rows.splitlines()]
 
 
-def weight(flight):
-    source, target = flight[1:3]
-    return weights.get((source, target)) or weights[target, source]
+def figures(text, last_heading):
+    """Like `table`, with each number as a fraction."""
+    rows = table(text, last_heading)
+    return [[cell if cell.isalpha() else Fraction(cell) for cell in row] for row in rows]
 
 
-def audit_terms(text, fare, currency, flights):
+class SetAside(NamedTuple):
+    """What the report says of an agreement that's set aside. `other` is the leg that would be short."""
+    name: str
+    other: int
+    flown: str
+    would_get: Fraction
+    minimum: Fraction
+    source: str
+
+
+def read_set_aside(text):
+    """Maps each leg whose agreement is set aside to what's said of it. Legs count from 0."""
+    pattern = (
+        r"(\S+) on leg (\d+) is SET ASIDE:\n"
+        r" +leg (\d+) \((.*)\) would get \w+ (\S+), below its minimum of \w+ (\S+) \((.*)\)"
+    )
+    found = {
+        int(leg) - 1: SetAside(name, int(other) - 1, flown, Fraction(would_get), Fraction(minimum), source)
+        for name, leg, other, flown, would_get, minimum, source in re.findall(pattern, text)
+    }
+    assert len(found) == text.count("SET ASIDE")
+    return found
+
+
+class Division:
+    """A settled ticket's terms, worked out from the tables, beside what the report did with them."""
+
+    def __init__(self, text, ticket, tables):
+        self.ticket, self.fare = ticket, ticket.fare
+        self.weights = [tables.weight(flight) for flight in ticket.flights]
+        self.floor_names, self.floors = zip(*(tables.minimum(flight, ticket) for flight in ticket.flights))
+        self.names, self.granted = zip(*(tables.agreement(flight, ticket) for flight in ticket.flights))
+
+        *self.rows, self.total_row = table(text, "Basis")
+        self.shares = [Fraction(row[-2]) for row in self.rows]
+        self.bases = [row[-1] for row in self.rows]
+        self.set_aside = read_set_aside(text)
+
+        # Each of these maps some of the legs to an amount.
+        self.promised = {i: max(self.granted[i], self.floors[i]) for i, name in enumerate(self.names) if name}
+        self.standing = {i: amount for i, amount in self.promised.items() if i not in self.set_aside}
+        self.raised = {
+            i: self.floors[i] for i, basis in enumerate(self.bases) if basis == "raised to its minimum"
+        }
+        self.fixed = self.standing | self.raised
+
+    def exact_shares(self, fixed):
+        """Returns a function that gives a leg's exact share, if these legs have these amounts."""
+        sharing = {i for i in range(len(self.weights)) if i not in fixed} or set(fixed)
+        per_weight = Fraction(self.fare - sum(fixed.values()), sum(self.weights[i] for i in sharing))
+        return lambda leg: fixed.get(leg, 0) + (per_weight * self.weights[leg] if leg in sharing else 0)
+
+    def exact_share(self, leg, fixed):
+        return self.exact_shares(fixed)(leg)
+
+
+# The checks. Those that take `seen` count in it the kinds of case that they met.
+
+
+def audit_terms(text, ticket, tables):
     """Checks that each leg's terms are listed, with what they come to and their rounding."""
-    expected = []
-    for i, flight in enumerate(flights):
-        for kind, terms in [("agreement", agreements), ("minimum", minimums)]:
-            name, worth = best_term(terms, flight, fare, currency)
-            if name and (kind == "minimum" or len(flights) > 1):
+    currency, expected = ticket.currency, []
+    for i, flight in enumerate(ticket.flights):
+        for kind, find in [("agreement", tables.agreement), ("minimum", tables.minimum)]:
+            name, worth = find(flight, ticket)
+            if name:
                 expected.append((str(i + 1), f"{kind} {name}", worth))
 
     rows = table(text, "Rounding") if "Stated" in text else []
@@ -105,123 +267,163 @@ def audit_terms(text, fare, currency, flights):
             assert abs(Fraction(worth) - Fraction(*rounding) - exact) <= unit(currency) / 20_000
 
 
-def audit_shares(text, fare, currency, flights):
-    """Returns the legs' shares, or None if the ticket is rightly refused."""
-    floor_names, floors = zip(*(best_term(minimums, flight, fare, currency) for flight in flights))
-    assert ("REFUSED" in text) == (sum(floors) > fare)
-    if "REFUSED" in text:
-        seen["refused"] += 1
-        return None
-
+def audit_legs(division):
     # A leg with no class has an empty cell, which looks like the gap between two others.
-    *rows, total = table(text, "Basis")
-    assert [row[:-2] for row in rows] == [
-        [str(i + 1), "-".join(flight[1:3]), flight[0], *flight[3].split(), str(weight(flight))]
-        for i, flight in enumerate(flights)
+    assert [row[:-2] for row in division.rows] == [
+        [str(i + 1), flight.route, flight.carrier, *flight.booking_class.split(), str(division.weights[i])]
+        for i, flight in enumerate(division.ticket.flights)
     ]
-    shares, bases = [Fraction(row[-2]) for row in rows], [row[-1] for row in rows]
-    assert sum(shares) == fare == Fraction(total[1])
-    assert all(share >= floor for share, floor in zip(shares, floors))
-    for flight, share in zip(flights, shares):
-        _, _, stated, own = most_specific(minimums, flight)
-        assert not stated or exchange(share, currency, own) >= Fraction(stated)
-
-    pattern = (
-        r"(\S+) on leg (\d+) is SET ASIDE:\n"
-        r" +leg (\d+) \((.*)\) would get \w+ (\S+), below its minimum of \w+ (\S+) \((.*)\)"
-    )
-    set_aside = {int(match[1]) - 1: match for match in re.findall(pattern, text)}
-    assert len(set_aside) == text.count("SET ASIDE")
-    promised, names = {}, {}
-    for i, flight in enumerate(flights):
-        name, granted = best_term(agreements, flight, fare, currency)
-        if name and len(flights) > 1:
-            promised[i], names[i] = max(granted, floors[i]), name
-            if i in set_aside:
-                assert set_aside[i][0] == name and shares[i] <= granted
-            else:
-                assert bases[i].split(",")[0] == f"agreement {name}"
-
-    def exact_shares(fixed):
-        """Returns a function that gives a leg's exact share."""
-        sharing = {i for i in range(len(flights)) if i not in fixed} or set(fixed)
-        per_weight = Fraction(fare - sum(fixed.values()), sum(weight(flights[i]) for i in sharing))
-        return lambda leg: fixed.get(leg, 0) + (per_weight * weight(flights[leg]) if leg in sharing else 0)
-
-    def exact_share(leg, fixed):
-        return exact_shares(fixed)(leg)
-
-    standing = {i: amount for i, amount in promised.items() if i not in set_aside}
-    raised = {i: floors[i] for i, basis in enumerate(bases) if basis == "raised to its minimum"}
-    fixed = standing | raised
-    for i, share in enumerate(shares):
-        assert abs(share - exact_share(i, fixed)) < unit(currency)
-        if i not in fixed:
-            own, whole, rest = re.fullmatch(r"(\d+)/(\d+) of (\S+)", bases[i]).groups()
-            assert Fraction(rest) * int(own) / int(whole) == exact_share(i, fixed)
-
-    for i in raised:
-        assert exact_share(i, {j: fixed[j] for j in fixed if j != i}) < floors[i]
-
-    for i, (_, _, number, flown, would_get, minimum, source) in set_aside.items():
-        other, trial = int(number) - 1, standing | {i: promised[i]}
-        assert other != i and Fraction(would_get) < Fraction(minimum)
-        assert flown == "{1}-{2} {0}".format(*flights[other])
-        assert Fraction(minimum) == trial.get(other, floors[other])
-
-        # It's weighed either beside the raised legs, or before any leg is raised.
-        without, honored = fixed, fixed | {i: promised[i]}
-        if other in fixed or abs(Fraction(would_get) - exact_share(other, honored)) >= unit(currency):
-            without, honored = standing, trial
-        if other in honored:
-            assert Fraction(would_get) == fare - sum(honored.values()) + honored[other]
-        else:
-            assert abs(Fraction(would_get) - exact_share(other, honored)) < unit(currency)
-
-        if Fraction(minimum) > floors[other]:
-            kind, name = "names_agreement", f"agreement {names[other]}"
-        elif floor_names[other]:
-            kind, name = "names_minimum", floor_names[other]
-        else:
-            kind, name = "names_zero", "no share is negative"
-        assert source == name
-        seen[kind] += 1
-
-        # The agreement has to be to blame.
-        is_unpayable = sum(trial.get(j, floor) for j, floor in enumerate(floors)) > fare
-        assert is_unpayable or exact_share(other, honored) < exact_share(other, without)
-
-        # A leg that's short anyway isn't named in place of one that the agreement makes short.
-        if other in raised and not is_unpayable and promised[i] > shares[i]:
-            share_if_honored = exact_shares(fixed | {i: promised[i]})
-            for j in set(range(len(flights))) - set(fixed) - {i}:
-                assert share_if_honored(j) > floors[j] - unit(currency)
-
-    seen.update(standing=len(standing), set_aside=len(set_aside), raised=len(raised))
-    seen.update("no_class" for flight in flights if not flight[3])
-    seen.update("way_back" for flight in flights if flight[1:3] not in weights)
-    return shares
 
 
-def audit_settlements(text, currency, flights, shares):
+def audit_shares(division, tables):
+    """Checks that the shares make up the fare, meet the minimums and otherwise go by weight."""
+    ticket, fixed = division.ticket, division.fixed
+    assert sum(division.shares) == ticket.fare == Fraction(division.total_row[1])
+
+    exact_share = division.exact_shares(fixed)
+    for i, (flight, share) in enumerate(zip(ticket.flights, division.shares)):
+        _, _, stated, own = most_specific(tables.minimums, flight)
+        assert not stated or exchange(share, ticket.currency, own) >= Fraction(stated)
+        assert share >= division.floors[i]
+        assert abs(share - exact_share(i)) < unit(ticket.currency)
+
+    for i in division.raised:
+        assert division.exact_share(i, {j: fixed[j] for j in fixed if j != i}) < division.floors[i]
+
+
+def audit_bases(division):
+    """Checks that the Basis column names each standing agreement, and gives the others' exact shares."""
+    exact_share = division.exact_shares(division.fixed)
+    for i, basis in enumerate(division.bases):
+        if i in division.standing:
+            assert basis.split(",")[0] == f"agreement {division.names[i]}"
+        elif i not in division.raised:
+            own, whole, rest = re.fullmatch(r"(\d+)/(\d+) of (\S+)", basis).groups()
+            assert Fraction(rest) * int(own) / int(whole) == exact_share(i)
+
+
+def audit_named_minimum(division, leg, seen):
+    """Checks that a set-aside agreement names another leg's minimum, and says where that comes from."""
+    said = division.set_aside[leg]
+    other, flight = said.other, division.ticket.flights[said.other]
+    assert said.name == division.names[leg] and other != leg
+    assert said.flown == f"{flight.route} {flight.carrier}"
+    assert said.would_get < said.minimum == division.standing.get(other, division.floors[other])
+
+    if said.minimum > division.floors[other]:
+        kind, source = "names_agreement", f"agreement {division.names[other]}"
+    elif division.floor_names[other]:
+        kind, source = "names_minimum", division.floor_names[other]
+    else:
+        kind, source = "names_zero", "no share is negative"
+    assert said.source == source
+    seen[kind] += 1
+
+
+def audit_harm(division, leg):
+    """Checks that honoring a set-aside agreement would do what's said, and that losing it is no gain."""
+    said, floors = division.set_aside[leg], division.floors
+    other, one_unit = said.other, unit(division.ticket.currency)
+    before_raising = division.standing | {leg: division.promised[leg]}
+    after_raising = division.fixed | {leg: division.promised[leg]}
+    assert division.shares[leg] <= division.granted[leg]
+
+    # It's weighed either beside the raised legs, or before any leg is raised.
+    without, honored = division.fixed, after_raising
+    if other in without or abs(said.would_get - division.exact_share(other, honored)) >= one_unit:
+        without, honored = division.standing, before_raising
+    if other in honored:
+        assert said.would_get == division.fare - sum(honored.values()) + honored[other]
+    else:
+        assert abs(said.would_get - division.exact_share(other, honored)) < one_unit
+
+    # The agreement has to be to blame.
+    is_unpayable = sum(before_raising.get(i, floor) for i, floor in enumerate(floors)) > division.fare
+    assert is_unpayable or division.exact_share(other, honored) < division.exact_share(other, without)
+
+    # A leg that's short anyway isn't named in place of one that the agreement makes short.
+    if other in division.raised and not is_unpayable and division.promised[leg] > division.shares[leg]:
+        share_if_honored = division.exact_shares(after_raising)
+        for i in set(range(len(floors))) - set(after_raising):
+            assert share_if_honored(i) > floors[i] - one_unit
+
+
+def audit_settlements(text, ticket, shares):
+    """Returns each carrier's code, Payable and Rounding."""
     earned = {}
-    for flight, share in zip(flights, shares):
-        earned[flight[0]] = earned.get(flight[0], 0) + share
+    for flight, share in zip(ticket.flights, shares):
+        earned[flight.carrier] = earned.get(flight.carrier, 0) + share
 
     rows = table(text, "Payable")
     assert [(row[0], Fraction(row[1])) for row in rows] == list(earned.items())
     for carrier, _, _, own, converted, rounding, payable in rows:
-        worth = exchange(earned[carrier], currency, CARRIERS[carrier])
+        worth = exchange(earned[carrier], ticket.currency, CARRIERS[carrier])
         assert own == CARRIERS[carrier] and Fraction(payable) == nearest(worth, own)
         assert abs(Fraction(converted) - worth) <= unit(own) / 20_000
         assert Fraction(converted) + Fraction(rounding) == Fraction(payable)
-        flown_on[carrier] += 1
-        paid[carrier] += Fraction(payable)
-        rounded[carrier] += Fraction(rounding)
+
+    return [(carrier, Fraction(payable), Fraction(rounding)) for carrier, *_, rounding, payable in rows]
 
 
-def audit_bills(text, issuer, currency, clearing):
+def audit_ticket(text, ticket, tables, seen):
+    """Returns its payments, as `audit_settlements` does. There are none if it's rightly refused."""
+    assert text.startswith(f"Ticket {ticket.number}: ")
+    least = sum(tables.minimum(flight, ticket)[1] for flight in ticket.flights)
+    assert ("REFUSED" in text) == (least > ticket.fare)
+    if "REFUSED" in text:
+        seen["refused"] += 1
+        return []
+
+    division = Division(text, ticket, tables)
+    audit_terms(text, ticket, tables)
+    audit_legs(division)
+    audit_shares(division, tables)
+    audit_bases(division)
+    for leg in division.set_aside:
+        audit_named_minimum(division, leg, seen)
+        audit_harm(division, leg)
+
+    seen.update(standing=len(division.standing), raised=len(division.raised))
+    seen.update(set_aside=len(division.set_aside))
+    seen.update("no_class" for flight in ticket.flights if not flight.booking_class)
+    seen.update("way_back" for f in ticket.flights if (f.source, f.target) not in tables.weights)
+    return audit_settlements(text, ticket, division.shares)
+
+
+def audit_totals(text, payments):
+    expected = []
+    for code, own in sorted(CARRIERS.items()):
+        payables, roundings = zip(*(amounts for carrier, *amounts in payments if carrier == code))
+        paid, rounded = sum(payables), sum(roundings)
+        expected.append([code, len(payables), own, paid - rounded, rounded, paid])
+
+    assert figures(text, "Payable") == expected
+
+
+def audit_report(tickets, tables, seen):
+    """Checks a run without --clear, and returns each ticket's text."""
+    run = prorate(["in.csv"])
+    texts, totals = split_report(run)
+    assert run.returncode == 1 and len(texts) == len(tickets)
+
+    payments = []
+    for text, ticket in zip(texts, tickets):
+        try:
+            payments += audit_ticket(text, ticket, tables, seen)
+        except AssertionError:
+            print(text)
+            raise
+
+    refused = sum("REFUSED" in text for text in texts)
+    assert "REFUSED" not in texts[-1] and len(run.stderr.splitlines()) == refused
+    assert totals.startswith(f"Settlement of {len(tickets) - refused:,} tickets, leaving out {refused} ")
+    audit_totals(totals, payments)
+    return texts
+
+
+def audit_bills(text, ticket, clearing, seen):
     """Checks a cleared ticket's bills, and returns the rows that the ledger should have for it."""
+    issuer, currency = ticket.issuer, ticket.currency
     payments = table(text, "Payable")
     bills = table(text, f"Rounding +{clearing}") if "Issuer" in text else []
     owed = [[issuer, carrier, share] for carrier, share, *_ in payments if carrier != issuer]
@@ -242,12 +444,6 @@ def audit_bills(text, issuer, currency, clearing):
         [issuer, carrier, currency, share, own, rounding, payable, *bill_cells[carrier], ""]
         for carrier, share, _, own, _, rounding, payable in payments
     ]
-
-
-def figures(text, last_heading):
-    """Like `table`, with each number as a fraction."""
-    rows = table(text, last_heading)
-    return [[cell if cell.isalpha() else Fraction(cell) for cell in row] for row in rows]
 
 
 def audit_statement(text, entries, clearing):
@@ -281,25 +477,26 @@ def audit_statement(text, entries, clearing):
         assert net == is_owed - owed == sum(n * ((b == code) - (a == code)) for a, b, n in transfers)
 
 
-def audit_clearing(clearing):
+def audit_clearing(tickets, plain_texts, clearing, seen):
     """Checks the cleared report against the plain one, and the ledger against the cleared report."""
-    report = subprocess.run([*command, "--clear", clearing], capture_output=True, text=True)
-    ledger = subprocess.run([*report.args, "--ledger"], capture_output=True, text=True)
+    report = prorate(["in.csv"], "--clear", clearing)
+    ledger = prorate(["in.csv"], "--clear", clearing, "--ledger")
     assert report.returncode == ledger.returncode == 1 and report.stderr == ledger.stderr
-    *texts, statement = re.split(r"^(?=Ticket|Settlement)", report.stdout, flags=re.M)[1:]
+    texts, statement = split_report(report)
     assert len(texts) == len(tickets)
 
     expected = []
-    for n, (text, plain, issuer, (_, currency, _)) in enumerate(zip(texts, workings, issuers, tickets)):
+    for text, plain, ticket in zip(texts, plain_texts, tickets):
+        n, issuer = ticket.number, ticket.issuer
         if "REFUSED" not in plain and issuer not in CARRIERS:
             plain = f"Ticket {n}: REFUSED: {issuer} isn't in carriers.csv\n\n"
             seen["unknown_issuer"] += 1
         if "REFUSED" in plain:
             assert text == plain, text
-            expected.append([str(n), issuer, *[""] * 9, plain.split("REFUSED: ")[1].strip()])
+            expected.append([str(n), issuer, *[""] * 9, refusal_in(plain)])
         else:
             assert text.split("  Issuer")[0] == plain.replace("\n", f", issued by {issuer}\n", 1), text
-            expected += [[str(n), *row] for row in audit_bills(text, issuer, currency, clearing)]
+            expected += [[str(n), *row] for row in audit_bills(text, ticket, clearing, seen)]
 
     left_out = sum("REFUSED" in text for text in texts)
     assert len(report.stderr.splitlines()) == left_out
@@ -309,7 +506,7 @@ def audit_clearing(clearing):
     return report
 
 
-def audit_files(whole):
+def audit_files(rng, whole, clearing):
     """Deals the tickets at random into many files, and checks their run against that of one file."""
     with open("in.csv") as file:
         headings, *rows = csv.reader(file)
@@ -322,77 +519,35 @@ def audit_files(whole):
         order = rng.sample(range(len(headings)), len(headings))
         write(name, ",".join(headings[i] for i in order), [[rows[n][i] for i in order] for n in numbers])
 
-    program, _, *options = whole.args
-    run = subprocess.run([program, *dealt, *options], capture_output=True, text=True)
-    *texts, statement = re.split(r"^(?=Ticket|Settlement)", whole.stdout, flags=re.M)[1:]
+    run = prorate(dealt, "--clear", clearing)
+    texts, statement = split_report(whole)
     listed = [(name, n) for name, numbers in dealt.items() for n in numbers]
     assert run.returncode == 1 and run.stdout == "".join(texts[n] for _, n in listed) + statement
     assert run.stderr.splitlines() == [
-        f"prorate: {name}: ticket {n} is refused: {texts[n].split('REFUSED: ')[1].strip()}"
+        f"prorate: {name}: ticket {n} is refused: {refusal_in(texts[n])}"
         for name, n in listed
         if "REFUSED" in texts[n]
     ]
 
 
-def random_flights(count):
-    return [
-        (rng.choice(list(CARRIERS)), *rng.sample(AIRPORTS, 2), rng.choice([*CLASSES, ""]))
-        for _ in range(count)
-    ]
+def main():
+    rng, seen = random.Random(1), Counter()
+    tables = random_tables(rng)
+    tickets = random_tickets(rng)
+    write_inputs(tables, tickets)
+
+    plain_texts = audit_report(tickets, tables, seen)
+    audit_clearing(tickets, plain_texts, "JPY", seen)
+    cleared = audit_clearing(tickets, plain_texts, "KWD", seen)
+    audit_files(rng, cleared, "KWD")
+
+    # The checks would show little if the random tickets seldom reached them.
+    cases = ["refused", "standing", "set_aside", "raised", "no_class", "way_back"]
+    cases += ["names_agreement", "names_minimum", "names_zero"]
+    cases += ["issuer_flew", "issuer_did_not_fly", "no_bills", "unknown_issuer"]
+    assert all(seen[case] > 100 for case in cases), seen
+    print(dict(seen))
 
 
-weights = {}
-for a, b in itertools.combinations(AIRPORTS, 2):
-    for route in rng.choice([[(a, b)], [(b, a)], [(a, b), (b, a)]]):
-        weights[route] = rng.randint(100, 7000)
-
-agreements = random_terms("A", 25, most_percent=70, most_dollars=600)
-minimums = random_terms("M", 12, most_percent=0.2, most_dollars=90)
-tickets = [(*random_money(2000), random_flights(rng.randint(1, 6))) for _ in range(TICKETS)]
-tickets.append(("60000", "USD", random_flights(LONGEST_TICKET)))
-issuers = [*rng.choices([*CARRIERS, "QF"], k=TICKETS), "BA"]
-
-write("currencies.csv", "currency,decimals,rate", [(c, *rest) for c, rest in CURRENCIES.items()])
-write("carriers.csv", "carrier,currency", CARRIERS.items())
-write("weights.csv", "from,to,weight", [(*route, miles) for route, miles in weights.items()])
-for name, terms in [("agreements.csv", agreements), ("minimums.csv", minimums)]:
-    header = "carrier,from,to,class,id,percent,amount,currency"
-    write(name, header, [scope + term for scope, term in terms.items()])
-write("in.csv", "ticket,issuer,fare,currency,legs", [
-    (n, issuers[n], fare, currency, "; ".join("{1}-{2} {0} {3}".format(*flight) for flight in flights))
-    for n, (fare, currency, flights) in enumerate(tickets)
-])
-
-command = [os.environ["PROGRAM"], "in.csv", "--tables", "."]
-run = subprocess.run(command, capture_output=True, text=True)
-*workings, totals = re.split(r"^(?=Ticket|Settlement)", run.stdout, flags=re.M)[1:]
-assert run.returncode == 1 and len(workings) == len(tickets)
-
-seen, flown_on, paid, rounded = Counter(), Counter(), Counter(), Counter()
-for n, (text, (fare, currency, flights)) in enumerate(zip(workings, tickets)):
-    try:
-        assert text.startswith(f"Ticket {n}: ")
-        if shares := audit_shares(text, Fraction(fare), currency, flights):
-            audit_terms(text, Fraction(fare), currency, flights)
-            audit_settlements(text, currency, flights, shares)
-    except AssertionError:
-        print(text)
-        raise
-
-refused = seen["refused"]
-assert "REFUSED" not in workings[-1] and len(run.stderr.splitlines()) == refused
-assert totals.startswith(f"Settlement of {len(tickets) - refused:,} tickets, leaving out {refused} ")
-assert [(row[0], int(row[1]), row[2], *map(Fraction, row[3:])) for row in table(totals, "Payable")] == [
-    (code, flown_on[code], own, paid[code] - rounded[code], rounded[code], paid[code])
-    for code, own in sorted(CARRIERS.items())
-]
-
-for clearing in ["JPY", "KWD"]:
-    cleared = audit_clearing(clearing)
-audit_files(cleared)
-
-cases = ["refused", "standing", "set_aside", "raised", "no_class", "way_back"]
-cases += ["names_agreement", "names_minimum", "names_zero"]
-cases += ["issuer_flew", "issuer_did_not_fly", "no_bills", "unknown_issuer"]
-assert all(seen[case] > 100 for case in cases), seen
-print(dict(seen))
+if __name__ == "__main__":
+    main()
