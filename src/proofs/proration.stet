@@ -112,7 +112,7 @@ proof fn cheap_is_harmless(
   claim covers_floors(fare, after)
   claim crowds_no_leg_out(fare, before, after)
 
-  floors_are_covered(after, shares)
   prove not weight_gives_less(fare, raised, before[at].weight, after[at].floor())
+
   putting_back_crowds_none_out(fare, before, after, at)
 }

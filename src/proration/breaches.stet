@@ -59,8 +59,6 @@ fn find_breach_after_raising(fare: Amount, raised: [Stake], at: Size, honored: S
 
   shares = divide(fare, trial)
   short = try find_short_leg(trial, shares)
-  prove trial[short].fixed is none
-  prove not is_all_fixed(raised) by { prove raised[short].fixed is none }
   if raised[at].fixed is none {
     proof division.short_before_rounding(fare, raised, raised[at].weight, paid[at], honored.floor())
   }

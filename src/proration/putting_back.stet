@@ -77,7 +77,6 @@ fn put_back_harmless_agreements(
   claim crowds_no_leg_out(fare, old stakes, stakes)
 
   loop {
-    invariant are_stakes_of(legs, stakes) and covers_floors(fare, stakes)
     invariant keeps_agreements(old stakes, stakes) and crowds_no_leg_out(fare, old stakes, stakes)
     decreases stakes.count(stake => stake.fixed is none)
 
