@@ -51,6 +51,7 @@ pub type Batch<I> { pub readonly listings: List<Listing<I>>, sources: List<Sourc
 // `end`.
 data Source { name: Text, end: Int }
 
+// `I` says whether the tickets are read with their issuers, as in `Listing`.
 pub fn load_tickets<I: csv.Csv + Owned + Copy + Equal>(files: [cli.File]) -> Batch<I> {
   // Each file is read once, in order, and the run has just their tickets.
   claim before io.read_text(path, _) { identical(path, files[io.read_text.calls.size].path()) }

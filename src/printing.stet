@@ -67,6 +67,7 @@ pub fn print_cleared_report(
   cleared_in: Currency,
   print: fn([u8]) fails io.Error,
 ) -> Int {
+  // It claims all that `print_report` does, with `clear` in place of `work_out`.
   claim before clear(listing, used, to) {
     batch.listings.get(clear.calls.size) == listing and identical(used, known) and to == cleared_in
   }
@@ -122,6 +123,7 @@ pub fn print_ledger(
   cleared_in: Currency,
   print: fn([u8]) fails io.Error,
 ) -> Int {
+  // Each ticket is cleared once, in order, and then shown once, as in the report.
   claim before clear(listing, used, to) {
     batch.listings.get(clear.calls.size) == listing and identical(used, known) and to == cleared_in
   }
